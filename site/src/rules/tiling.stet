@@ -1,0 +1,120 @@
+// How one square tile repeats across an endless grid. The same rules serve the fine grid that
+// strokes are drawn on and the coarser cells that a block is cut from.
+import json { Json }
+
+part lemmas/tiling
+
+// A repeat says what happens to every other column of tiles.
+pub table Repeat | label: Str  | is_dropped: Bool | flips_x: Bool | flips_y: Bool {
+  straight       | "Straight"  | false            | false         | false
+  half_drop      | "Half drop" | true             | false         | false
+  mirrored       | "Mirrored"  | false            | true          | false
+  rotated        | "Rotated"   | false            | true          | true
+}
+
+Repeat is Json
+
+// One square of a grid, where y grows downward.
+pub data Point { x: Int, y: Int }
+Point is Json
+
+// Names one copy of the pattern. The home tile, in column 0 and row 0, is centered on the origin.
+pub data Tile { column: Int, row: Int }
+
+pub const home = Tile { column: 0, row: 0 }
+
+// `half` is half of a tile's side, so that a half drop is always a whole number of squares.
+pub data Tiling { repeat: Repeat, half: Int } where half > 0
+
+// How a copy lies: it's flipped about the origin, and then shifted.
+pub data Pose { flips_x: Bool, flips_y: Bool, shift: Point }
+
+// What each repeat means, in numbers that can't overflow.
+spec fn image(tiling: Tiling, tile: (Int, Int), point: (Int, Int)) -> (Int, Int) {
+  (x, y) = point
+  (across, down) = (tile.0 * 2 * tiling.half, tile.1 * 2 * tiling.half)
+  if tile.0.floor_mod(2) == 0 { return (across + x, down + y) }
+  match tiling.repeat {
+    :straight => (across + x, down + y)
+    :half_drop => (across + x, down + y + tiling.half)
+    :mirrored => (across - 1 - x, down + y)
+    :rotated => (across - 1 - x, down - 1 - y)
+  }
+}
+
+pub fn Tiling.side(self) -> Int { 2 * @half }
+
+pub fn Tiling.pose(self, tile: Tile) -> Pose {
+  Pose {
+    flips_x: @repeat.flips_x and is_odd(tile.column),
+    flips_y: @repeat.flips_y and is_odd(tile.column),
+    shift: Point { x: tile.column * @side(), y: tile.row * @side() + @drop(tile.column) },
+  }
+}
+
+// Where a point of the pattern appears in one of its copies.
+pub fn Tiling.place(self, tile: Tile, point: Point) -> Point {
+  claim (result.x, result.y) == image(self, (tile.column, tile.row), (point.x, point.y))
+
+  pose = @pose(tile)
+  Point {
+    x: flip(point.x, pose.flips_x) + pose.shift.x,
+    y: flip(point.y, pose.flips_y) + pose.shift.y,
+  }
+}
+
+// Which point of the pattern one of its copies shows here.
+pub fn Tiling.unplace(self, tile: Tile, point: Point) -> Point {
+  claim @place(tile, result) == point
+
+  pose = @pose(tile)
+  Point {
+    x: flip(point.x - pose.shift.x, pose.flips_x),
+    y: flip(point.y - pose.shift.y, pose.flips_y),
+  }
+}
+
+pub fn Tiling.tile_at(self, point: Point) -> Tile {
+  column = (point.x + @half).floor_div(@side())
+  Tile { column, row: (point.y - @drop(column) + @half).floor_div(@side()) }
+}
+
+// The point of the home tile that this one is a copy of.
+pub fn Tiling.fold(self, point: Point) -> Point {
+  claim -@half <= result.x < @half and -@half <= result.y < @half
+
+  @unplace(@tile_at(point), point)
+}
+
+pub proof fn copies_fold_alike(tiling: Tiling, tile: Tile, point: Point) {
+  claim tiling.fold(tiling.place(tile, point)) == tiling.fold(point)
+
+  first = tiling.tile_at(point)
+  placed = tiling.place(tile, point)
+  second = tiling.tile_at(placed)
+  (a, b) = (tiling.fold(point), tiling.fold(placed))
+  (outer, inner) = ((tile.column, tile.row), (first.column, first.row))
+  a_copy_of_a_copy_is_a_copy(tiling, outer, inner, (a.x, a.y))
+  home_tiles_never_overlap(
+    tiling,
+    combined(tiling, outer, inner),
+    (a.x, a.y),
+    (second.column, second.row),
+    (b.x, b.y),
+  )
+}
+
+pub proof fn copies_never_coincide(tiling: Tiling, a: Tile, b: Tile, point: Point) {
+  claim if tiling.place(a, point) == tiling.place(b, point) { a == b }
+}
+
+fn Tiling.drop(self, column: Int) -> Int {
+  if @repeat.is_dropped and is_odd(column) { @half } else { 0 }
+}
+
+fn is_odd(column: Int) -> Bool { column.floor_mod(2) == 1 }
+
+// Square 0 reaches from 0 to 1, so its mirror image is square -1.
+fn flip(position: Int, is_flipped: Bool) -> Int {
+  if is_flipped { -1 - position } else { position }
+}
