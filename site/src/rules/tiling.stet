@@ -42,6 +42,11 @@ spec fn image(tiling: Tiling, tile: (Int, Int), point: (Int, Int)) -> (Int, Int)
   }
 }
 
+// Whether this copy of the pattern shows the point `from` at `to`.
+pub spec fn carries(tiling: Tiling, tile: Tile, from: Point, to: Point) -> Bool {
+  image(tiling, (tile.column, tile.row), (from.x, from.y)) == (to.x, to.y)
+}
+
 pub fn Tiling.side(self) -> Int { 2 * @half }
 
 pub fn Tiling.pose(self, tile: Tile) -> Pose {
@@ -54,7 +59,7 @@ pub fn Tiling.pose(self, tile: Tile) -> Pose {
 
 // Where a point of the pattern appears in one of its copies.
 pub fn Tiling.place(self, tile: Tile, point: Point) -> Point {
-  claim (result.x, result.y) == image(self, (tile.column, tile.row), (point.x, point.y))
+  claim carries(self, tile, point, result)
 
   pose = @pose(tile)
   Point {
@@ -65,7 +70,7 @@ pub fn Tiling.place(self, tile: Tile, point: Point) -> Point {
 
 // Which point of the pattern one of its copies shows here.
 pub fn Tiling.unplace(self, tile: Tile, point: Point) -> Point {
-  claim @place(tile, result) == point
+  claim carries(self, tile, result, point)
 
   pose = @pose(tile)
   Point {
@@ -86,13 +91,24 @@ pub fn Tiling.fold(self, point: Point) -> Point {
   @unplace(@tile_at(point), point)
 }
 
-pub proof fn copies_fold_alike(tiling: Tiling, tile: Tile, point: Point) {
-  claim tiling.fold(tiling.place(tile, point)) == tiling.fold(point)
+// The copy that carries a point to another that's a copy of it.
+pub fn Tiling.tile_between(self, from: Point, to: Point) -> Tile {
+  claim if @fold(from) == @fold(to) { carries(self, result, from, to) }
 
-  first = tiling.tile_at(point)
-  placed = tiling.place(tile, point)
-  second = tiling.tile_at(placed)
-  (a, b) = (tiling.fold(point), tiling.fold(placed))
+  (start, end) = (@tile_at(from), @tile_at(to))
+  pose = @pose(Tile { column: end.column - start.column, row: 0 })
+  column = if pose.flips_x { end.column + start.column } else { end.column - start.column }
+
+  // Two half drops add up to a whole row.
+  carry = if @drop(column) > 0 and @drop(start.column) > 0 { 1 } else { 0 }
+  Tile { column, row: if pose.flips_y { end.row + start.row } else { end.row - start.row - carry } }
+}
+
+pub proof fn copies_fold_alike(tiling: Tiling, tile: Tile, from: Point, to: Point) {
+  claim if carries(tiling, tile, from, to) { tiling.fold(to) == tiling.fold(from) }
+
+  (first, second) = (tiling.tile_at(from), tiling.tile_at(to))
+  (a, b) = (tiling.fold(from), tiling.fold(to))
   (outer, inner) = ((tile.column, tile.row), (first.column, first.row))
   a_copy_of_a_copy_is_a_copy(tiling, outer, inner, (a.x, a.y))
   home_tiles_never_overlap(
@@ -104,8 +120,8 @@ pub proof fn copies_fold_alike(tiling: Tiling, tile: Tile, point: Point) {
   )
 }
 
-pub proof fn copies_never_coincide(tiling: Tiling, a: Tile, b: Tile, point: Point) {
-  claim if tiling.place(a, point) == tiling.place(b, point) { a == b }
+pub proof fn copies_never_coincide(tiling: Tiling, a: Tile, b: Tile, from: Point, to: Point) {
+  claim if carries(tiling, a, from, to) and carries(tiling, b, from, to) { a == b }
 }
 
 fn Tiling.drop(self, column: Int) -> Int {

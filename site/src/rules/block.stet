@@ -1,0 +1,81 @@
+// The shape of a printing block, as the cells of the cloth that it covers.
+import ./tiling { Point, Repeat, Tile, Tiling, carries }
+
+// A tile is this many cells wide and tall, whatever its size in centimeters.
+pub const side = 80
+pub const half = side / 2
+pub const cell_count = side * side
+
+// A block has one copy of each cell of the home tile. Whichever copies those are, it can neither
+// overlap its neighbors nor leave a gap.
+pub type Block { pub readonly repeat: Repeat, pub readonly cells: List<Point> }
+  claim @cells.size == cell_count
+  claim every i in 0..cell_count { is_copy_of(@repeat, @cells[i], i) }
+
+spec fn is_copy_of(repeat: Repeat, cell: Point, index: Int) -> Bool {
+  grid(repeat).fold(cell) returns _ and grid(repeat).fold(cell) == home_cell(index)
+}
+
+// A boundary stays close to the home tile, and saying so rules out overflow.
+pub type NearbyTile = Tile where -4 <= it.column <= 4 and -4 <= it.row <= 4
+
+// `choose` says which copy of a cell of the home tile belongs to the block.
+pub fn Block.new(repeat: Repeat, choose: fn(Point) -> NearbyTile) -> Block {
+  var cells = List<Point>()
+  for i in 0..cell_count {
+    invariant cells.size == i
+    invariant every j in 0..i { is_copy_of(repeat, cells[j], j) }
+
+    tile = choose(home_cell(i))
+    cell = grid(repeat).place(tile, home_cell(i))
+    proof tiling.copies_fold_alike(grid(repeat), tile, home_cell(i), cell)
+    cells.push(cell)
+  }
+
+  Block { repeat, cells }
+}
+
+pub fn Block.has(self, cell: Point) -> Bool {
+  claim result == @cells.has(cell)
+
+  @cells[index_of(@repeat, cell)] == cell
+}
+
+// The copy of the block that prints this cell of the cloth.
+pub fn Block.tile_over(self, cell: Point) -> Tile {
+  spec own = index_of(@repeat, cell)
+
+  // Every cell of the cloth is covered.
+  claim carries(grid(@repeat), result, @cells[own], cell)
+
+  // No other copy covers it, and no other cell of the same copy.
+  claim every tile: Tile {
+    every i in 0..cell_count {
+      if carries(grid(@repeat), tile, @cells[i], cell) { tile == result and i == own }
+    }
+  }
+
+  found = grid(@repeat).tile_between(@cells[index_of(@repeat, cell)], cell)
+  prove every tile: Tile {
+    every i in 0..cell_count {
+      if carries(grid(@repeat), tile, @cells[i], cell) { tile == found and i == own }
+    }
+  } by {
+    tiling.copies_fold_alike(grid(@repeat), tile, @cells[i], cell)
+    tiling.copies_never_coincide(grid(@repeat), tile, found, @cells[i], cell)
+  }
+
+  found
+}
+
+pub fn grid(repeat: Repeat) -> Tiling { Tiling { repeat, half } }
+
+// Numbers the cells of the home tile row by row. Copies of a cell share its number.
+pub fn index_of(repeat: Repeat, cell: Point) -> Int {
+  claim 0 <= result < cell_count and home_cell(result) == grid(repeat).fold(cell)
+
+  folded = grid(repeat).fold(cell)
+  (folded.y + half) * side + folded.x + half
+}
+
+fn home_cell(index: Int) -> Point { Point { x: index % side - half, y: index / side - half } }
