@@ -78,4 +78,4 @@ pub fn index_of(repeat: Repeat, cell: Point) -> Int {
   (folded.y + half) * side + folded.x + half
 }
 
-fn home_cell(index: Int) -> Point { Point { x: index % side - half, y: index / side - half } }
+pub fn home_cell(index: Int) -> Point { Point { x: index % side - half, y: index / side - half } }

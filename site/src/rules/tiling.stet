@@ -20,6 +20,7 @@ Point is Json
 
 // Names one copy of the pattern. The home tile, in column 0 and row 0, is centered on the origin.
 pub data Tile { column: Int, row: Int }
+Tile is Json
 
 pub const home = Tile { column: 0, row: 0 }
 

@@ -1,0 +1,114 @@
+// A drawing and its repeat. Each stroke is kept once, and all its copies are worked out from that.
+import json { Json }
+import ./area { Area }
+import ./block
+import ./stroke { Stroke, distance, units_per_cm }
+import ./tiling { Point, Repeat, Tile, Tiling, carries }
+
+// The side of one of a block's cells, in units. These make repeats of 10 to 28 cm.
+pub const smallest_cell = 5
+pub const largest_cell = 14
+pub type CellSize = Int where smallest_cell <= it <= largest_cell
+
+pub data Design {
+  repeat: Repeat = :half_drop,
+  cell_size: CellSize = 8,
+  strokes: List<Stroke> = [],  // These run from bottom to top, and are measured from `origin`.
+  origin: Point = Point { x: 0, y: 0 },  // This is where the home tile's middle is on the cloth.
+  drawn_on: Tile = tiling.home,  // This is the copy that the latest stroke was drawn on.
+}
+
+Design is Json
+
+pub fn Design.tiling(self) -> Tiling { Tiling { repeat: @repeat, half: block.half * @cell_size } }
+
+pub fn Design.side_in_cm(self) -> Int { @tiling().side() / units_per_cm }
+
+// Adds a stroke that was drawn on any copy. It's kept with the home copy, so that an eye that was
+// drawn on the next elephant stays on its head when the repeat changes.
+pub fn Design.add(edit self, drawn: Stroke) {
+  tile = @copy_meant_by(drawn.bounds())
+  grid = @tiling()
+  @strokes.push(drawn.moved(point => grid.unplace(tile, point)))
+  @drawn_on = tile
+  if not @repeat.flips_x { @center_on_drawing() }
+}
+
+// The topmost stroke that has a copy within `reach` of the point.
+pub fn Design.stroke_at(self, point: Point, reach: Int) -> Stroke? {
+  @stroke_in_home_tile(@tiling().fold(point), reach)
+}
+
+pub fn Design.erase(edit self, doomed: [Stroke]) {
+  claim @strokes == (old @strokes).filter(kept => not doomed.has(kept))
+
+  @strokes.retain(kept => not doomed.has(kept))
+}
+
+// The eraser finds the same stroke, whichever copy it's pointed at.
+pub proof fn any_copy_finds_the_same_stroke(
+  design: Design,
+  tile: Tile,
+  here: Point,
+  there: Point,
+  reach: Int,
+) {
+  require carries(design.tiling(), tile, here, there)
+  claim design.stroke_at(there, reach) == design.stroke_at(here, reach)
+
+  tiling.copies_fold_alike(design.tiling(), tile, here, there)
+}
+
+// Once a stroke has been erased, no copy of it can be found anywhere on the cloth.
+pub proof fn no_copy_outlives_its_stroke(
+  design: Design,
+  erased: Stroke,
+  anywhere: Point,
+  reach: Int,
+) {
+  require not design.strokes.has(erased)
+  claim design.stroke_at(anywhere, reach) != erased
+}
+
+fn Design.stroke_in_home_tile(self, point: Point, reach: Int) -> Stroke? {
+  claim if result is some(found) { @strokes.has(found) }
+
+  @strokes.last_where(drawn => drawn.has_copy_near(point, reach, @tiling()))
+}
+
+fn Design.bounds(self) -> Area {
+  Area.around(@strokes.flat_map(drawn => drawn.bounds().corners()))
+}
+
+// People mostly go on with the copy that they were drawing on, even where it has outgrown its tile.
+// They've moved to another if the stroke is on that one alone, or is over a tile away.
+fn Design.copy_meant_by(self, drawn: Area) -> Tile {
+  grid = @tiling()
+  if @strokes.is_empty() { return grid.tile_at(drawn.middle()) }
+  drawing = @bounds()
+  current = drawing.placed(grid, @drawn_on)
+  if current.overlaps(drawn) { return @drawn_on }
+
+  var candidates = drawing.copies_in(drawn, grid)
+  if candidates.is_empty() {
+    if distance(current.middle(), drawn.middle()) < F64(grid.side()) { return @drawn_on }
+    candidates = drawing.copies_in(drawn.grown(grid.side()), grid)
+  }
+
+  candidates.min_by(tile => squared_distance(drawing.placed(grid, tile).middle(), drawn.middle()))
+    else panic("there's a copy within a tile of every point")
+}
+
+fn squared_distance(a: Point, b: Point) -> Int { (a.x - b.x).pow(2) + (a.y - b.y).pow(2) }
+
+// Slides the home tile under the copy that's being drawn on, which changes nothing on the cloth
+// while no copy is flipped. If it's mirrored or rotated later, the axes then fall beside the
+// animal.
+fn Design.center_on_drawing(edit self) {
+  middle = @bounds().middle()
+  (x, y) = (middle.x / @cell_size * @cell_size, middle.y / @cell_size * @cell_size)
+  shift = @tiling().pose(@drawn_on).shift
+  @origin = Point { x: @origin.x + shift.x + x, y: @origin.y + shift.y + y }
+  @drawn_on = tiling.home
+  @strokes = @strokes.map(drawn => drawn.moved(point => Point { x: point.x - x, y: point.y - y }))
+}

@@ -1,0 +1,67 @@
+import ./marks { mark, patch, scribbles }
+import ./stroke { Dye }
+
+// The dye at a point that's measured from the cloth's own origin.
+fn dye_at(design: Design, x: Int, y: Int) -> Dye? {
+  design.stroke_at(Point { x: x - design.origin.x, y: y - design.origin.y }, 0)?.dye
+}
+
+fn draw(edit design: Design, drawn: Stroke) {
+  origin = design.origin
+  design.add(drawn.moved(point => Point { x: point.x - origin.x, y: point.y - origin.y }))
+}
+
+test "a stroke stays where it was drawn as more are added" (repeat: Repeat, x: i16, y: i16) {
+  var design = Design { repeat }
+  draw(edit design, mark(:dots, [(Int(x), Int(y))]))
+  draw(edit design, mark(:dots, [(700, -90)]))
+  expect dye_at(design, x, y) == :indigo and dye_at(design, 700, -90) == :indigo
+}
+
+test "an eye that's drawn on the next elephant stays on its head when the repeat changes" {
+  var design = Design { repeat: :half_drop }
+  draw(edit design, patch(-100, -100, 100, 100))
+  draw(edit design, mark(:dots, [(640 + 50, 320 - 50)], dye: :madder))
+  design.repeat = each(Repeat.all)
+  design.cell_size = 11
+
+  // The copy that was drawn on last is the one that stays put.
+  expect dye_at(design, 690, 270) == :madder and dye_at(design, 640, 320) == :indigo
+}
+
+test "a tail that's drawn far from the trunk belongs to the same elephant" {
+  var design = Design { repeat: :straight }
+  draw(edit design, mark(:dots, [(250, 0)]))
+  draw(edit design, mark(:dots, [(-250, 0)], dye: :madder))
+  design.cell_size = 14
+  expect dye_at(design, 250, 0) == :indigo and dye_at(design, -250, 0) == :madder
+}
+
+test "a drawing that straddles a tile's edge is mirrored beside itself, and not through itself" {
+  var design = Design { repeat: :straight }
+  draw(edit design, patch(220, -50, 420, 50))
+  draw(edit design, mark(:dots, [(400, 0)], dye: :madder))
+  design.repeat = :mirrored
+  expect dye_at(design, 240, 0) == :indigo and dye_at(design, 880, 0) == :madder
+}
+
+test "the eraser finds the topmost stroke, a shape's inside, and nothing between dots" {
+  design = Design {
+    strokes: [
+      patch(0, 0, 100, 100),
+      mark(:line, [(0, 50), (100, 50)], dye: :madder),
+      mark(:dots, [(0, 200), (100, 200)], dye: :leaf),
+    ],
+  }
+
+  expect dye_at(design, 50, 50) == :madder and dye_at(design, 50, 25) == :indigo
+  expect dye_at(design, 100, 200) == :leaf and dye_at(design, 50, 200) is none
+}
+
+test "the top stroke is found on every copy" (repeat: Repeat, seed: u16, column: i8, row: i8) {
+  design = scribbles(repeat, seed)
+  top = design.strokes[design.strokes.size - 1]
+  for point in top.points {
+    expect design.stroke_at(design.tiling().place(Tile { column, row }, point), 0) == top
+  }
+}

@@ -1,0 +1,40 @@
+import ./marks { mark, patch, scribbles }
+
+fn ink_of(strokes: [Stroke]) -> Ink { Ink.of(Design { repeat: :half_drop, strokes }) }
+
+test "a patch inks its own cells and those of its copies" {
+  found = ink_of([patch(4, 4, 76, 76)])
+  expect every x in -3..13 { found.is_at(Point { x, y: 5 }) == (0 <= x < 10) }
+  expect found.is_at(Point { x: 85, y: 45 }) and not found.is_at(Point { x: 85, y: 5 })
+}
+
+test "bare cotton takes ink away, and a dye that's buried needs no block" {
+  found = ink_of([
+    mark(:dots, [(0, 0)], dye: :leaf),
+    patch(-99, -99, 99, 99, dye: :madder),
+    patch(20, 20, 70, 70, dye: :bare),
+  ])
+  expect found.dyes_used() == [Dye.madder]
+  expect not found.is_at(Point { x: 5, y: 5 })
+}
+
+test "clearance is measured across the edge of a tile" {
+  steps = ink_of([patch(300, 4, 316, 76)]).clearances(9)
+  expect [39, 40, 43, 60].map(x => steps[block.index_of(:half_drop, Point { x, y: 5 })])
+    == [0, 1, 4, 9]
+}
+
+test "wherever a dye shows, its cell holds ink" {
+  drawing = scribbles(each(Repeat.all), each(0..4))
+  found = Ink.of(drawing)
+  for step in 0..1500 {
+    point = Point { x: step * 37 % 1999 - 1000, y: step * 101 % 1201 - 600 }
+    top = drawing.stroke_at(point, 0) else continue
+    cell = Point {
+      x: point.x.floor_div(drawing.cell_size),
+      y: point.y.floor_div(drawing.cell_size),
+    }
+
+    expect top.dye == :bare or (found.is_at(cell) and found.dyes_used().has(top.dye))
+  }
+}

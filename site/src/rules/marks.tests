@@ -1,0 +1,25 @@
+// Strokes and designs for other tests to use.
+import random
+import ./design { Design }
+import ./stroke { Dye, Kind, Stroke, Width }
+import ./tiling { Point, Repeat }
+
+pub fn mark(kind: Kind, points: [(Int, Int)], dye: Dye = :indigo, width: Width = 4) -> Stroke {
+  Stroke { kind, dye, width, points: points.map(((x, y)) => Point { x, y }) }
+}
+
+pub fn patch(left: Int, top: Int, right: Int, bottom: Int, dye: Dye = :indigo) -> Stroke {
+  mark(:shape, [(left, top), (right, top), (right, bottom), (left, bottom)], dye: dye, width: 1)
+}
+
+pub fn scribbles(repeat: Repeat, seed: Int) -> Design {
+  var rng = random.new(seed), design = Design { repeat, cell_size: rng.between(5, 14) }
+  for _ in 0..rng.between(1, 9) {
+    (x, y) = (rng.between(-2000, 2000), rng.between(-2000, 2000))
+    points = List.filled_by(rng.between(1, 5), _ => (x + rng.below(400), y + rng.below(400)))
+    dye = Dye.all[rng.below(Dye.all.size)]
+    design.add(mark(Kind.all[rng.below(3)], points, dye: dye, width: rng.between(3, 40)))
+  }
+
+  design
+}
