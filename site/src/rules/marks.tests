@@ -12,9 +12,9 @@ pub fn patch(left: Int, top: Int, right: Int, bottom: Int, dye: Dye = :indigo) -
   mark(:shape, [(left, top), (right, top), (right, bottom), (left, bottom)], dye: dye, width: 1)
 }
 
-pub fn scribbles(repeat: Repeat, seed: Int) -> Design {
+pub fn scribbles(repeat: Repeat, seed: Int, count: Int = 6) -> Design {
   var rng = random.new(seed), design = Design { repeat, cell_size: rng.between(5, 14) }
-  for _ in 0..rng.between(1, 9) {
+  for _ in 0..count {
     (x, y) = (rng.between(-2000, 2000), rng.between(-2000, 2000))
     points = List.filled_by(rng.between(1, 5), _ => (x + rng.below(400), y + rng.below(400)))
     dye = Dye.all[rng.below(Dye.all.size)]

@@ -1,0 +1,54 @@
+import ./marks { mark, patch, scribbles }
+import ./stroke { Stroke }
+import ./tiling { Repeat }
+
+fn carve(repeat: Repeat, strokes: [Stroke]) -> Carving { Carving.of(Design { repeat, strokes }) }
+
+test "bare cloth has a square block and no dyes" {
+  carved = carve(each(Repeat.all), [])
+  expect (carved.bounds().width(), carved.bounds().height()) == (640, 640)
+  expect carved.dyes.is_empty() and carved.cuts.is_empty()
+}
+
+test "the joins avoid a large animal wherever it's drawn" {
+  offset = each(0, 130, 320, 450)
+  carved = carve(each(Repeat.straight, Repeat.half_drop), [
+    patch(offset, offset, offset + 590, offset + 590),
+  ])
+  expect carved.cuts.is_empty() and carved.outline.size == 1
+}
+
+test "the boundary winds between slanting bars that no straight join could miss" {
+  carved = carve(:straight, [mark(:line, [(-360, -150), (360, 150)], width: 60)])
+  expect carved.cuts.is_empty() and carved.bounds().width() > 780
+}
+
+test "a rotated block bulges round a trunk that pokes out of its tile" {
+  x = each(-400, 400)
+  y = each(-160, 160)
+  expect carve(:rotated, [mark(:line, [(0, 0), (x, y)], width: 30)]).cuts.is_empty()
+}
+
+test "a stripe that can't be avoided is cut at its neck" {
+  carved = carve(:straight, [patch(-320, 3, 319, 20), patch(-200, -100, 380, 100)])
+
+  // The neck is three cells of 2 mm, and is on both of the block's sides.
+  expect carved.cut_mm() == 12
+}
+
+test "ink on a mirror line is cut there" {
+  carved = carve(:mirrored, [patch(280, 3, 330, 36)])
+  expect carved.cut_mm() == 10 and carved.cuts.all(cut => cut.from.x == 40)
+}
+
+test "the outline encloses exactly one tile's worth of cells" {
+  carved = Carving.of(scribbles(each(Repeat.all), each(0..2), count: 20))
+  var enclosed = 0
+  for piece in carved.outline {
+    for i, from in piece {
+      enclosed += from.x * (piece[(i + 1) % piece.size].y - from.y)
+    }
+  }
+
+  expect enclosed == 80 * 80
+}
