@@ -39,7 +39,7 @@ test "the finished block splits just as much ink as the best routes in its bands
 
   // The later ones are so crowded that every route crosses ink.
   seed = each(1..=10)
-  found = Ink.of(scribbles(repeat, seed, count: 3 * seed))
+  found = Ink.of(scribbles(repeat, seed, count: 10 * seed))
   sides = route_sides(Terrain(found))
   across = route_top(Terrain(found), sides).strip.band((a, b) => {
     plain_cost([a, b].all(cell => found.is_at(cell) and sides.enclose(cell, repeat)))
