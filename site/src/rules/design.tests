@@ -3,12 +3,11 @@ import ./stroke { Dye }
 
 // The dye at a point that's measured from the cloth's own origin.
 fn dye_at(design: Design, x: Int, y: Int) -> Dye? {
-  design.stroke_at(Point { x: x - design.origin.x, y: y - design.origin.y }, 0)?.dye
+  design.stroke_at(design.from_cloth(Point { x, y }), 0)?.dye
 }
 
 fn draw(edit design: Design, drawn: Stroke) {
-  origin = design.origin
-  design.add(drawn.moved(point => Point { x: point.x - origin.x, y: point.y - origin.y }))
+  design.add(drawn.moved(point => design.from_cloth(point)))
 }
 
 test "a stroke stays where it was drawn as more are added" (repeat: Repeat, x: i16, y: i16) {

@@ -1,0 +1,28 @@
+// Steps and questions that the page tests share. A position on the cloth is in pixels from the
+// canvas's middle. At first a tile is 320 pixels wide, and the home tile is centered there.
+import test_tabs { BrowserTab, TestColor, css }
+
+with test_tabs
+
+// The name of the dye that a color is close to.
+pub fn name_of(color: TestColor) -> Text {
+  known = [
+    ("indigo", 39, 64, 110), ("madder", 178, 58, 46), ("turmeric", 226, 165, 38),
+    ("cotton", 244, 236, 218),
+  ]
+
+  for (name, r, g, b) in known {
+    if (color.r - r).abs() + (color.g - g).abs() + (color.b - b).abs() < 24 { return name }
+  }
+
+  "rgb({color.r} {color.g} {color.b})"
+}
+
+pub fn dyes_at(tab: BrowserTab, spots: [(Int, Int)]) -> List<Text> {
+  box = tab.bounding_box(css("#cloth"))
+  spots.map(
+    ((x, y)) => name_of(
+      tab.color_at(css("#cloth"), box.width / 2.0 + F64(x), box.height / 2.0 + F64(y))
+    )
+  )
+}

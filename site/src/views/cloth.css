@@ -1,0 +1,15 @@
+.cloth { position: relative; height: 100%; min-height: 0; overflow: hidden; background: var(--cotton) }
+
+canvas { position: absolute; width: 100%; height: 100%; touch-action: none; cursor: crosshair }
+
+/* The weave lies over the ink, as it does in real cloth. */
+.cloth::after {
+  content: "";
+  position: absolute;
+  inset: 0;
+  pointer-events: none;
+  background:
+    repeating-linear-gradient(0deg, rgb(255 250 235 / 0.09) 0 1px, transparent 1px 3px),
+    repeating-linear-gradient(90deg, rgb(110 85 40 / 0.05) 0 1px, transparent 1px 3px);
+  box-shadow: inset 0 0 28px rgb(70 50 20 / 0.14);
+}
