@@ -10,6 +10,7 @@
   --night: #1b2c4d;
   --gold: #e2a526;
   --thread: #ddd0b5;
+  --lift: 0 2px 8px rgb(40 25 5 / 0.3);
 }
 
 .studio {
@@ -33,3 +34,36 @@
 }
 
 .masthead h1 { margin: 0; font-size: 1.45rem; font-weight: 500; color: inherit }
+
+.drawing-room { display: grid; grid-template: minmax(0, 1fr) / 19.5rem minmax(0, 1fr); height: 100% }
+
+.bench { padding: 0 1.1rem; overflow-y: auto; border-right: 1px solid var(--thread) }
+.bench section { display: grid; gap: 0.6rem; padding: 0.85rem 0 }
+.bench section + section { border-top: 1px dashed var(--thread) }
+.bench h2 { display: flex; align-items: baseline; justify-content: space-between; margin: 0; font-size: 1.1rem }
+.bench h2 small { font: 0.85rem var(--font-sans); letter-spacing: 0 }
+
+.choices { display: grid; grid-auto-flow: column; grid-auto-columns: 1fr; gap: 0.25rem }
+
+.choices button {
+  display: grid;
+  justify-items: center;
+  gap: 0.3rem;
+  padding: 0.5rem 0 0.35rem;
+  border-radius: var(--radius);
+  font-size: 0.8rem;
+}
+
+.choices button:hover { background: var(--cotton) }
+.choices button[aria-pressed="true"] { color: var(--paper); background: var(--night) }
+.choices svg { width: 1.3rem; height: 1.3rem }
+
+.slider { display: grid; grid-template-columns: minmax(2.6rem, auto) 1fr 3rem; align-items: center; gap: 0.5rem }
+.slider span { text-align: right; font-weight: 400; font-variant-numeric: tabular-nums; white-space: nowrap }
+
+@media (max-width: 700px) {
+  .masthead { justify-content: center; padding-inline: 0.5rem }
+  .masthead h1 { font-size: 1.2rem }
+  .drawing-room { grid-template: minmax(0, 3fr) minmax(0, 2fr) / minmax(0, 1fr) }
+  .bench { order: 1; border-right: 0; border-top: 1px solid var(--thread) }
+}

@@ -1,8 +1,22 @@
+import widgets/tooltips
 import ./views/cloth { Cloth }
+import ./views/tools { Dyes, History, Tools }
 
 view Page() {
   <div class="studio light">
     <header class="masthead"><h1>"Elephants Across the Cotton"</h1></header>
-    <main><Cloth/></main>
+    <main><DrawingRoom/></main>
+    <tooltips.Tooltips/>
+  </div>
+}
+
+view DrawingRoom() {
+  <div class="drawing-room">
+    <aside class="bench">
+      <Tools/>
+      <Dyes/>
+      <History/>
+    </aside>
+    <Cloth/>
   </div>
 }

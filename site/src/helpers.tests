@@ -1,6 +1,6 @@
 // Steps and questions that the page tests share. A position on the cloth is in pixels from the
 // canvas's middle. At first a tile is 320 pixels wide, and the home tile is centered there.
-import test_tabs { BrowserTab, TestColor, css }
+import test_tabs { BrowserTab, TestColor, css, open_tab }
 
 with test_tabs
 
@@ -25,4 +25,31 @@ pub fn dyes_at(tab: BrowserTab, spots: [(Int, Int)]) -> List<Text> {
       tab.color_at(css("#cloth"), box.width / 2.0 + F64(x), box.height / 2.0 + F64(y))
     )
   )
+}
+
+pub fn open_fresh_cloth() -> BrowserTab {
+  tab = open_tab("/")
+  tab.click("Fresh cloth")
+  tab
+}
+
+pub fn point_to(tab: BrowserTab, x: Int, y: Int) {
+  box = tab.bounding_box(css("#cloth"))
+  tab.point_at(css("#cloth"), box.width / 2.0 + F64(x), box.height / 2.0 + F64(y))
+}
+
+// Presses and drags, and keeps the button down.
+pub fn begin_drag(tab: BrowserTab, trail: [(Int, Int)]) {
+  point_to(tab, trail[0].0, trail[0].1)
+  tab.pointer_down()
+  for (x, y) in trail[1..] { point_to(tab, x, y) }
+}
+
+pub fn drag(tab: BrowserTab, trail: [(Int, Int)]) {
+  begin_drag(tab, trail)
+  tab.pointer_up()
+}
+
+pub fn stroke_count(tab: BrowserTab) -> Int? {
+  tab.name_of(css("#cloth")).words().list().filter_map(word => word.to_int()).first()
 }

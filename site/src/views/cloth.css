@@ -13,3 +13,18 @@ canvas { position: absolute; width: 100%; height: 100%; touch-action: none; curs
     repeating-linear-gradient(90deg, rgb(110 85 40 / 0.05) 0 1px, transparent 1px 3px);
   box-shadow: inset 0 0 28px rgb(70 50 20 / 0.14);
 }
+
+.hint {
+  position: absolute;
+  z-index: 1;
+  inset: 0.75rem 0 auto;
+  width: fit-content;
+  max-width: 94%;
+  margin: auto;
+  padding: 0.4rem 1rem;
+  border-radius: 1rem;
+  text-align: center;
+  background: var(--paper);
+  box-shadow: var(--lift);
+  pointer-events: none;
+}

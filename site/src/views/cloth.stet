@@ -1,21 +1,19 @@
 // The canvas that's drawn on.
 import browser
 import ../paint/cloth { Scene, paint }
-import ../rules/camera { Camera }
-import ../rules/elephant
-
-var view_of_cloth = Camera {}
-live scene = Scene { design: elephant.sample(), camera: @view_of_cloth }
+import ../state/easel
+import ../state/toolbox
 
 fn follow_size(canvas: HTMLCanvasElement) {
   ResizeObserver(_ => {
     box = canvas.get_bounding_client_rect()
-    @view_of_cloth.width = box.width
-    @view_of_cloth.height = box.height
+    easel.resize(box.width, box.height)
   }).observe(canvas)
 }
 
 pub view Cloth() {
+  live scene = Scene { design: easel.draft, camera: easel.lens }
+
   task repaint {
     restart on @scene
 
@@ -24,6 +22,16 @@ pub view Cloth() {
   }
 
   <div class="cloth">
-    <canvas id="cloth" role="img" aria-label="The cloth" on.mount={follow_size(element)}></canvas>
+    <canvas
+      id="cloth"
+      role="img"
+      aria-label="The cloth, with {easel.draft.strokes.size.with_noun("stroke", "strokes")} in each repeat"
+      on.mount={follow_size(element)}
+      on.pointerdown={easel.press(event)}
+      on.pointermove={easel.move(event)}
+      on.pointerup={easel.lift(event)}
+      on.pointercancel={easel.abandon()}
+    ></canvas>
+    <p class="hint">{toolbox.tool.hint}</p>
   </div>
 }

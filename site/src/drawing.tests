@@ -1,0 +1,59 @@
+import test_tabs { open_tab, wait }
+import ./helpers { begin_drag, drag, dyes_at, open_fresh_cloth, stroke_count }
+
+with test_tabs
+
+test "a stroke shows in every repeat before the button is let go" {
+  tab = open_fresh_cloth()
+  begin_drag(tab, [(20, 30), (80, 30)])
+  expect dyes_at(tab, [(50, 30), (50, -290), (370, 190), (-270, -130)]).all(dye => dye == "madder")
+  expect dyes_at(tab, [(370, 30), (50, 40)]) == ["cotton", "cotton"]
+  tab.pointer_up()
+  expect stroke_count(tab) == 1 and dyes_at(tab, [(370, 190)]) == ["madder"]
+}
+
+test "a shape is filled, bare cotton carves into it, and dots leave gaps" {
+  tab = open_fresh_cloth()
+  tab.click("Shape")
+  tab.click("Indigo")
+  drag(tab, [(-80, -80), (80, -80), (80, 80), (-80, 80)])
+  tab.click("Dots")
+  tab.click("Bare cotton")
+  tab.type("Width", "40")
+  expect tab.is_visible("10 mm")
+  drag(tab, [(-38, 0), (50, 0)])
+  expect dyes_at(tab, [(0, 0), (0, 7), (19, 0), (38, 0), (0, 40)])
+    == ["cotton", "cotton", "indigo", "cotton", "indigo"]
+}
+
+test "a click leaves a dot with any tool" {
+  tab = open_fresh_cloth()
+  for i, tool in ["Brush", "Shape", "Dots"] {
+    tab.click(tool)
+    drag(tab, [(i * 30, 0)])
+    expect dyes_at(tab, [(i * 30, 0)]) == ["madder"]
+  }
+}
+
+test "a stroke and a fresh cloth can each be undone and redone" {
+  tab = open_fresh_cloth()
+  drag(tab, [(0, 80), (9, 80)])
+  tab.click("Undo")
+  expect stroke_count(tab) == 0
+  tab.click("Undo")
+  expect dyes_at(tab, [(30, 60)]) == ["indigo"] and tab.is_disabled("Undo")
+  tab.click("Redo")
+  tab.click("Redo")
+  expect dyes_at(tab, [(4, 80), (30, 60)]) == ["madder", "cotton"] and tab.is_disabled("Redo")
+}
+
+test "the drawing outlasts a reload, and Undo can't erase another tab's work" {
+  tab = open_fresh_cloth()
+  drag(tab, [(0, 0)])
+  other = open_tab("/")
+  drag(other, [(60, 60)])
+  wait(1s)
+  expect stroke_count(tab) == 2 and tab.is_disabled("Undo")
+  tab.reload()
+  expect dyes_at(tab, [(0, 0), (60, 60), (30, 30)]) == ["madder", "madder", "cotton"]
+}

@@ -1,0 +1,73 @@
+// The controls for making marks.
+import icons { Icon }
+import ../rules/stroke { Dye, units_per_mm }
+import ../state/studio
+import ../state/toolbox { Tool }
+
+table icon_of(tool: Tool) -> icons.Drawing {
+  :brush => icons.brush
+  :shape => icons.lasso
+  :dots  => icons.ellipsis
+}
+
+pub view Tools() {
+  <section aria-label="Tools">
+    <div class="choices">
+      for tool in Tool.all {
+        <button
+          class="plain"
+          aria-pressed={toolbox.tool == tool}
+          on.click={toolbox.pick_tool(tool)}
+        >
+          <Icon name={icon_of(tool)}/>
+          {tool.label}
+        </button>
+      }
+    </div>
+    <label class="slider">
+      "Width"
+      <input
+        type="range"
+        aria-label="Width"
+        min="4"
+        max="64"
+        step="4"
+        value={toolbox.width}
+        on.input={toolbox.set_width(value)}
+      />
+      <span>"{toolbox.width / units_per_mm} mm"</span>
+    </label>
+  </section>
+}
+
+pub view Dyes() {
+  <section>
+    <h2>"Dye " <small>{toolbox.dye.label}</small></h2>
+    <div class="dyes">
+      for dye in Dye.all {
+        <button
+          class="plain"
+          aria-label={dye.label}
+          aria-pressed={toolbox.dye == dye}
+          data-tip={if dye == :bare { "Bare cotton carves dye away" } else { dye.label }}
+          style.background-color={dye.color}
+          on.click={toolbox.pick_dye(dye)}
+        ></button>
+      }
+    </div>
+  </section>
+}
+
+pub view History() {
+  <section class="history" aria-label="History">
+    <button disabled={not studio.can_undo} on.click={studio.step_back()}>
+      <Icon name={icons.undo_2}/>"Undo"
+    </button>
+    <button disabled={not studio.can_redo} on.click={studio.step_forward()}>
+      <Icon name={icons.redo_2}/>"Redo"
+    </button>
+    <button disabled={studio.current.strokes.is_empty()} on.click={studio.clear()}>
+      "Fresh cloth"
+    </button>
+  </section>
+}
