@@ -1,5 +1,6 @@
 import widgets/tooltips
 import ./views/cloth { Cloth }
+import ./views/repeats { Repeats }
 import ./views/tools { Dyes, History, Tools }
 
 view Page() {
@@ -15,6 +16,7 @@ view DrawingRoom() {
     <aside class="bench">
       <Tools/>
       <Dyes/>
+      <Repeats/>
       <History/>
     </aside>
     <Cloth/>

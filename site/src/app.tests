@@ -5,6 +5,6 @@ with test_tabs
 
 test "the page opens on elephants in a half drop" {
   tab = open_tab("/")
-  expect dyes_at(tab, [(40, 60), (360, 220), (-280, -100), (0, 80)])
+  expect dyes_at(tab, [(24, 60), (344, 220), (-296, -100), (-16, 80)])
     == ["indigo", "indigo", "indigo", "cotton"]
 }

@@ -6,7 +6,10 @@ import ./stroke { Dye, Kind, Stroke, Width }
 import ./tiling { Point }
 
 pub fn sample() -> Design {
-  Design { strokes: animal() + saddle_cloth() + lotus() + sprig() }
+  strokes = animal() + saddle_cloth() + lotus() + sprig()
+
+  // This centers it between the lines that it's mirrored in.
+  Design { strokes: strokes.map(drawn => drawn.moved(point => Point { ..point, x: point.x - 32 })) }
 }
 
 fn animal() -> List<Stroke> {

@@ -1,6 +1,7 @@
 import ./carving { Carving }
+import ./tiling { Repeat }
 
-test "the sample takes five blocks, whose joins miss it" {
-  carved = Carving.of(sample())
+test "the sample takes five blocks, whose joins miss it in every repeat" {
+  carved = Carving.of(Design { ..sample(), repeat: each(Repeat.all) })
   expect carved.dyes.size == 5 and carved.cuts.is_empty()
 }

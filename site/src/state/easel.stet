@@ -1,4 +1,5 @@
 // What the pointer is doing on the cloth. Nothing reaches the design until a gesture ends well.
+import ../rules/area { Area }
 import ../rules/camera { Camera }
 import ../rules/curve { stroke_through }
 import ../rules/design { Design }
@@ -55,3 +56,10 @@ pub fn lift(event: PointerEvent) {
 pub fn abandon() { @gesture = :idle }
 
 pub fn resize(width: F64, height: F64) { @lens = Camera { ..@lens, width, height } }
+
+// When the repeat changes, the home copy stays put and distant ones fly about.
+pub fn keep_home_in_view() {
+  origin = studio.current.origin
+  if @lens.area().overlaps(Area.around([origin])) { return }
+  @lens = Camera { ..@lens, x: F64(origin.x), y: F64(origin.y) }
+}

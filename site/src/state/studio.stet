@@ -1,13 +1,16 @@
 // The design that's being worked on, which is saved at each change, and its history.
 import storage
 import extra/undo
-import ../rules/design { Design }
+import ../rules/design { CellSize, Design }
 import ../rules/elephant
+import ../rules/tiling { Repeat, home }
 
 var history = undo.History<Design>.new(max_steps: 100)
 
-// Undo would erase another tab's work, so that ends the history.
-live saved = storage.slot("design", elephant.sample(), on.outside_change: @history.clear())
+// A run of changes to the repeat's size is one step of the history.
+var is_resizing = false
+
+live saved = storage.slot("design", elephant.sample(), on.outside_change: forget_history())
 
 pub live current = @saved.value
 pub live can_undo = @history.can_undo()
@@ -16,18 +19,35 @@ pub live can_redo = @history.can_redo()
 // Makes a change as one step of the history.
 pub fn commit(take changed: Design) {
   if changed == @current { return }
+  @is_resizing = false
   @history.record(@current)
   @saved.set(changed)
 }
 
 pub fn clear() { commit(Design { ..@current, strokes: [] }) }
 
+pub fn set_repeat(repeat: Repeat) { commit(Design { ..@current, repeat, drawn_on: home }) }
+
+pub fn resize(cell_size: CellSize) {
+  if not @is_resizing { @history.record(@current) }
+  @is_resizing = true
+  @saved.set(Design { ..@current, cell_size, drawn_on: home })
+}
+
 pub fn step_back() {
+  @is_resizing = false
   var shown = copy @current
   if @history.undo(edit shown) { @saved.set(shown) }
 }
 
 pub fn step_forward() {
+  @is_resizing = false
   var shown = copy @current
   if @history.redo(edit shown) { @saved.set(shown) }
+}
+
+// Once another tab has changed the design, Undo would erase its work.
+fn forget_history() {
+  @is_resizing = false
+  @history.clear()
 }
