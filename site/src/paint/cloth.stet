@@ -3,10 +3,10 @@ import browser
 import ../rules/area { Area }
 import ../rules/camera { Camera }
 import ../rules/design { Design }
-import ../rules/stroke { Dye }
+import ../rules/stroke { Dye, Stroke }
 import ./pen { Pen, fresh_pen, on_copy, paint_path, path_of, scratch_pen }
 
-pub data Scene { design: Design, camera: Camera }
+pub data Scene { design: Design, camera: Camera, faded: List<Stroke> }
 
 pub fn paint(canvas: HTMLCanvasElement, scene: Scene) {
   (view, density) = (scene.camera, window.device_pixel_ratio)
@@ -52,6 +52,7 @@ fn paint_copies(pen: Pen, scene: Scene, showing: Area) {
   pen.fill_rect(showing.left, showing.top, showing.width(), showing.height())
   for drawn in scene.design.strokes {
     path = path_of(drawn)
+    pen.global_alpha = if scene.faded.has(drawn) { 0.3 } else { 1.0 }
     for tile in drawn.bounds().copies_in(showing, grid) {
       on_copy(pen, grid, tile, () => paint_path(pen, path, drawn))
     }

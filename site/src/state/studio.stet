@@ -3,6 +3,7 @@ import storage
 import extra/undo
 import ../rules/design { CellSize, Design }
 import ../rules/elephant
+import ../rules/stroke { Stroke }
 import ../rules/tiling { Repeat, home }
 
 var history = undo.History<Design>.new(max_steps: 100)
@@ -25,6 +26,12 @@ pub fn commit(take changed: Design) {
 }
 
 pub fn clear() { commit(Design { ..@current, strokes: [] }) }
+
+pub fn erase(doomed: [Stroke]) {
+  var changed = copy @current
+  changed.erase(doomed)
+  commit(changed)
+}
 
 pub fn set_repeat(repeat: Repeat) { commit(Design { ..@current, repeat, drawn_on: home }) }
 

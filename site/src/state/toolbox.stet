@@ -5,6 +5,7 @@ pub table Tool | label: Str | kind: Kind? | hint: Str {
   brush        | "Brush"    | :line       | "Draw anywhere. Every repeat draws along with you."
   shape        | "Shape"    | :shape      | "Draw round a shape, and it fills with dye."
   dots         | "Dots"     | :dots       | "Click for one dot, or drag for a row of them."
+  eraser       | "Eraser"   | none        | "Rub any copy of a stroke, and it goes from every repeat."
 }
 
 pub var tool = Tool.brush

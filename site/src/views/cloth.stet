@@ -12,7 +12,7 @@ fn follow_size(canvas: HTMLCanvasElement) {
 }
 
 pub view Cloth() {
-  live scene = Scene { design: easel.draft, camera: easel.lens }
+  live scene = Scene { design: easel.draft, camera: easel.lens, faded: easel.doomed }
 
   task repaint {
     restart on @scene
@@ -30,6 +30,7 @@ pub view Cloth() {
       on.pointerdown={easel.press(event)}
       on.pointermove={easel.move(event)}
       on.pointerup={easel.lift(event)}
+      on.pointerleave={easel.leave()}
       on.pointercancel={easel.abandon()}
     ></canvas>
     <p class="hint">{toolbox.tool.hint}</p>

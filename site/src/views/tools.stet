@@ -5,9 +5,10 @@ import ../state/studio
 import ../state/toolbox { Tool }
 
 table icon_of(tool: Tool) -> icons.Drawing {
-  :brush => icons.brush
-  :shape => icons.lasso
-  :dots  => icons.ellipsis
+  :brush  => icons.brush
+  :shape  => icons.lasso
+  :dots   => icons.ellipsis
+  :eraser => icons.eraser
 }
 
 pub view Tools() {
