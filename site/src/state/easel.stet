@@ -1,17 +1,21 @@
 // What the pointer is doing on the cloth. Nothing reaches the design until a gesture ends well.
-import ../rules/area { Area }
-import ../rules/camera { Camera }
+import extra/gestures
 import ../rules/curve { between, stroke_through, whole }
 import ../rules/design { Design }
 import ../rules/stroke { Kind, Stroke, distance }
 import ../rules/tiling { Point }
 import ./studio
 import ./toolbox
+import ./viewport
 
 type Gesture =
   | idle
   | drawing(kind: Kind, trail: List<Point>)
   | erasing(last: Point, rubbed: List<Stroke>)
+  | panning
+
+const main_button = 0
+const middle_button = 1
 
 // A pointer has to move this many pixels to lengthen its trail, which hides a hand's tremor.
 const trail_gap = 3.0
@@ -19,7 +23,7 @@ const trail_gap = 3.0
 // The eraser finds a stroke that's within this many pixels.
 const eraser_reach = 5.0
 
-pub var lens = Camera {}
+var pointers = gestures.Pointers.new()
 var gesture = Gesture.idle
 
 // The press that began the gesture.
@@ -27,6 +31,8 @@ var owner = PointerEvent {}
 
 // Where the pointer is while it's over the canvas.
 var hover: PointerEvent? = none
+
+pub live is_idle = @gesture is :idle
 
 // The strokes that the eraser is about to take.
 pub live doomed: List<Stroke> = match (@gesture, @hover) {
@@ -48,21 +54,34 @@ fn with_wet_stroke(take drawing: Design, current: Gesture) -> Design {
 }
 
 pub fn press(event: PointerEvent) {
-  if @gesture is not :idle or event.button != 0 { return }
-  @owner = event
-  point = point_of(event)
-  @gesture = match toolbox.tool.kind {
-    some(kind) => :drawing(kind, [point])
-    none => :erasing(point, strokes_along(point, point))
+  if event.button != main_button and event.button != middle_button { return }
+  if @is_idle or event.id == @owner.id {
+    @pointers = gestures.Pointers.new()
+    @pointers.press(event)
+    @owner = event
+    @gesture = gesture_begun_by(event)
+  } else if event.touch and @owner.touch {
+    // A second finger means that the first was the start of a pinch. A palm beside a pen doesn't.
+    @pointers.press(event)
+    @gesture = :panning
   }
+}
+
+fn gesture_begun_by(event: PointerEvent) -> Gesture {
+  point = point_of(event)
+  if event.button == middle_button or toolbox.tool == :move { return :panning }
+  if toolbox.tool.kind is some(kind) { return :drawing(kind, [point]) }
+  :erasing(point, strokes_along(point, point))
 }
 
 pub fn move(event: PointerEvent) {
   @hover = event
+  if @pointers.move(event) is some(motion) and @gesture is :panning { viewport.follow(motion) }
   if event.id != @owner.id { return }
   point = point_of(event)
   match @gesture {
-    :drawing(kind, trail) if distance(trail[trail.size - 1], point) * @lens.zoom >= trail_gap => {
+    :drawing(kind, trail)
+        if distance(trail[trail.size - 1], point) * viewport.lens.zoom >= trail_gap => {
       @gesture = :drawing(kind, trail + [point])
     }
     :erasing(last, rubbed) => {
@@ -74,21 +93,34 @@ pub fn move(event: PointerEvent) {
 }
 
 pub fn lift(event: PointerEvent) {
-  if event.id != @owner.id { return }
-  if @gesture is :erasing(_, _) { studio.erase(@doomed) } else { studio.commit(@draft) }
-  @gesture = :idle
+  if event.id == @owner.id {
+    if @gesture is :erasing(_, _) { studio.erase(@doomed) } else { studio.commit(@draft) }
+  }
+
+  release(event)
+}
+
+// The gesture ends when the last of its pointers has gone.
+pub fn release(event: PointerEvent) {
   @hover = none
+  @pointers.cancel(event)
+  if @pointers.count() == 0 { @gesture = :idle }
+}
+
+// The cloth holds still under a stroke, which would otherwise be dragged across it.
+pub fn scroll(motion: gestures.Motion) {
+  if @is_idle { viewport.follow(motion) }
 }
 
 pub fn leave() { @hover = none }
 
 pub fn abandon() { @gesture = :idle }
 
-fn point_of(event: PointerEvent) -> Point { @lens.point_under(event.x, event.y) }
+fn point_of(event: PointerEvent) -> Point { viewport.lens.point_under(event.x, event.y) }
 
 // The topmost stroke at each spot on the way, so that a quick swipe doesn't jump over a thin line.
 fn strokes_along(from: Point, to: Point) -> List<Stroke> {
-  reach = eraser_reach / @lens.zoom
+  reach = eraser_reach / viewport.lens.zoom
   steps = 1 + whole(distance(from, to) / reach)
   var found = List<Stroke>()
   for step in 1..=steps {
@@ -98,13 +130,4 @@ fn strokes_along(from: Point, to: Point) -> List<Stroke> {
   }
 
   found
-}
-
-pub fn resize(width: F64, height: F64) { @lens = Camera { ..@lens, width, height } }
-
-// When the repeat changes, the home copy stays put and distant ones fly about.
-pub fn keep_home_in_view() {
-  origin = studio.current.origin
-  if @lens.area().overlaps(Area.around([origin])) { return }
-  @lens = Camera { ..@lens, x: F64(origin.x), y: F64(origin.y) }
 }

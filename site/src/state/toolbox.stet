@@ -1,11 +1,12 @@
 // The tool and the dye that are in hand.
 import ../rules/stroke { Dye, Kind, Width }
 
-pub table Tool | label: Str | kind: Kind? | hint: Str {
-  brush        | "Brush"    | :line       | "Draw anywhere. Every repeat draws along with you."
-  shape        | "Shape"    | :shape      | "Draw round a shape, and it fills with dye."
-  dots         | "Dots"     | :dots       | "Click for one dot, or drag for a row of them."
-  eraser       | "Eraser"   | none        | "Rub any copy of a stroke, and it goes from every repeat."
+pub table Tool | label: Str | key: Str | kind: Kind? | hint: Str {
+  brush        | "Brush"    | "b"      | :line       | "Draw anywhere. Every repeat draws along with you."
+  shape        | "Shape"    | "s"      | :shape      | "Draw round a shape, and it fills with dye."
+  dots         | "Dots"     | "d"      | :dots       | "Click for one dot, or drag for a row of them."
+  eraser       | "Eraser"   | "e"      | none        | "Rub any copy of a stroke, and it goes from every repeat."
+  move         | "Move"     | "m"      | none        | "Drag the cloth. It goes on for ever."
 }
 
 pub var tool = Tool.brush

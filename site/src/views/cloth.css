@@ -1,6 +1,8 @@
 .cloth { position: relative; height: 100%; min-height: 0; overflow: hidden; background: var(--cotton) }
 
 canvas { position: absolute; width: 100%; height: 100%; touch-action: none; cursor: crosshair }
+canvas.movable { cursor: grab }
+canvas:focus-visible { outline-offset: -2px }
 
 /* The weave lies over the ink, as it does in real cloth. */
 .cloth::after {
@@ -27,4 +29,14 @@ canvas { position: absolute; width: 100%; height: 100%; touch-action: none; curs
   background: var(--paper);
   box-shadow: var(--lift);
   pointer-events: none;
+}
+
+.zoom {
+  position: absolute;
+  z-index: 1;
+  inset: auto 0.75rem 0.75rem auto;
+  display: flex;
+  border-radius: var(--radius);
+  background: var(--paper);
+  box-shadow: var(--lift);
 }

@@ -1,18 +1,28 @@
 // The canvas that's drawn on.
 import browser
+import icons { Icon }
+import extra/gestures
+import ../rules/camera { least_zoom, most_zoom }
 import ../paint/cloth { Scene, paint }
 import ../state/easel
 import ../state/toolbox
+import ../state/viewport
 
 fn follow_size(canvas: HTMLCanvasElement) {
   ResizeObserver(_ => {
     box = canvas.get_bounding_client_rect()
-    easel.resize(box.width, box.height)
+    viewport.resize(box.width, box.height)
   }).observe(canvas)
 }
 
+fn scroll_by_key(event: KeyEvent) {
+  motion = gestures.key(event, viewport.lens.width, viewport.lens.height) else return
+  event.prevent_default()
+  easel.scroll(motion)
+}
+
 pub view Cloth() {
-  live scene = Scene { design: easel.draft, camera: easel.lens, faded: easel.doomed }
+  live scene = Scene { design: easel.draft, camera: viewport.lens, faded: easel.doomed }
 
   task repaint {
     restart on @scene
@@ -25,14 +35,43 @@ pub view Cloth() {
     <canvas
       id="cloth"
       role="img"
+      tabindex="0"
+      class.movable={toolbox.tool == :move}
       aria-label="The cloth, with {easel.draft.strokes.size.with_noun("stroke", "strokes")} in each repeat"
       on.mount={follow_size(element)}
       on.pointerdown={easel.press(event)}
       on.pointermove={easel.move(event)}
       on.pointerup={easel.lift(event)}
       on.pointerleave={easel.leave()}
-      on.pointercancel={easel.abandon()}
+      on.pointercancel={easel.release(event)}
+      on.wheel.prevent={easel.scroll(gestures.wheel(event))}
+      on.keydown={scroll_by_key(event)}
     ></canvas>
     <p class="hint">{toolbox.tool.hint}</p>
+    <Zoom/>
+  </div>
+}
+
+view Zoom() {
+  <div class="zoom">
+    <button
+      class="ghost icon"
+      aria-label="Zoom out"
+      disabled={viewport.lens.zoom <= least_zoom}
+      on.click={viewport.zoom_out()}
+    >
+      <Icon name={icons.minus}/>
+    </button>
+    <button class="ghost" data-tip="Back to the usual view" on.click={viewport.reset()}>
+      "{viewport.lens.percent()}%"
+    </button>
+    <button
+      class="ghost icon"
+      aria-label="Zoom in"
+      disabled={viewport.lens.zoom >= most_zoom}
+      on.click={viewport.zoom_in()}
+    >
+      <Icon name={icons.plus}/>
+    </button>
   </div>
 }

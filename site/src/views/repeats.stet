@@ -1,7 +1,7 @@
 // The controls for how the drawing repeats.
 import ../rules/design { largest_cell, smallest_cell }
 import ../rules/tiling { Point, Repeat, Tile, Tiling }
-import ../state/easel
+import ../state/viewport
 import ../state/studio
 
 pub view Repeats() {
@@ -14,7 +14,7 @@ pub view Repeats() {
           aria-pressed={studio.current.repeat == repeat}
           on.click={
             studio.set_repeat(repeat)
-            easel.keep_home_in_view()
+            viewport.keep_home_in_view()
           }
         >
           <Diagram repeat={repeat}/>
@@ -33,7 +33,7 @@ pub view Repeats() {
         value={studio.current.cell_size}
         on.input={
           studio.resize(value)
-          easel.keep_home_in_view()
+          viewport.keep_home_in_view()
         }
       />
       <span>"{studio.current.side_in_cm()} cm"</span>

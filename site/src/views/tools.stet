@@ -1,14 +1,17 @@
 // The controls for making marks.
 import icons { Icon }
+import ../rules/elephant
 import ../rules/stroke { Dye, units_per_mm }
 import ../state/studio
 import ../state/toolbox { Tool }
+import ../state/viewport
 
 table icon_of(tool: Tool) -> icons.Drawing {
   :brush  => icons.brush
   :shape  => icons.lasso
   :dots   => icons.ellipsis
   :eraser => icons.eraser
+  :move   => icons.hand
 }
 
 pub view Tools() {
@@ -18,6 +21,8 @@ pub view Tools() {
         <button
           class="plain"
           aria-pressed={toolbox.tool == tool}
+          data-tip={tool.label}
+          data-tip-keys={tool.key.upper_ascii()}
           on.click={toolbox.pick_tool(tool)}
         >
           <Icon name={icon_of(tool)}/>
@@ -69,6 +74,14 @@ pub view History() {
     </button>
     <button disabled={studio.current.strokes.is_empty()} on.click={studio.clear()}>
       "Fresh cloth"
+    </button>
+    <button
+      on.click={
+        studio.commit(elephant.sample())
+        viewport.reset()
+      }
+    >
+      "Sample elephant"
     </button>
   </section>
 }

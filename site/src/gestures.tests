@@ -1,0 +1,72 @@
+import test_tabs { css }
+import ./helpers { begin_drag, drag, dyes_at, open_fresh_cloth, point_to, stroke_count }
+
+with test_tabs
+
+test "the cloth follows the hand and the wheel, and a stroke far from home lands under the pointer" {
+  tab = open_fresh_cloth()
+  drag(tab, [(0, 0)])
+  tab.press("m")
+  drag(tab, [(100, 100), (160, 130)])
+  expect dyes_at(tab, [(60, 30), (0, 0)]) == ["madder", "cotton"] and stroke_count(tab) == 1
+  tab.scroll_by(css("#cloth"), 64_000.0, 32_050.0)
+  tab.click("Indigo")
+  drag(tab, [(-70, 90)])
+  expect dyes_at(tab, [(60, -20), (-70, 90)]) == ["madder", "indigo"]
+}
+
+test "zooming scales the cloth about its middle, and can be put back" {
+  tab = open_fresh_cloth()
+  drag(tab, [(80, 0)])
+  tab.click("Zoom in")
+  expect tab.is_visible("125%") and dyes_at(tab, [(100, 0), (80, 0)]) == ["madder", "cotton"]
+  for _ in 0..6 { tab.click("Zoom in") }
+  expect tab.is_disabled("Zoom in") and dyes_at(tab, [(320, 0)]) == ["madder"]
+  drag(tab, [(0, 200)])
+  for _ in 0..3 { tab.click("Zoom out") }
+  expect dyes_at(tab, [(0, 102)]) == ["madder"]
+  tab.click("205%")
+  expect tab.is_visible("100%")
+}
+
+test "Escape or Undo in the middle of a stroke drops just that stroke" {
+  tab = open_fresh_cloth()
+  drag(tab, [(0, 0)])
+  begin_drag(tab, [(20, 30), (80, 30)])
+  tab.press(each("escape", "ctrl+z"))
+  point_to(tab, 90, 90)
+  tab.pointer_up()
+  expect stroke_count(tab) == 1
+  tab.press("ctrl+z")
+  expect stroke_count(tab) == 0
+}
+
+test "the wheel doesn't move the cloth in the middle of a stroke" {
+  tab = open_fresh_cloth()
+  begin_drag(tab, [(-60, 0), (0, 0)])
+  tab.scroll_by(css("#cloth"), 0.0, 100.0)
+  tab.pointer_up()
+  expect dyes_at(tab, [(-30, 0)]) == ["madder"]
+}
+
+test "two fingers zoom and leave no mark, and then one finger draws" {
+  tab = open_fresh_cloth()
+  tab.finger_down(css("#cloth"), 300, 300)
+  tab.finger_down(css("#cloth"), 400, 300, finger: 2)
+  tab.finger_move(css("#cloth"), 500, 300, finger: 2)
+  tab.finger_up(finger: 2)
+  tab.finger_move(css("#cloth"), 320, 320)
+  tab.finger_up()
+  expect tab.is_visible("200%") and stroke_count(tab) == 0
+  tab.tap(css("#cloth"))
+  expect stroke_count(tab) == 1
+}
+
+test "an interrupted touch leaves no mark" {
+  tab = open_fresh_cloth()
+  tab.finger_down(css("#cloth"), 300, 300)
+  tab.finger_move(css("#cloth"), 400, 300)
+  expect stroke_count(tab) == 1
+  tab.cancel_touch()
+  expect stroke_count(tab) == 0
+}

@@ -1,0 +1,38 @@
+// Which part of the cloth is in view.
+import extra/gestures { Motion }
+import ../rules/area { Area }
+import ../rules/camera { Camera }
+import ./studio
+
+const zoom_step = 1.25
+
+pub var lens = Camera {}
+
+pub fn resize(width: F64, height: F64) { @lens = Camera { ..@lens, width, height } }
+
+pub fn follow(motion: Motion) {
+  @lens.pan(motion.dx, motion.dy)
+  @lens.zoom_about(motion.x, motion.y, motion.scale)
+}
+
+pub fn zoom_in() {
+  @lens.zoom_about(@lens.width / 2.0, @lens.height / 2.0, zoom_step)
+}
+
+pub fn zoom_out() {
+  @lens.zoom_about(@lens.width / 2.0, @lens.height / 2.0, 1.0 / zoom_step)
+}
+
+pub fn reset() {
+  @lens.zoom = camera.usual_zoom
+  center_on_home()
+}
+
+// When the repeat changes, the home copy stays put and distant ones fly about.
+pub fn keep_home_in_view() {
+  if not @lens.area().overlaps(Area.around([studio.current.origin])) { center_on_home() }
+}
+
+fn center_on_home() {
+  @lens = Camera { ..@lens, x: F64(studio.current.origin.x), y: F64(studio.current.origin.y) }
+}
