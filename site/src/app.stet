@@ -1,6 +1,7 @@
 import widgets/tooltips
 import ./state/commands
 import ./views/cloth { Cloth }
+import ./views/joins { Joins }
 import ./views/repeats { Repeats }
 import ./views/tools { Dyes, History, Tools }
 
@@ -15,10 +16,11 @@ view Page() {
 view DrawingRoom() {
   <div class="drawing-room">
     <aside class="bench">
+      <History/>
       <Tools/>
       <Dyes/>
       <Repeats/>
-      <History/>
+      <Joins/>
     </aside>
     <Cloth/>
   </div>

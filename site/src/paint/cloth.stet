@@ -2,11 +2,20 @@
 import browser
 import ../rules/area { Area }
 import ../rules/camera { Camera }
+import ../rules/carving { Carving }
 import ../rules/design { Design }
 import ../rules/stroke { Dye, Stroke }
+import ./boundary { paint_bands, paint_highlight, paint_joins }
 import ./pen { Pen, fresh_pen, on_copy, paint_path, path_of, scratch_pen }
 
-pub data Scene { design: Design, camera: Camera, faded: List<Stroke> }
+pub data Scene {
+  design: Design,
+  camera: Camera,
+  faded: List<Stroke>,
+  carved: Carving?,
+  shows_joins: Bool,
+  shows_bands: Bool,
+}
 
 pub fn paint(canvas: HTMLCanvasElement, scene: Scene) {
   (view, density) = (scene.camera, window.device_pixel_ratio)
@@ -16,11 +25,22 @@ pub fn paint(canvas: HTMLCanvasElement, scene: Scene) {
   pen.scale(view.zoom, view.zoom)
   pen.translate(-view.x, -view.y)
   paint_pattern(pen, scene, view.zoom * density)
+  if scene.carved is some(carved) { paint_middle_block(pen, scene, carved) }
+}
+
+fn paint_middle_block(pen: Pen, scene: Scene, carved: Carving) {
+  drawing = carved.design
+  middle = scene.camera.area().measured_from(drawing.origin).in_cells(drawing.cell_size).middle()
+  pen.translate(drawing.origin.x, drawing.origin.y)
+  on_copy(pen, drawing.tiling(), carved.block.tile_over(middle), () => {
+    if scene.shows_joins { paint_highlight(pen, carved, 1.0 / scene.camera.zoom) }
+    if scene.shows_bands { paint_bands(pen, carved) }
+  })
 }
 
 fn paint_pattern(pen: Pen, scene: Scene, pixels_per_unit: F64) {
   side = scene.design.tiling().side()
-  showing = scene.design.area_from_cloth(scene.camera.area())
+  showing = scene.camera.area().measured_from(scene.design.origin)
   pen.save()
   pen.translate(scene.design.origin.x, scene.design.origin.y)
   if showing.width() * showing.height() < 3 * side * side {
@@ -56,5 +76,13 @@ fn paint_copies(pen: Pen, scene: Scene, showing: Area) {
     for tile in drawn.bounds().copies_in(showing, grid) {
       on_copy(pen, grid, tile, () => paint_path(pen, path, drawn))
     }
+  }
+
+  pen.global_alpha = 1
+  if scene.shows_joins and scene.carved is some(carved) {
+    // The boundary may be from a moment ago, when the design had another origin.
+    shift = scene.design.from_cloth(carved.design.origin)
+    pen.translate(shift.x, shift.y)
+    paint_joins(pen, carved, showing.measured_from(shift), 1.0 / scene.camera.zoom)
   }
 }

@@ -37,6 +37,10 @@ pub fn Area.grown(self, margin: Int) -> Area {
   }
 }
 
+pub fn Area.measured_from(self, origin: Point) -> Area {
+  Area.around(@corners().map(corner => Point { x: corner.x - origin.x, y: corner.y - origin.y }))
+}
+
 pub fn Area.overlaps(self, other: Area) -> Bool {
   @left <= other.right and other.left <= @right and @top <= other.bottom and other.top <= @bottom
 }

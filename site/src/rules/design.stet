@@ -29,10 +29,6 @@ pub fn Design.from_cloth(self, point: Point) -> Point {
   Point { x: point.x - @origin.x, y: point.y - @origin.y }
 }
 
-pub fn Design.area_from_cloth(self, on_cloth: Area) -> Area {
-  Area.around(on_cloth.corners().map(corner => @from_cloth(corner)))
-}
-
 // Adds a stroke that was drawn on any copy. It's kept with the home copy, so that an eye that was
 // drawn on the next elephant stays on its head when the repeat changes.
 pub fn Design.add(edit self, drawn: Stroke) {

@@ -7,6 +7,11 @@ import ./studio
 const zoom_step = 1.25
 
 pub var lens = Camera {}
+pub var shows_joins = true
+pub var shows_bands = false
+
+pub fn show_joins(is_on: Bool) { @shows_joins = is_on }
+pub fn show_bands(is_on: Bool) { @shows_bands = is_on }
 
 pub fn resize(width: F64, height: F64) { @lens = Camera { ..@lens, width, height } }
 

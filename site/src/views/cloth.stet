@@ -4,6 +4,7 @@ import icons { Icon }
 import extra/gestures
 import ../rules/camera { least_zoom, most_zoom }
 import ../paint/cloth { Scene, paint }
+import ../state/carver
 import ../state/easel
 import ../state/toolbox
 import ../state/viewport
@@ -22,7 +23,18 @@ fn scroll_by_key(event: KeyEvent) {
 }
 
 pub view Cloth() {
-  live scene = Scene { design: easel.draft, camera: viewport.lens, faded: easel.doomed }
+  live scene = Scene {
+    design: easel.draft,
+    camera: viewport.lens,
+    faded: easel.doomed,
+    carved: if carver.latest?.design.tiling() == easel.draft.tiling() {
+      carver.latest
+    } else {
+      none
+    },
+    shows_joins: viewport.shows_joins,
+    shows_bands: viewport.shows_bands,
+  }
 
   task repaint {
     restart on @scene

@@ -1,0 +1,50 @@
+import test_tabs { BrowserTab, css, open_tab, wait }
+import ./helpers { begin_drag, drag, dyes_at, open_fresh_cloth }
+
+with test_tabs
+
+fn verdict(tab: BrowserTab) -> List<Text> {
+  wait(100ms)
+  tab.texts(css(".verdict"))
+}
+
+test "the page says when there's no ink, and when the joins miss it" {
+  tab = open_tab("/")
+  expect verdict(tab) == ["Every join misses your drawing."]
+  tab.click("Fresh cloth")
+  expect verdict(tab) == ["There's no ink for the joins to avoid yet."]
+}
+
+test "a join backs away from a stroke while it's being drawn" {
+  tab = open_fresh_cloth()
+  tab.click("Mirrored")
+  wait(100ms)
+  expect dyes_at(tab, [(10, -160)]) != ["cotton"]
+  begin_drag(tab, [(0, -190), (0, -130)])
+  expect verdict(tab) == ["Every join misses your drawing."]
+  expect dyes_at(tab, [(10, -160)]) == ["cotton"]
+}
+
+test "a cut that can't be avoided is measured and marked, and a larger size cures it" {
+  tab = open_fresh_cloth()
+  tab.click("Mirrored")
+  tab.type("Width", "40")
+
+  // A line of 10 mm that's centered between two rows of 2 mm cells touches six of them.
+  drag(tab, [(100, 0), (170, 0)])
+  expect verdict(tab) == ["12 mm of the block's edge cuts through ink. Try a larger size."]
+  expect dyes_at(tab, [(160, 320)]) == ["rgb(255 31 143)"]
+  tab.click("Joins")
+  expect dyes_at(tab, [(160, 320)]) == ["madder"]
+  tab.type("Size", "10")
+  expect verdict(tab) == ["Every join misses your drawing."]
+}
+
+test "a band reaches a quarter of a tile to each side of its center" {
+  tab = open_fresh_cloth()
+  tab.click("Mirrored")
+  tab.click("Allowed bands")
+  wait(100ms)
+  spots = [(0, -243), (0, -237), (0, -83), (0, -77)]
+  expect dyes_at(tab, spots).map(dye => dye == "cotton") == [true, false, false, true]
+}

@@ -1,0 +1,75 @@
+// Paints a block's boundary. The pen is in units, from the design's origin.
+import browser
+import ../rules/area { Area }
+import ../rules/carving { Carving }
+import ./pen { Pen, on_copy }
+
+const chalk = "#9a6b3c"
+const warning = "#ff1f8f"
+
+// The outline with its steps sanded off. It's for show, and ink is never clipped by it.
+pub fn smooth_outline(carved: Carving) -> Path2D {
+  weights = [1, 2, 3, 2, 1]
+  scale = F64(carved.design.cell_size) / F64(weights.sum())
+  path = Path2D()
+  for piece in carved.outline {
+    for i in 0..piece.size {
+      var x = 0.0, y = 0.0
+      for ahead, weight in weights {
+        corner = piece[(i + ahead) % piece.size]
+        x += F64(corner.x * weight) * scale
+        y += F64(corner.y * weight) * scale
+      }
+
+      if i == 0 { path.move_to(x, y) } else { path.line_to(x, y) }
+    }
+
+    path.close_path()
+  }
+
+  path
+}
+
+// Every join in an area, with a mark wherever one cuts through ink. A pixel is `pixel` units wide.
+pub fn paint_joins(pen: Pen, carved: Carving, showing: Area, pixel: F64) {
+  grid = carved.design.tiling()
+  tiles = carved.bounds().grown(20).copies_in(showing, grid)
+  cuts = path_of_cuts(carved)
+  layers = [(smooth_outline(carved), chalk, 0.8), (cuts, "white", 8.0), (cuts, warning, 4.0)]
+  for (path, color, width) in layers {
+    pen.stroke_style = color
+    pen.line_width = width * pixel
+    for tile in tiles { on_copy(pen, grid, tile, () => pen.stroke(path)) }
+  }
+}
+
+// Picks out one copy of the block, so that its shape is easy to read.
+pub fn paint_highlight(pen: Pen, carved: Carving, pixel: F64) {
+  outline = smooth_outline(carved)
+  pen.save()
+  pen.global_composite_operation = :darken
+  pen.fill_style = "#ecdcb8"
+  pen.fill(outline)
+  pen.restore()
+  pen.stroke_style = chalk
+  pen.line_width = 1.6 * pixel
+  pen.stroke(outline)
+}
+
+pub fn paint_bands(pen: Pen, carved: Carving) {
+  size = carved.design.cell_size
+  pen.fill_style = "rgb(0 160 170 / 0.2)"
+  for band in carved.bands {
+    pen.fill_rect(band.left * size, band.top * size, band.width() * size, band.height() * size)
+  }
+}
+
+fn path_of_cuts(carved: Carving) -> Path2D {
+  (path, size) = (Path2D(), carved.design.cell_size)
+  for cut in carved.cuts {
+    path.move_to(cut.from.x * size, cut.from.y * size)
+    path.line_to(cut.to.x * size, cut.to.y * size)
+  }
+
+  path
+}
