@@ -57,9 +57,11 @@
 .choices button:hover { background: var(--cotton) }
 .choices button[aria-pressed="true"] { color: var(--paper); background: var(--night) }
 .choices svg { width: 1.3rem; height: 1.3rem }
+.choices .diagram { width: 2.9rem; height: 2.9rem }
 
-.slider { display: grid; grid-template-columns: minmax(2.6rem, auto) 1fr 3rem; align-items: center; gap: 0.5rem }
-.slider span { text-align: right; font-weight: 400; font-variant-numeric: tabular-nums; white-space: nowrap }
+.slider { display: flex; align-items: center; gap: 0.6rem; white-space: nowrap }
+.slider input { flex: 1; min-width: 0 }
+.slider span { width: 3.2rem; text-align: right; font-weight: 400; font-variant-numeric: tabular-nums }
 
 @media (max-width: 700px) {
   .masthead { justify-content: center; padding-inline: 0.5rem }

@@ -59,9 +59,12 @@ pub fn paint_highlight(pen: Pen, carved: Carving, pixel: F64) {
 pub fn paint_bands(pen: Pen, carved: Carving) {
   size = carved.design.cell_size
   pen.fill_style = "rgb(0 160 170 / 0.2)"
+  pen.begin_path()
   for band in carved.bands {
-    pen.fill_rect(band.left * size, band.top * size, band.width() * size, band.height() * size)
+    pen.rect(band.left * size, band.top * size, band.width() * size, band.height() * size)
   }
+
+  pen.fill()
 }
 
 fn path_of_cuts(carved: Carving) -> Path2D {

@@ -30,7 +30,7 @@ pub fn Boundary.around(found: Ink) -> Boundary {
   top = route_top(terrain, sides)
   Boundary {
     block: Block(repeat, cell => copy_inside(cell, repeat, sides, top)),
-    bands: (sides.seams() + [top]).map(routed => routed.strip.area()),
+    bands: bands_around(sides.left_center(), top.strip),
   }
 }
 
@@ -68,7 +68,7 @@ fn route_half_side(terrain: Terrain, center: Int) -> Seam {
 fn route_top(terrain: Terrain, sides: Sides) -> Seam {
   repeat = terrain.ink.repeat
   overhang = seam.reach + 1
-  left = sides.seams().first()?.strip.center else -half
+  left = sides.left_center()
   strips = offsets.map(offset => {
     Strip {
       is_upright: false,
@@ -109,12 +109,20 @@ fn copy_inside(cell: Point, repeat: Repeat, sides: Sides, top: Seam) -> NearbyTi
   panic("the columns cover the cloth")
 }
 
-fn Sides.seams(self) -> List<Seam> {
-  match self {
-    :shifted(left) => [left]
-    :mirror_lines => []
-    :turned(left, right) => [left, right]
-  }
+// The bands that the block's top, bottom, left and right edges lie in.
+fn bands_around(left_center: Int, top: Strip) -> List<Area> {
+  left = Strip { is_upright: true, center: left_center, start: top.center, length: side }
+  strips = [
+    top,
+    Strip { ..top, center: top.center + side },
+    left,
+    Strip { ..left, center: left_center + side },
+  ]
+  strips.map(strip => strip.area())
+}
+
+fn Sides.left_center(self) -> Int {
+  if self is :shifted(left) { left.strip.center } else { -half }
 }
 
 fn Sides.enclose(self, cell: Point, repeat: Repeat) -> Bool {

@@ -21,13 +21,16 @@ fn plain_cost(is_cut: Bool) -> route.StepCost {
   Cost { ink: if is_cut { 1 } else { 0 }, crowding: 1 }
 }
 
+fn plain_band(routed: Seam, found: Ink) -> route.Band {
+  routed.strip.band((a, b) => plain_cost(found.is_at(a) and found.is_at(b)))
+}
+
 // The least ink that the sides of two blocks could cross.
 fn least_for_sides(sides: Sides, found: Ink) -> Int {
-  bands = sides.seams()
-    .map(routed => routed.strip.band((a, b) => plain_cost(found.is_at(a) and found.is_at(b))))
   match sides {
-    :shifted(_) => 2 * bands[0].best_route().cost.ink
-    :turned(_, _) => 2 * bands.sum(band => band.best_route_from([20]).cost.ink)
+    :shifted(left) => 2 * plain_band(left, found).best_route().cost.ink
+    :turned(left, right) =>
+      2 * [left, right].sum(routed => plain_band(routed, found).best_route_from([20]).cost.ink)
     :mirror_lines =>
       [-40, 39].sum(x => List.filled_by(80, y => Point { x, y }).count(cell => found.is_at(cell)))
   }

@@ -56,10 +56,6 @@ pub fn Seam.is_before(self, cell: Point) -> Bool {
 // The ink, and how far every cell is from it.
 pub type Terrain { pub readonly ink: Ink, clearances: List<Int> }
 
-// This is the crowding of a step that's a cell away from ink. It falls with the square of the
-// distance, which keeps a route near the middle of a gap without sending it on long detours.
-const closest_crowding = 10_000
-
 pub fn Terrain.new(take found: Ink) -> Terrain {
   Terrain { clearances: found.clearances(block.half), ink: found }
 }
@@ -67,10 +63,11 @@ pub fn Terrain.new(take found: Ink) -> Terrain {
 // A step crosses ink if there's some on both sides of it.
 pub fn Terrain.cost_between(self, a: Point, b: Point) -> StepCost {
   room = @clearance(a) + @clearance(b)
-  Cost {
-    ink: if room == 0 { 1 } else { 0 },
-    crowding: 1 + closest_crowding * 16 / (room + 2).pow(2),
-  }
+  Cost { ink: if room == 0 { 1 } else { 0 }, crowding: crowding(room) }
 }
+
+// It falls so steeply with the room on both sides that a route will go well out of its way to stay
+// in the middle of a gap.
+fn crowding(room: Int) -> Int { 1 + 1_000_000_000 / (room + 4).pow(4) }
 
 fn Terrain.clearance(self, cell: Point) -> Int { @clearances[block.index_of(@ink.repeat, cell)] }
