@@ -35,12 +35,50 @@
 
 .masthead h1 { margin: 0; font-size: 1.45rem; font-weight: 500; color: inherit }
 
+.masthead [role="tablist"] { gap: 0.25rem; padding: 0; border: 0; box-shadow: none; background: none }
+
+.masthead [role="tab"] {
+  min-height: 0;
+  margin: 0;
+  padding: 0.4rem 1.3rem;
+  border: 0;
+  border-radius: 2rem;
+  box-shadow: none;
+  font-size: 1rem;
+  color: var(--cotton);
+  background: rgb(255 255 255 / 0.1);
+  outline-color: white;
+}
+
+.masthead [role="tab"][aria-selected="true"] { color: var(--night); background: var(--gold) }
+
+[role="tabpanel"] { height: 100%; margin: 0; padding: 0 }
+
+.workshop {
+  display: grid;
+  grid-template-columns: minmax(0, 1fr);
+  align-content: start;
+  gap: 0.9rem;
+  height: 100%;
+  padding: 1.1rem 1.25rem;
+  overflow-y: auto;
+  color: var(--cotton);
+  background: radial-gradient(ellipse at 50% 40%, #55463a, #30271f);
+}
+
+.workshop > header { display: flex; flex-wrap: wrap; align-items: center; justify-content: space-between; gap: 0.75rem 2rem }
+.workshop h2 { margin: 0; font: 500 1.5rem var(--font-heading); color: inherit }
+.workshop p { margin: 0; color: var(--thread) }
+.workshop button { color: var(--night); background: var(--cotton) }
+.workshop :focus-visible { outline-color: var(--gold) }
+.workshop.vacant { align-content: center; justify-items: center; text-align: center }
+
 .drawing-room { display: grid; grid-template: minmax(0, 1fr) / 19.5rem minmax(0, 1fr); height: 100% }
 
 .bench { padding: 0 1.1rem; overflow-y: auto; border-right: 1px solid var(--thread) }
 .bench section { display: grid; gap: 0.6rem; padding: 0.85rem 0 }
 .bench section + section { border-top: 1px dashed var(--thread) }
-.bench h2 { display: flex; align-items: baseline; justify-content: space-between; margin: 0; font-size: 1.1rem }
+.bench h2 { display: flex; align-items: baseline; justify-content: space-between; margin: 0; font: 600 1.2rem var(--font-heading) }
 .bench h2 small { font: 0.85rem var(--font-sans); letter-spacing: 0 }
 
 .choices { display: grid; grid-auto-flow: column; grid-auto-columns: 1fr; gap: 0.25rem }

@@ -1,14 +1,45 @@
+import widgets/tabs
 import widgets/tooltips
+import ./state/carver
 import ./state/commands
+import ./state/easel
+import ./views/blocks { Blocks }
 import ./views/cloth { Cloth }
 import ./views/joins { Joins }
 import ./views/repeats { Repeats }
 import ./views/tools { Dyes, History, Tools }
 
+table Stage | label: Str {
+  drawing   | "Draw"
+  blocks    | "Blocks"
+}
+
+var stage = Stage.drawing
+
+fn go_to(next: Stage) {
+  easel.abandon()
+  @stage = next
+}
+
 view Page() {
-  <div class="studio light" on.keydown={commands.press(event)}>
-    <header class="masthead"><h1>"Elephants Across the Cotton"</h1></header>
-    <main><DrawingRoom/></main>
+  <div class="studio light" on.keydown={if @stage == :drawing { commands.press(event) }}>
+    <header class="masthead">
+      <h1>"Elephants Across the Cotton"</h1>
+      <tabs.Tabs
+        id="stages"
+        aria-label="Stages"
+        items={Stage.all}
+        selected={@stage}
+        on.select={go_to(value)}
+      >
+        view label(item) { {item.label} }
+      </tabs.Tabs>
+    </header>
+    <main>
+      <tabs.Panel id="stages">
+        if @stage == :drawing { <DrawingRoom/> } else { <Workshop/> }
+      </tabs.Panel>
+    </main>
     <tooltips.Tooltips/>
   </div>
 }
@@ -24,4 +55,20 @@ view DrawingRoom() {
     </aside>
     <Cloth/>
   </div>
+}
+
+// If another tab changes the design, there's no finished carving for a moment, so the pictures here
+// start over.
+view Workshop() {
+  match carver.finished {
+    none => <div class="workshop vacant"><p role="status">"Carving…"</p></div>
+    some(carved) if carved.dyes.is_empty() => {
+      <div class="workshop vacant">
+        <h2>"There's nothing to carve yet"</h2>
+        <p>"Each dye that you draw with gets a block of its own."</p>
+        <button on.click={go_to(:drawing)}>"Start drawing"</button>
+      </div>
+    }
+    some(carved) => <Blocks carved={carved}/>
+  }
 }

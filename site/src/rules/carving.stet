@@ -4,7 +4,7 @@ import ./block { Block }
 import ./boundary { Boundary }
 import ./design { Design }
 import ./ink { Ink }
-import ./stroke { Dye, Segment, units_per_mm }
+import ./stroke { Dye, Segment, Stroke, units_per_mm }
 import ./tiling { Point }
 
 pub data Carving {
@@ -41,6 +41,21 @@ pub fn Carving.bounds(self) -> Area {
     right: corners.right * size - 1,
     bottom: corners.bottom * size - 1,
   }
+}
+
+// Every copy of a stroke that may reach the block, from bottom to top.
+pub fn Carving.marks(self) -> List<Stroke> {
+  (grid, box) = (@design.tiling(), @bounds())
+  @design.strokes.flat_map(drawn => {
+    drawn.bounds().copies_in(box, grid).map(tile => drawn.moved(point => grid.place(tile, point)))
+  })
+}
+
+// The exact outline in units, as the data of an SVG path.
+pub fn Carving.outline_as_svg(self) -> Text {
+  size = @design.cell_size
+  pieces = @outline.map(piece => piece.map(corner => "{corner.x * size},{corner.y * size}"))
+  pieces.map(corners => "M{corners.join(" ")}Z").join("")
 }
 
 // How much of the block's edge runs through ink.

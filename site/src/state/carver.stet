@@ -7,9 +7,11 @@ import ./easel
 // This may be a moment behind the drawing. It has the design that it was made from.
 pub var latest: Carving? = none
 
+pub live finished = if @latest?.design == easel.draft { @latest } else { none }
+
 task carve {
   loop {
-    await until @latest?.design != easel.draft
+    await until @finished is none
     drawing = copy easel.draft
     @latest = await worker.run(() => Carving.of(drawing)) else Carving.of(drawing)
   }

@@ -1,0 +1,50 @@
+// A block for each dye.
+import browser
+import ../paint/blocks { paint_block, paint_proof }
+import ../rules/carving { Carving }
+import ../rules/stroke { Dye, units_per_cm }
+
+fn in_cm(units: Int) -> Text { (F64(units) / F64(units_per_cm)).to_fixed(1) }
+
+pub view Blocks(carved: Carving) {
+  <div class="workshop">
+    <header>
+      <hgroup>
+        <h2>
+          "{carved.dyes.size.with_noun("block", "blocks")} of "
+          "{in_cm(carved.bounds().width())} × {in_cm(carved.bounds().height())} cm"
+        </h2>
+        <p>
+          "A block is carved in reverse, so that it prints the right way round."
+          if carved.design.repeat == :mirrored {
+            " For the mirrored columns, carve its back with the same picture, flipped."
+          }
+        </p>
+      </hgroup>
+    </header>
+    <ul>
+      for dye in carved.dyes { <BlockCard carved={carved} dye={dye}/> }
+      <li>
+        <canvas
+          role="img"
+          aria-label="What the blocks print"
+          on.mount={paint_proof(element, carved)}
+        ></canvas>
+        <footer><h3>"As printed"</h3></footer>
+      </li>
+    </ul>
+  </div>
+}
+
+view BlockCard(carved: Carving, dye: Dye) {
+  <li>
+    <canvas
+      role="img"
+      aria-label="{dye.label} block"
+      on.mount={paint_block(element, carved, dye)}
+    ></canvas>
+    <footer>
+      <h3>{dye.label}</h3>
+    </footer>
+  </li>
+}
