@@ -57,3 +57,13 @@ test "bare cotton alone makes no block" {
   tab.click("Start drawing")
   expect tab.is_visible("Brush")
 }
+
+test "each block's template can be downloaded, and its back too if the repeat is mirrored" {
+  tab = open_blocks_of_stripe()
+  tab.click("Madder red template")
+  tab.click("Indigo back")
+  files = tab.downloads()
+  expect files.map(file => file.name) == ["madder-block-front.svg", "indigo-block-back.svg"]
+  expect files[0].text().contains("<g fill='black'><circle cx='-160'")
+  expect files[1].text().contains("<g fill='white'><circle cx='-160'")
+}

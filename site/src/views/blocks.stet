@@ -1,10 +1,17 @@
 // A block for each dye.
 import browser
+import icons { Icon }
 import ../paint/blocks { paint_block, paint_proof }
 import ../rules/carving { Carving }
 import ../rules/stroke { Dye, units_per_cm }
+import ../rules/template { Face, svg_for }
 
 fn in_cm(units: Int) -> Text { (F64(units) / F64(units_per_cm)).to_fixed(1) }
+
+fn download(carved: Carving, dye: Dye, face: Face) {
+  name = "{dye.name}-block-{face.name}.svg"
+  Files.download(Files.from_bytes(name, "image/svg+xml", svg_for(carved, dye, face)))
+}
 
 pub view Blocks(carved: Carving) {
   <div class="workshop">
@@ -15,9 +22,10 @@ pub view Blocks(carved: Carving) {
           "{in_cm(carved.bounds().width())} × {in_cm(carved.bounds().height())} cm"
         </h2>
         <p>
-          "A block is carved in reverse, so that it prints the right way round."
+          "A block is carved in reverse, so that it prints the right way round. "
+          "Print a template at 100% to trace it at its real size."
           if carved.design.repeat == :mirrored {
-            " For the mirrored columns, carve its back with the same picture, flipped."
+            " For the mirrored columns, carve the block's back too, and turn it over."
           }
         </p>
       </hgroup>
@@ -45,6 +53,18 @@ view BlockCard(carved: Carving, dye: Dye) {
     ></canvas>
     <footer>
       <h3>{dye.label}</h3>
+      <button
+        class="small"
+        aria-label="{dye.label} template"
+        on.click={download(carved, dye, :front)}
+      >
+        <Icon name={icons.download}/>"Template"
+      </button>
+      if carved.design.repeat == :mirrored {
+        <button class="small" aria-label="{dye.label} back" on.click={download(carved, dye, :back)}>
+          <Icon name={icons.download}/>"Back"
+        </button>
+      }
     </footer>
   </li>
 }

@@ -1,0 +1,47 @@
+// A block's face as an SVG file at its real size, to trace onto wood or lino. What's black is left
+// standing, and the red line is where to saw.
+import ./carving { Carving }
+import ./stroke { Dye, Stroke, units_per_mm }
+
+// The front is the reverse of what it prints. The back prints a mirrored repeat's other columns.
+pub table Face | x_scale: Int {
+  front        | -1
+  back         | 1
+}
+
+const margin = 5 * units_per_mm
+
+// Only numbers and fixed words go into the file, so nothing needs escaping.
+pub fn svg_for(carved: Carving, dye: Dye, face: Face) -> Text {
+  box = carved.bounds().grown(margin)
+  left = if face == :front { -box.right - 1 } else { box.left }
+  size = "width='{in_mm(box.width())}mm' height='{in_mm(box.height())}mm'"
+  view_box = "{left} {box.top} {box.width()} {box.height()}"
+  marks = carved.marks().map(mark => element(mark, if mark.dye == dye { "black" } else { "white" }))
+  """
+    <svg xmlns='http://www.w3.org/2000/svg' {size} viewBox='{view_box}'>
+    <title>{dye.label} block, {face.name}</title>
+    <clipPath id='block'><path d='{carved.outline_as_svg()}'/></clipPath>
+    <g transform='scale({face.x_scale} 1)' stroke-linecap='round' stroke-linejoin='round'>
+    <g clip-path='url(#block)'><g transform='translate(0.5 0.5)'>
+    {marks.join("\n")}
+    </g></g>
+    <path d='{carved.outline_as_svg()}' fill='none' stroke='red'/>
+    </g>
+    </svg>
+    """
+}
+
+fn element(mark: Stroke, color: Str) -> Text {
+  if mark.is_dotted() {
+    circles =
+      mark.points.map(point => "<circle cx='{point.x}' cy='{point.y}' r='{mark.radius()}'/>")
+    return "<g fill='{color}'>{circles.join("")}</g>"
+  }
+
+  (tag, fill) = if mark.kind == :shape { ("polygon", color) } else { ("polyline", "none") }
+  points = mark.points.map(point => "{point.x},{point.y}").join(" ")
+  "<{tag} points='{points}' fill='{fill}' stroke='{color}' stroke-width='{mark.width}'/>"
+}
+
+fn in_mm(units: Int) -> Text { (F64(units) / F64(units_per_mm)).to_fixed(2) }
