@@ -41,6 +41,10 @@ pub fn Area.measured_from(self, origin: Point) -> Area {
   Area.around(@corners().map(corner => Point { x: corner.x - origin.x, y: corner.y - origin.y }))
 }
 
+pub fn Area.has(self, point: Point) -> Bool {
+  @left <= point.x <= @right and @top <= point.y <= @bottom
+}
+
 pub fn Area.overlaps(self, other: Area) -> Bool {
   @left <= other.right and other.left <= @right and @top <= other.bottom and other.top <= @bottom
 }

@@ -1,6 +1,5 @@
 // Which part of the cloth is in view.
 import extra/gestures { Motion }
-import ../rules/area { Area }
 import ../rules/camera { Camera }
 import ./studio
 
@@ -35,7 +34,7 @@ pub fn reset() {
 
 // When the repeat changes, the home copy stays put and distant ones fly about.
 pub fn keep_home_in_view() {
-  if not @lens.area().overlaps(Area.around([studio.current.origin])) { center_on_home() }
+  if not @lens.area().has(studio.current.origin) { center_on_home() }
 }
 
 fn center_on_home() {
