@@ -1,4 +1,5 @@
 import widgets/tabs
+import widgets/toasts
 import widgets/tooltips
 import ./state/carver
 import ./state/commands
@@ -6,12 +7,14 @@ import ./state/easel
 import ./views/blocks { Blocks }
 import ./views/cloth { Cloth }
 import ./views/joins { Joins }
+import ./views/printing { PrintingTable }
 import ./views/repeats { Repeats }
 import ./views/tools { Dyes, History, Tools }
 
 table Stage | label: Str {
   drawing   | "Draw"
   blocks    | "Blocks"
+  printing  | "Print"
 }
 
 var stage = Stage.drawing
@@ -40,6 +43,7 @@ view Page() {
         if @stage == :drawing { <DrawingRoom/> } else { <Workshop/> }
       </tabs.Panel>
     </main>
+    <toasts.ToastList/>
     <tooltips.Tooltips/>
   </div>
 }
@@ -69,6 +73,7 @@ view Workshop() {
         <button on.click={go_to(:drawing)}>"Start drawing"</button>
       </div>
     }
-    some(carved) => <Blocks carved={carved}/>
+    some(carved) if @stage == :blocks => <Blocks carved={carved}/>
+    some(carved) => <PrintingTable carved={carved}/>
   }
 }

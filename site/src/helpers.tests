@@ -10,6 +10,7 @@ pub fn name_of(color: TestColor) -> Text {
     ("indigo", 39, 64, 110), ("madder", 178, 58, 46), ("turmeric", 226, 165, 38),
     ("cotton", 244, 236, 218),
     ("cotton", 236, 220, 184),  // The block in the middle of the view is tinted.
+    ("cotton", 234, 224, 203),  // In the print, it is this dark where two threads cross.
   ]
 
   for (name, r, g, b) in known {

@@ -6,7 +6,7 @@ import ../rules/carving { Carving }
 import ../rules/design { Design }
 import ../rules/stroke { Dye, Stroke }
 import ./boundary { paint_bands, paint_highlight, paint_joins }
-import ./pen { Pen, fresh_pen, on_copy, paint_path, path_of, scratch_pen }
+import ./pen { Pen, fresh_pen, on_copy, paint_path, path_of, pattern_of, scratch_pen }
 
 pub data Scene {
   design: Design,
@@ -60,7 +60,7 @@ fn swatch(scene: Scene, pixels_per_unit: F64) -> CanvasPattern {
   pen = scratch_pen(2.0 * pixels, pixels)
   pen.scale(pixels / F64(side), pixels / F64(side))
   paint_copies(pen, scene, Area { left: -1, top: -1, right: 2 * side, bottom: side })
-  pattern = pen.create_pattern(pen.canvas, "repeat") else panic("a canvas is always ready")
+  pattern = pattern_of(pen)
   pattern.set_transform(a: F64(side) / pixels, d: F64(side) / pixels)
   pattern
 }

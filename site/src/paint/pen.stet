@@ -21,6 +21,10 @@ pub fn scratch_pen(width: F64, height: F64) -> Pen {
   fresh_pen(document.create_element("canvas"), width, height)
 }
 
+pub fn pattern_of(pen: Pen) -> CanvasPattern {
+  pen.create_pattern(pen.canvas, "repeat") else panic("a canvas is always ready to repeat")
+}
+
 // Runs `draw` with the pen moved onto one copy of the pattern.
 pub fn on_copy(pen: Pen, grid: Tiling, tile: Tile, draw: fn()) {
   pose = grid.pose(tile)

@@ -1,0 +1,80 @@
+import test_tabs { BrowserTab, TestColor, becomes_true, css, open_tab, wait }
+import ./helpers { drag, name_of, open_fresh_cloth }
+
+with test_tabs
+
+// There's a red dot 25 mm right of the tile's middle and 15 mm down, and a blue one at the middle.
+fn start_printing(repeat: Str) -> BrowserTab {
+  tab = open_fresh_cloth()
+  tab.set_frame_rate(4)
+  tab.click("Mirrored")
+  tab.type("Width", "64")
+  drag(tab, [(50, 30)])
+  tab.click("Indigo")
+  drag(tab, [(0, 0)])
+  tab.click(repeat)
+  tab.click("Print")
+  wait(300ms)
+  tab
+}
+
+// A position on the cotton is in millimeters from its middle.
+fn color_at(tab: BrowserTab, x: Int, y: Int) -> TestColor {
+  scale = tab.bounding_box(css("#cotton")).width / 1200.0
+  tab.color_at(css("#cotton"), F64(600 + x) * scale, F64(300 + y) * scale)
+}
+
+fn blue_dots(tab: BrowserTab) -> List<TestColor> { [-320, 0, 320].map(x => color_at(tab, x, 0)) }
+
+test "an even print has each dye just where the repeat puts it" {
+  (repeat, x, y) = each(("Half drop", 185, 95), ("Mirrored", 135, 15), ("Rotated", 135, -15))
+  tab = start_printing(repeat)
+  tab.type("Unevenness", "0")
+  wait(1s)
+  for (across, down) in [(25, 15), (x, y), (x - 640, y - 160)] {
+    expect name_of(color_at(tab, across, down)) == "madder"
+  }
+
+  expect blue_dots(tab).all(color => name_of(color) == "indigo")
+  expect name_of(color_at(tab, 185, 15)) == "cotton"
+}
+
+test "the dyes go on one after another, and then the picture can be saved" {
+  tab = start_printing("Mirrored")
+
+  // Nine columns and five rows of 16 cm tiles reach the cotton, and there are two dyes.
+  expect tab.texts(css(".progress")) == ["Indigo: press 1 of 90"]
+  wait(6s)
+  expect color_at(tab, 0, 0).r < 120 and name_of(color_at(tab, 25, 15)) == "cotton"
+  expect tab.is_disabled("Save picture")
+  wait(8s)
+  expect tab.texts(css(".progress")) == ["Printed in 90 presses."] and color_at(tab, 25, 15).g < 140
+  tab.click("Save picture")
+  expect becomes_true(5s, () => tab.downloads().size == 1)
+  picture = tab.downloads()[0].body
+  expect picture[1..].starts_with("PNG") and picture.be32(16) == 2400 and picture.be32(20) == 1200
+}
+
+test "each press differs from the next, and each length from the last" {
+  tab = start_printing("Mirrored")
+  tab.click("Finish now")
+  wait(1s)
+  first = blue_dots(tab)
+  expect first[0] != first[1] and first[1] != first[2]
+  tab.click("Print another")
+  wait(300ms)
+  expect name_of(color_at(tab, 0, 0)) == "cotton"
+  tab.click("Finish now")
+  wait(1s)
+  expect blue_dots(tab) != first and blue_dots(tab).all(color => color.r < 160)
+}
+
+test "printing can be left halfway, and isn't animated for someone who prefers less motion" {
+  tab = start_printing("Mirrored")
+  tab.click("Draw")
+  wait(1s)
+  tab.set_reduced_motion(true)
+  tab.click("Print")
+  wait(1s)
+  expect tab.is_visible("Printed in 90 presses.")
+}
