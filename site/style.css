@@ -105,5 +105,6 @@
   .masthead { justify-content: center; padding-inline: 0.5rem }
   .masthead h1 { font-size: 1.2rem }
   .drawing-room { grid-template: minmax(0, 3fr) minmax(0, 2fr) / minmax(0, 1fr) }
+  .bench section { gap: 0.3rem; padding: 0.5rem 0 }
   .bench { order: 1; border-right: 0; border-top: 1px solid var(--thread) }
 }

@@ -1,4 +1,4 @@
-import test_tabs { open_tab }
+import test_tabs { css, open_blank_tab, open_tab, wait }
 import ./helpers { dyes_at }
 
 with test_tabs
@@ -7,4 +7,24 @@ test "the page opens on elephants in a half drop" {
   tab = open_tab("/")
   expect dyes_at(tab, [(24, 60), (344, 220), (-296, -100), (-16, 80)])
     == ["indigo", "indigo", "indigo", "cotton"]
+}
+
+test "every stage fits a phone, which starts further out" {
+  tab = open_blank_tab()
+  tab.resize(360, 740, pixel_ratio: 2.0)
+  tab.visit("/")
+  expect tab.is_visible("60%") and not tab.overflows_horizontally(css(".bench"))
+  expect dyes_at(tab, [(14, 36), (14, -156), (-10, 48)]) == ["indigo", "indigo", "cotton"]
+  for name in ["Blocks", "Print"] {
+    tab.click(name)
+    wait(100ms)
+    expect not tab.overflows_horizontally(css(".workshop"))
+  }
+}
+
+test "random use doesn't break the page" {
+  set_time_limit(120s)
+  tab = open_tab("/")
+  tab.set_frame_rate(2)
+  tab.run_random_steps(40)
 }

@@ -4,6 +4,7 @@ import ../rules/camera { Camera }
 import ./studio
 
 const zoom_step = 1.25
+const narrow_screen = 600.0
 
 pub var lens = Camera {}
 pub var shows_joins = true
@@ -12,7 +13,16 @@ pub var shows_bands = false
 pub fn show_joins(is_on: Bool) { @shows_joins = is_on }
 pub fn show_bands(is_on: Bool) { @shows_bands = is_on }
 
-pub fn resize(width: F64, height: F64) { @lens = Camera { ..@lens, width, height } }
+pub fn resize(width: F64, height: F64) {
+  is_first = @lens.width == 0.0
+  @lens = Camera { ..@lens, width, height }
+  if is_first { @lens.zoom = opening_zoom() }
+}
+
+// A narrow screen starts further out, so that it shows more than one repeat.
+fn opening_zoom() -> F64 {
+  camera.usual_zoom * if @lens.width < narrow_screen { 0.6 } else { 1.0 }
+}
 
 pub fn follow(motion: Motion) {
   @lens.pan(motion.dx, motion.dy)
@@ -28,7 +38,7 @@ pub fn zoom_out() {
 }
 
 pub fn reset() {
-  @lens.zoom = camera.usual_zoom
+  @lens.zoom = opening_zoom()
   center_on_home()
 }
 

@@ -2,14 +2,12 @@
 
 .pace { min-width: 8rem }
 
-.slider { --primary: var(--gold); --primary-text: var(--gold); width: 15rem; margin-right: 0.75rem; color: inherit }
+.slider { width: 15rem; margin-right: 0.75rem; color: inherit; background: none }
 
-.length {
-  position: relative;
-  width: min(100%, max(40rem, 200dvh - 24rem));
-  margin: 0.5rem auto;
-  filter: drop-shadow(0 8px 14px rgb(0 0 0 / 0.5));
-}
+/* On a phone, the cotton runs off the side of the table, and is scrolled along. */
+.table { overflow-x: auto; filter: drop-shadow(0 8px 14px rgb(0 0 0 / 0.5)) }
+
+.length { position: relative; width: clamp(48rem, 200dvh - 24rem, 100%); margin: 0.5rem auto }
 
 canvas { width: 100%; aspect-ratio: 2 }
 

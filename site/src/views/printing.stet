@@ -80,7 +80,7 @@ pub view PrintingTable(carved: Carving) {
         </p>
       </hgroup>
       <div class="row">
-        <label class="slider">
+        <label class="slider dark">
           "Unevenness"
           <input
             type="range"
@@ -109,9 +109,11 @@ pub view PrintingTable(carved: Carving) {
         </button>
       </div>
     </header>
-    <div class="length">
-      <canvas id="cotton" role="img" aria-label="The printed cotton"></canvas>
-      <canvas id="hand" aria-hidden="true" hidden={@is_finished}></canvas>
+    <div class="table">
+      <div class="length">
+        <canvas id="cotton" role="img" aria-label="The printed cotton"></canvas>
+        <canvas id="hand" aria-hidden="true" hidden={@is_finished}></canvas>
+      </div>
     </div>
   </div>
 }

@@ -13,3 +13,9 @@
 }
 
 section.history { grid-template-columns: 1fr 1fr; gap: 0.4rem }
+
+@media (max-width: 700px) {
+  section.history { grid-template-columns: repeat(4, auto) }
+  .history button { padding-inline: 0.3rem; font-size: 0.8rem }
+  .history :global(svg) { display: none }
+}
