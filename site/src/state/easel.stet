@@ -1,7 +1,6 @@
 // What the pointer is doing on the cloth. Nothing reaches the design until a gesture ends well.
 import extra/gestures
 import ../rules/curve { between, stroke_through, whole }
-import ../rules/design { Design }
 import ../rules/stroke { Kind, Stroke, distance }
 import ../rules/tiling { Point }
 import ./studio
@@ -41,16 +40,13 @@ pub live doomed: List<Stroke> = match (@gesture, @hover) {
   else => []
 }
 
-// The design, with the stroke that's still being drawn.
-pub live draft = with_wet_stroke(studio.current, @gesture)
+// The stroke that's still being drawn.
+pub live wet = stroke_of(@gesture)
 
-fn with_wet_stroke(take drawing: Design, current: Gesture) -> Design {
-  if current is :drawing(kind, trail) {
-    points = trail.map(point => drawing.from_cloth(point))
-    drawing.add(stroke_through(points, kind, toolbox.dye, toolbox.width))
-  }
-
-  drawing
+fn stroke_of(current: Gesture) -> Stroke? {
+  :drawing(kind, trail) = current else return none
+  points = trail.map(point => studio.current.from_cloth(point))
+  stroke_through(points, kind, toolbox.dye, toolbox.width)
 }
 
 pub fn press(event: PointerEvent) {
@@ -94,7 +90,11 @@ pub fn move(event: PointerEvent) {
 
 pub fn lift(event: PointerEvent) {
   if event.id == @owner.id {
-    if @gesture is :erasing(_, _) { studio.erase(@doomed) } else { studio.commit(@draft) }
+    if @gesture is :erasing(_, _) {
+      studio.erase(@doomed)
+    } else {
+      studio.commit(studio.current_with(@wet))
+    }
   }
 
   release(event)

@@ -25,6 +25,12 @@ pub fn commit(take changed: Design) {
   @saved.set(changed)
 }
 
+pub fn current_with(extra: Stroke?) -> Design {
+  var changed = copy @current
+  if extra is some(drawn) { changed.add(drawn) }
+  changed
+}
+
 pub fn clear() { commit(Design { ..@current, strokes: [] }) }
 
 pub fn erase(doomed: [Stroke]) {

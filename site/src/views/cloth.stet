@@ -3,11 +3,12 @@ import browser
 import icons { Icon }
 import extra/gestures
 import ../rules/camera { least_zoom, most_zoom }
-import ../paint/cloth { Scene, paint }
+import ../paint/cloth { Overlay, backdrop_of, paint }
 import ../state/carver
 import ../state/easel
 import ../state/toolbox
 import ../state/viewport
+import ../state/studio
 
 fn follow_size(canvas: HTMLCanvasElement) {
   ResizeObserver(_ => {
@@ -23,24 +24,27 @@ fn scroll_by_key(event: KeyEvent) {
 }
 
 pub view Cloth() {
-  live scene = Scene {
-    design: easel.draft,
-    camera: viewport.lens,
-    faded: easel.doomed,
-    carved: if carver.latest?.design.tiling() == easel.draft.tiling() {
-      carver.latest
-    } else {
-      none
-    },
+  var backdrop: HTMLCanvasElement? = none
+  live stroke_count = studio.current.strokes.size + if easel.wet is none { 0 } else { 1 }
+  live overlay = Overlay {
+    wet: easel.wet,
+    carved: carver.latest,
     shows_joins: viewport.shows_joins,
     shows_bands: viewport.shows_bands,
   }
 
-  task repaint {
-    restart on @scene
+  task paint_backdrop {
+    restart on studio.current, easel.doomed, viewport.lens
+
+    @backdrop = backdrop_of(studio.current, easel.doomed, viewport.lens)
+  }
+
+  task paint_canvas {
+    restart on @backdrop, @overlay
 
     await next_draw()
-    paint(document.element("canvas#cloth"), @scene)
+    behind = @backdrop else return
+    paint(document.element("canvas#cloth"), behind, studio.current, viewport.lens, @overlay)
   }
 
   <div class="cloth">
@@ -49,7 +53,7 @@ pub view Cloth() {
       role="img"
       tabindex="0"
       class.movable={toolbox.tool == :move}
-      aria-label="The cloth, with {easel.draft.strokes.size.with_noun("stroke", "strokes")} in each repeat"
+      aria-label="The cloth, with {@stroke_count.with_noun("stroke", "strokes")} in each repeat"
       on.mount={follow_size(element)}
       on.pointerdown={easel.press(event)}
       on.pointermove={easel.move(event)}
