@@ -57,3 +57,18 @@ test "the drawing outlasts a reload, and Undo can't erase another tab's work" {
   tab.reload()
   expect dyes_at(tab, [(0, 0), (60, 60), (30, 30)]) == ["madder", "madder", "cotton"]
 }
+
+test "drawing goes on when the browser can't save" {
+  tab = open_fresh_cloth()
+  tab.set_storage_full(true)
+  drag(tab, [(0, 0)])
+  drag(tab, [(60, 60)])
+  expect dyes_at(tab, [(0, 0), (60, 60)]) == ["madder", "madder"]
+}
+
+test "a saved design that breaks its limits gives way to the sample" {
+  tab = open_fresh_cloth()
+  tab.store(:local, "design", `{"cell_size": 0}`)
+  tab.reload()
+  expect dyes_at(tab, [(24, 60)]) == ["indigo"]
+}
