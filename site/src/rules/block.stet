@@ -28,7 +28,6 @@ pub fn Block.new(repeat: Repeat, choose: fn(Point) -> NearbyTile) -> Block {
 
     tile = choose(home_cell(i))
     cell = grid(repeat).place(tile, home_cell(i))
-    proof tiling.copies_fold_alike(grid(repeat), tile, home_cell(i), cell)
     cells.push(cell)
   }
 
@@ -61,7 +60,10 @@ pub fn Block.tile_over(self, cell: Point) -> Tile {
       if carries(grid(@repeat), tile, @cells[i], cell) { tile == found and i == own }
     }
   } by {
+    // Only one of the block's cells folds to where this one does.
     tiling.copies_fold_alike(grid(@repeat), tile, @cells[i], cell)
+
+    // And only one copy carries that cell here.
     tiling.copies_never_coincide(grid(@repeat), tile, found, @cells[i], cell)
   }
 

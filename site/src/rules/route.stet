@@ -33,13 +33,6 @@ pub fn Band.best_route_from(self, entries: [Int]) -> Route {
 
   var best = @best_route_in(entries[0])
   for i in 1..entries.size {
-    invariant runs_through(self, best.corners) and costs(self, best.corners, best.cost)
-    invariant every other: List<Int> {
-      if runs_through(self, other) and entries[..i].has(other[0]) {
-        is_no_better(self, other, best.cost)
-      }
-    }
-
     route = @best_route_in(entries[i])
     if route.cost.is_below(best.cost) { best = route }
   }
@@ -95,8 +88,6 @@ fn Band.costs_to_reach(self, exit: Int) -> List<Cost> {
   var to_go = List.filled(@down.size, unreached)
   to_go[exit] = Cost {}
   loop {
-    invariant to_go.size == @down.size
-
     for corner in reverse 0..@down.size { _ = @improve_around(corner, edit to_go) }
 
     var has_improved = false

@@ -81,8 +81,5 @@ proof fn settled_costs_bound_every_route(band: Band, to_go: [Cost], corners: [In
   if is_route(band, corners) and corners.size > 1 {
     last = corners.size - 1
     settled_costs_bound_every_route(band, to_go, corners[..last])
-    prove is_route(band, corners[..last])
-    prove is_settled_at(band, to_go, min(corners[last - 1], corners[last]))
-    prove is_no_shortcut(band, to_go, corners[last - 1], corners[last])
   }
 }

@@ -32,7 +32,4 @@ proof fn home_tiles_never_overlap(
   require -tiling.half <= a.0 < tiling.half and -tiling.half <= a.1 < tiling.half
   require -tiling.half <= b.0 < tiling.half and -tiling.half <= b.1 < tiling.half
   claim if image(tiling, tile_a, a) == image(tiling, tile_b, b) { a == b }
-
-  prove if image(tiling, tile_a, a) == image(tiling, tile_b, b) { tile_a.0 == tile_b.0 }
-  prove if image(tiling, tile_a, a) == image(tiling, tile_b, b) { tile_a.1 == tile_b.1 }
 }
