@@ -32,9 +32,10 @@ The proofs cover calls that return, and so leave out coordinates large enough to
   copy once for each dye. The outline on screen is smoothed, and a template's is exact.
 
 **The boundary follows the route that crosses the least ink within its allowed band.**
-- Proved: the search returns an unbroken route through the band that it's given, and no route that
-  starts and ends in one of the allowed lanes crosses less ink, even one that doubles back. Of those
-  that tie, it returns the one that's least crowded by nearby ink (`rules/route.stet`).
+- Proved: the search returns an unbroken route through the band that it's given, and no other crosses
+  less ink, even one that doubles back. Of those that tie, it returns the one that's least crowded by
+  nearby ink (`rules/route.stet`). That's among the routes that end in line with where they began,
+  so that they meet their own next copy. A rotated side and a top also have a fixed start.
 - Only tested: that the search ends, which cells hold ink, what each step costs, and turning the
   routes into a block. One test counts the ink that finished blocks split, cell by cell, and compares
   that with the least that their bands allow.
@@ -55,8 +56,8 @@ All that's painted, and every gesture and control, is only tested.
 - A band is half a tile wide. Where it's free to slide, five places are tried for it. That choice is
   an estimate, and isn't claimed to be the best.
 - The sides are routed first, and then the top between them. Each is the best in its own band, but
-  other sides might have allowed a better top. On a crowded cloth, the top could also cut a sliver
-  off a bulge in a side, which leaves the block in two pieces.
+  other sides might have allowed a better top. If the top slices a sliver off a bulge in a side,
+  that goes to the block that it touches.
 - A mirrored block's sides are straight, since one that crossed a mirror line would overlap its
   reflection. Its back is carved too, to print the mirrored columns. A rotated repeat gives every
   other column a half turn, and its sides have to pass through the points that it turns about.

@@ -5,6 +5,7 @@ import ./block { Block, NearbyTile, grid, half, side }
 import ./ink { Ink }
 import ./route { Cost, Route }
 import ./seam { Seam, Strip, Terrain }
+import ./slivers { in_one_piece }
 import ./tiling { Point, Repeat, Tile }
 
 pub data Boundary { block: Block, bands: List<Area> }
@@ -28,8 +29,9 @@ pub fn Boundary.around(found: Ink) -> Boundary {
   (repeat, terrain) = (found.repeat, Terrain(found))
   sides = route_sides(terrain)
   top = route_top(terrain, sides)
+  cut_out = Block(repeat, cell => copy_inside(cell, repeat, sides, top))
   Boundary {
-    block: Block(repeat, cell => copy_inside(cell, repeat, sides, top)),
+    block: in_one_piece(cut_out, cell => sides.enclose(cell, repeat)),
     bands: bands_around(sides.left_center(), top.strip),
   }
 }

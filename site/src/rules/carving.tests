@@ -52,3 +52,7 @@ test "the outline encloses exactly one tile's worth of cells" {
 
   expect enclosed == 80 * 80
 }
+
+test "a block is in one piece even if its top slices through a bulge in its side" {
+  expect Carving.of(scribbles(:straight, 130, count: 18)).outline.size == 1
+}
