@@ -67,3 +67,25 @@ test "each block's template can be downloaded, and its back too if the repeat is
   expect files[0].text().contains("<g fill='black'><circle cx='-160'")
   expect files[1].text().contains("<g fill='white'><circle cx='-160'")
 }
+
+test "a block that winds round a long bar is wider than its tile, and has none of the next bar" {
+  tab = open_fresh_cloth()
+  tab.click("Straight")
+  tab.type("Width", "60")
+  drag(tab, [(-180, -75), (180, 75)])
+  tab.click("Blocks")
+  wait(100ms)
+  [_, width, height] = tab.texts(css("h2"))[0].words().list().filter_map(word => word.to_float())
+    else panic("the heading has a count and two lengths")
+  expect width > 19.5 and height != width
+
+  // The next bars' tips reach into the block's rectangle. A line down the left of the picture
+  // would cross one of them as well as the block's own bar.
+  picture = role(:img, "What the blocks print")
+  box = tab.bounding_box(picture)
+  is_red = List.filled_by(50, i => {
+    name_of(tab.color_at(picture, box.width * 0.18, box.height * F64(i) / 50.0)) == "madder"
+  })
+
+  expect List.filled_by(49, i => is_red[i + 1] and not is_red[i]).count(starts => starts) == 1
+}

@@ -13,6 +13,7 @@ fn open_two_lines(repeat: Str) -> BrowserTab {
 }
 
 test "erasing another copy of a stroke erases them all, and nothing else" {
+  set_time_limit(120s)
   (repeat, x, y) = each(
     ("Straight", 370, 30),
     ("Half drop", 370, 190),

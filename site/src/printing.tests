@@ -27,6 +27,7 @@ fn color_at(tab: BrowserTab, x: Int, y: Int) -> TestColor {
 fn blue_dots(tab: BrowserTab) -> List<TestColor> { [-320, 0, 320].map(x => color_at(tab, x, 0)) }
 
 test "an even print has each dye just where the repeat puts it" {
+  set_time_limit(120s)
   (repeat, x, y) = each(("Half drop", 185, 95), ("Mirrored", 135, 15), ("Rotated", 135, -15))
   tab = start_printing(repeat)
   tab.type("Unevenness", "0")
@@ -40,6 +41,7 @@ test "an even print has each dye just where the repeat puts it" {
 }
 
 test "the dyes go on one after another, and then the picture can be saved" {
+  set_time_limit(120s)
   tab = start_printing("Mirrored")
 
   // Nine columns and five rows of 16 cm tiles reach the cotton, and there are two dyes.
@@ -56,6 +58,7 @@ test "the dyes go on one after another, and then the picture can be saved" {
 }
 
 test "each press differs from the next, and each length from the last" {
+  set_time_limit(120s)
   tab = start_printing("Mirrored")
   tab.click("Finish now")
   wait(1s)

@@ -56,3 +56,8 @@ test "the outline encloses exactly one tile's worth of cells" {
 test "a block is in one piece even if its top slices through a bulge in its side" {
   expect Carving.of(scribbles(:straight, 130, count: 18)).outline.size == 1
 }
+
+test "a block carries the copy of a stroke that falls on it" {
+  carved = carve(:half_drop, [mark(:dots, [(640, 320)], width: 40)])
+  expect carved.marks() == [mark(:dots, [(0, 0)], width: 40)]
+}

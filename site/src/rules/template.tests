@@ -16,3 +16,11 @@ test "a template is at real size, with its own dye black and later ones white" {
   expect file.contains("<g fill='white'><circle cx='50' cy='1' r='2.5'/>")
   expect svg_for(carved, :madder, :front).contains("<g fill='black'><circle cx='50'")
 }
+
+test "the page of a reversed template is reversed with it" {
+  carved = Carving.of(Design { repeat: :straight, strokes: [patch(-100, -100, 400, 100)] })
+  (left, right) = (carved.bounds().left - 20, carved.bounds().right + 21)
+  expect left != -right
+  expect svg_for(carved, :indigo, :front).contains("viewBox='{-right} ")
+  expect svg_for(carved, :indigo, :back).contains("viewBox='{left} ")
+}
