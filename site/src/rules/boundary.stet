@@ -22,9 +22,6 @@ type Sides =
 // wherever the animal was drawn.
 const offsets = [0, -16, 16, -32, 32]
 
-// A few lanes are enough to compare one place for a band with another.
-const sample_lanes = [4, 12, 20, 28, 36]
-
 pub fn Boundary.around(found: Ink) -> Boundary {
   (repeat, terrain) = (found.repeat, Terrain(found))
   sides = route_sides(terrain)
@@ -40,7 +37,7 @@ fn route_sides(terrain: Terrain) -> Sides {
   match terrain.ink.repeat {
     :straight | :half_drop => :shifted(route_whole_side(terrain))
     :mirrored => :mirror_lines
-    :rotated => :turned(route_half_side(terrain, -half), route_half_side(terrain, half))
+    :rotated => :turned(route_turned_side(terrain, -half), route_turned_side(terrain, half))
   }
 }
 
@@ -52,17 +49,19 @@ fn route_whole_side(terrain: Terrain) -> Seam {
     length: side,
   })
 
-  (strip, _) = cheapest(strips, candidate => {
-    candidate.band((a, b) => terrain.cost_between(a, b)).best_route_from(sample_lanes)
+  (strip, found) = cheapest(strips, candidate => {
+    candidate.band((a, b) => terrain.cost_between(a, b)).best_lap()
   })
 
-  Seam(strip, strip.band((a, b) => terrain.cost_between(a, b)).best_route())
+  Seam(strip, found.corners)
 }
 
-// The ends are fixed at the points that the pattern turns about, since no block can contain one.
-fn route_half_side(terrain: Terrain, center: Int) -> Seam {
-  strip = Strip { is_upright: true, center, start: -half, length: half }
-  Seam(strip, strip.band((a, b) => terrain.cost_between(a, b)).best_route_from([seam.reach]))
+// It has to pass through the points that the pattern turns about, since no block can contain one.
+fn route_turned_side(terrain: Terrain, center: Int) -> Seam {
+  strip = Strip { is_upright: true, center, start: -half, length: side }
+  band = strip.band((a, b) => terrain.cost_between(a, b))
+  corners = band.best_route([seam.reach], [half * seam.lanes + seam.reach]).corners
+  Seam(strip, corners[1..].reversed().map(corner => 2 * seam.reach - corner) + corners)
 }
 
 // The band overhangs the column at both ends. A step out there cuts nothing, so the route can meet
@@ -86,10 +85,10 @@ fn route_top(terrain: Terrain, sides: Sides) -> Seam {
       if is_inside { terrain.cost_between(a, b) } else { Cost { crowding: 1 } }
     })
 
-    band.best_route_from([seam.reach])
+    band.best_route([seam.reach], [candidate.length * seam.lanes + seam.reach])
   })
 
-  Seam(strip, found)
+  Seam(strip, found.corners)
 }
 
 fn cheapest(strips: [Strip], search: fn(Strip) -> Route) -> (Strip, Route) {
@@ -134,14 +133,9 @@ fn Sides.enclose(self, cell: Point, repeat: Repeat) -> Bool {
       left.is_before(in_home_row(cell)) and not left.is_before(in_home_row(seen_from_next))
     }
     :mirror_lines => -half <= cell.x < half
-    :turned(left, right) => is_right_of_turned(left, cell) and not is_right_of_turned(right, cell)
+    :turned(left, right) =>
+      left.is_before(in_home_row(cell)) and not right.is_before(in_home_row(cell))
   }
-}
-
-fn is_right_of_turned(upper_half: Seam, cell: Point) -> Bool {
-  level = in_home_row(cell)
-  if level.y < 0 { return upper_half.is_before(level) }
-  not upper_half.is_before(Point { x: 2 * upper_half.strip.center - 1 - level.x, y: -1 - level.y })
 }
 
 fn in_home_row(cell: Point) -> Point {

@@ -29,6 +29,12 @@ test "a rotated block bulges round a trunk that pokes out of its tile" {
   expect carve(:rotated, [mark(:line, [(0, 0), (x, y)], width: 30)]).cuts.is_empty()
 }
 
+test "a rotated side doubles back past its turning point to get round a hook" {
+  (x, y) = (each(-1, 1), each(-1, 1))
+  hook = mark(:line, [(0, -80 * y), (360 * x, -80 * y), (360 * x, 30 * y)], width: 12)
+  expect carve(:rotated, [hook]).cuts.is_empty()
+}
+
 test "a stripe that can't be avoided is cut at its neck" {
   carved = carve(:straight, [patch(-320, 3, 319, 20), patch(-200, -100, 380, 100)])
 

@@ -23,3 +23,19 @@ pub fn scribbles(repeat: Repeat, seed: Int, count: Int = 6) -> Design {
 
   design
 }
+
+// Thin lines with square bends, which leave winding corridors between them.
+pub fn hooks(repeat: Repeat, seed: Int) -> Design {
+  var rng = random.new(seed), design = Design { repeat }
+  for _ in 0..rng.between(1, 6) {
+    var x = rng.between(-320, 320), y = rng.between(-320, 320), points = List<(Int, Int)>()
+    for bend in rng.below(2)..rng.between(4, 7) {
+      points.push((x, y))
+      if bend % 2 == 0 { x += rng.between(-450, 450) } else { y += rng.between(-550, 550) }
+    }
+
+    design.strokes.push(mark(:line, points, width: rng.between(3, 30)))
+  }
+
+  design
+}

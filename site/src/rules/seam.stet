@@ -3,27 +3,29 @@
 import ./area { Area }
 import ./block
 import ./ink { Ink }
-import ./route { Band, Cost, Route, StepCost }
+import ./route { Band, Cost, StepCost }
 import ./tiling { Point }
 
 // A band reaches this many cells to each side of its center line.
 pub const reach = block.side / 4
 pub const lanes = 2 * reach + 1
 
-// Where a band lies. An upright one runs down the line x = center, from y = start.
+// Where a band lies. An upright one runs down the line x = center, from y = start. The cloth
+// repeats that way, so it has no ends, and `length` is that of one lap.
 pub data Strip { is_upright: Bool, center: Int, start: Int, length: Int }
 
 // `price` gives the cost of passing between two neighboring cells.
 pub fn Strip.band(self, price: fn(Point, Point) -> StepCost) -> Band {
   var down = List<StepCost>(), right = List<StepCost>()
-  for row in 0..=@length {
+  rows = if @is_upright { @length } else { @length + 1 }
+  for row in 0..rows {
     for lane in 0..lanes {
       down.push(price(@cell(row, lane - 1), @cell(row, lane)))
       right.push(price(@cell(row - 1, lane), @cell(row, lane)))
     }
   }
 
-  Band { lanes, down, right }
+  Band { lanes, down, right, is_endless: @is_upright }
 }
 
 pub fn Strip.area(self) -> Area { Area.around([@cell(0, 0), @cell(@length - 1, lanes - 2)]) }
@@ -36,11 +38,12 @@ fn Strip.cell(self, row: Int, lane: Int) -> Point {
 // A route on the cloth. For each row of cells, it has the lanes in which the route passes that row.
 pub type Seam { pub readonly strip: Strip, passes: List<List<Int>> }
 
-pub fn Seam.new(strip: Strip, found: Route) -> Seam {
+pub fn Seam.new(strip: Strip, corners: [Int]) -> Seam {
   var passes = List.filled(strip.length, List<Int>())
-  for i in 1..found.corners.size {
-    (from, to) = (found.corners[i - 1], found.corners[i])
-    if (from - to).abs() == lanes { passes[min(from, to) / lanes].push(from % lanes) }
+  for i in 1..corners.size {
+    (from, to) = (corners[i - 1], corners[i])
+    row = min(from, to).floor_div(lanes).floor_mod(strip.length)
+    if (from - to).abs() == lanes { passes[row].push(from.floor_mod(lanes)) }
   }
 
   Seam { strip, passes }
