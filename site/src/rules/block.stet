@@ -12,24 +12,13 @@ pub type Block { pub readonly repeat: Repeat, pub readonly cells: List<Point> }
   claim @cells.size == cell_count
   claim every i in 0..cell_count { is_copy_of(@repeat, @cells[i], i) }
 
-spec fn is_copy_of(repeat: Repeat, cell: Point, index: Int) -> Bool {
+pub spec fn is_copy_of(repeat: Repeat, cell: Point, index: Int) -> Bool {
   grid(repeat).fold(cell) returns _ and grid(repeat).fold(cell) == home_cell(index)
 }
 
-// A boundary stays close to the home tile, and saying so rules out overflow.
-pub type NearbyTile = Tile where -4 <= it.column <= 4 and -4 <= it.row <= 4
-
-// `choose` says which copy of a cell of the home tile belongs to the block.
-pub fn Block.new(repeat: Repeat, choose: fn(Point) -> NearbyTile) -> Block {
-  var cells = List<Point>()
-  for i in 0..cell_count {
-    invariant cells.size == i
-    invariant every j in 0..i { is_copy_of(repeat, cells[j], j) }
-
-    tile = choose(home_cell(i))
-    cell = grid(repeat).place(tile, home_cell(i))
-    cells.push(cell)
-  }
+pub fn Block.new(repeat: Repeat, take cells: List<Point>) -> Block {
+  proved require cells.size == cell_count
+  proved require every i in 0..cell_count { is_copy_of(repeat, cells[i], i) }
 
   Block { repeat, cells }
 }

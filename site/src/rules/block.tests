@@ -3,7 +3,11 @@ import random
 // The most ragged of blocks, whose cells are scattered over nine tiles.
 fn scattered(repeat: Repeat) -> Block {
   var rng = random.new(7)
-  Block(repeat, _ => Tile { column: rng.between(-1, 1), row: rng.between(-1, 1) })
+  cells = List.filled_by(cell_count, i => {
+    grid(repeat).place(Tile { column: rng.between(-1, 1), row: rng.between(-1, 1) }, home_cell(i))
+  })
+
+  Block(repeat, cells)
 }
 
 test "one copy of even a scattered block covers each cell, and it's the one that's reported" {

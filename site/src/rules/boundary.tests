@@ -1,4 +1,5 @@
-import ./marks { hooks, scribbles }
+import ./marks { hooks, raised_trunk, scribbles }
+import ./tiling { Repeat }
 
 // Counts the pairs of neighboring inked cells that are printed by different copies of the block,
 // over two tiles of cloth. It knows nothing of bands or routes.
@@ -81,7 +82,7 @@ fn corners_beside(shape: Block, column: Int, band: Area) -> List<Point> {
 
 fn expect_least_ink(found: Ink) {
   chosen = Boundary.around(found)
-  [top, _, left, right] = chosen.bands else panic("a block has four bands")
+  [top, _, left, right] = chosen.bands() else panic("a block has four bands")
   (starts, ends) = (corners_beside(chosen.block, -1, top), corners_beside(chosen.block, 1, top))
   sides = least_for_side(found, left) + least_for_side(found, right)
   expect (top.height(), left.width(), right.width()) == (40, 40, 40)
@@ -99,4 +100,10 @@ test "the finished block splits just as much ink as the best routes in its bands
 test "it does among hooks too, where the best routes double back" {
   set_time_limit(120s)
   expect_least_ink(Ink.of(hooks(each(Repeat.all), each(0..15))))
+}
+
+test "it does at any height of a trunk that the side has to wind round" {
+  set_time_limit(120s)
+  drawing = raised_trunk(each(Repeat.straight, Repeat.half_drop), lower_by: 80 * each(0..8))
+  expect_least_ink(Ink.of(drawing))
 }

@@ -23,7 +23,7 @@ pub fn Carving.of(drawing: Design) -> Carving {
   Carving {
     design: drawing,
     block: chosen.block,
-    bands: chosen.bands,
+    bands: chosen.bands(),
     outline: loops_of(edges.map(edge => edge.along)),
     cuts: edges
       .filter(edge => found.is_at(edge.inside) and found.is_at(edge.outside))
@@ -68,8 +68,7 @@ fn edges_of(shape: Block) -> List<Edge> {
   corners = [(0, 0), (1, 0), (1, 1), (0, 1), (0, 0)]
   var edges = List<Edge>()
   for inside in shape.cells {
-    for i, direction in [(0, -1), (1, 0), (0, 1), (-1, 0)] {
-      outside = step(inside, direction)
+    for i, outside in inside.neighbors() {
       if shape.has(outside) { continue }
       along = Segment { from: step(inside, corners[i]), to: step(inside, corners[i + 1]) }
       edges.push(Edge { along, inside, outside })

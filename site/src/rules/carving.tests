@@ -1,4 +1,4 @@
-import ./marks { mark, patch, scribbles }
+import ./marks { hooks, mark, patch, raised_trunk, scribbles }
 import ./stroke { Stroke }
 import ./tiling { Repeat }
 
@@ -61,6 +61,29 @@ test "the outline encloses exactly one tile's worth of cells" {
 
 test "a block is in one piece even if its top slices through a bulge in its side" {
   expect Carving.of(scribbles(:straight, 130, count: 18)).outline.size == 1
+}
+
+test "a top starts behind a raised trunk, rather than cut ink to get round it" {
+  expect Carving.of(raised_trunk(:straight)).cuts.is_empty()
+}
+
+test "a block has one unbroken outline, which stays in the shaded bands" {
+  set_time_limit(120s)
+  (repeat, seed) = (each(Repeat.all), each(0..8))
+  designs = [
+    hooks(repeat, seed),
+    scribbles(repeat, seed, count: 18),
+    raised_trunk(repeat, lower_by: 80 * seed),
+  ]
+  for drawing in designs {
+    carved = Carving.of(drawing)
+    expect carved.outline.size == 1
+    corners = carved.outline[0]
+    expect Set.of(corners).size == corners.size
+    expect corners.all(corner => carved.bands.any(band => {
+      band.left <= corner.x <= band.right + 1 and band.top <= corner.y <= band.bottom + 1
+    }))
+  }
 }
 
 test "a block carries the copy of a stroke that falls on it" {

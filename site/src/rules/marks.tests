@@ -39,3 +39,21 @@ pub fn hooks(repeat: Repeat, seed: Int) -> Design {
 
   design
 }
+
+// Solid ink with three grooves. The first runs down the cloth and doubles back, as if round a
+// trunk. The second crosses the tile from behind that trunk, and the third, from its foot, stops
+// just short.
+pub fn raised_trunk(repeat: Repeat, lower_by: Int = 0) -> Design {
+  grooves: List<List<(Int, Int)>> = [
+    [(-224, -304), (-224, 80), (-352, 80), (-352, -240), (-448, -240), (-448, 336), (-224, 336)],
+    [(-224, 48), (192, 48)],
+    [(-448, 160), (160, 160)],
+  ]
+
+  strokes = [patch(-330, -330, 330, 330)]
+    + grooves.map(points => mark(:line, points, dye: :bare, width: 24))
+  Design {
+    repeat,
+    strokes: strokes.map(drawn => drawn.moved(point => Point { ..point, y: point.y + lower_by })),
+  }
+}

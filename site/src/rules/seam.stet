@@ -1,59 +1,76 @@
-// Lays a band on the cloth, prices its steps, and tells which side of its route a cell is on.
+// Lays a band on the cloth, prices its steps, and finds the best route along it.
 // A corner has the same coordinates as the cell whose top left corner it is.
-import ./area { Area }
 import ./block
 import ./ink { Ink }
-import ./route { Band, Cost, StepCost }
+import ./route { Band, Cost, Route, StepCost }
 import ./tiling { Point }
 
 // A band reaches this many cells to each side of its center line.
 pub const reach = block.side / 4
-pub const lanes = 2 * reach + 1
+const lanes = 2 * reach + 1
 
-// Where a band lies. An upright one runs down the line x = center, from y = start. The cloth
-// repeats that way, so it has no ends, and `length` is that of one lap.
-pub data Strip { is_upright: Bool, center: Int, start: Int, length: Int }
+// Where a band lies, with its `rows` of corners counted along it from `start`.
+pub type Strip { is_upright: Bool, pub readonly center: Int, start: Int, rows: Int }
 
-// `price` gives the cost of passing between two neighboring cells.
-pub fn Strip.band(self, price: fn(Point, Point) -> StepCost) -> Band {
+// It runs down the line x = center. The cloth repeats that way, so it has no ends.
+pub fn Strip.upright(center: Int) -> Strip {
+  Strip { is_upright: true, center, start: -block.half, rows: block.side }
+}
+
+// It runs along the line y = center, right across the bands of a block's two sides.
+pub fn Strip.level(center: Int, left_center: Int) -> Strip {
+  Strip { is_upright: false, center, start: left_center - reach, rows: block.side + lanes }
+}
+
+// A route on the cloth.
+pub data Seam { strip: Strip, corners: List<Point>, cost: Cost }
+
+// The best route that ends a tile below where it began.
+pub fn Strip.best_lap(self, terrain: Terrain) -> Seam { @seam_of(@band(terrain).best_lap()) }
+
+// The best route from a corner of `from` to one of `to`, both of which repeat down the cloth.
+pub fn Strip.best_between(self, from: [Point], to: [Point], terrain: Terrain) -> Seam {
+  // On bare cloth, this keeps to the center line.
+  entries = @slots_of(from).sorted_by(slot => (slot % lanes - reach).abs())
+  @seam_of(@band(terrain).best_route(entries, @slots_of(to)))
+}
+
+fn Strip.band(self, terrain: Terrain) -> Band {
   var down = List<StepCost>(), right = List<StepCost>()
-  rows = if @is_upright { @length } else { @length + 1 }
-  for row in 0..rows {
-    for lane in 0..lanes {
-      down.push(price(@cell(row, lane - 1), @cell(row, lane)))
-      right.push(price(@cell(row - 1, lane), @cell(row, lane)))
-    }
+  for slot in 0..@rows * lanes {
+    cell = @corner(slot)
+    upright = terrain.cost_between(Point { ..cell, x: cell.x - 1 }, cell)
+    level = terrain.cost_between(Point { ..cell, y: cell.y - 1 }, cell)
+    down.push(if @is_upright { upright } else { level })
+    right.push(if @is_upright { level } else { upright })
   }
 
   Band { lanes, down, right, is_endless: @is_upright }
 }
 
-pub fn Strip.area(self) -> Area { Area.around([@cell(0, 0), @cell(@length - 1, lanes - 2)]) }
+fn Strip.seam_of(self, found: Route) -> Seam {
+  Seam { strip: self, corners: found.corners.map(number => @corner(number)), cost: found.cost }
+}
 
-fn Strip.cell(self, row: Int, lane: Int) -> Point {
-  (along, across) = (@start + row, @center - reach + lane)
+fn Strip.corner(self, number: Int) -> Point {
+  (along, across) = (@start + number.floor_div(lanes), @center - reach + number.floor_mod(lanes))
   if @is_upright { Point { x: across, y: along } } else { Point { x: along, y: across } }
 }
 
-// A route on the cloth. For each row of cells, it has the lanes in which the route passes that row.
-pub type Seam { pub readonly strip: Strip, passes: List<List<Int>> }
-
-pub fn Seam.new(strip: Strip, corners: [Int]) -> Seam {
-  var passes = List.filled(strip.length, List<Int>())
-  for i in 1..corners.size {
-    (from, to) = (corners[i - 1], corners[i])
-    row = min(from, to).floor_div(lanes).floor_mod(strip.length)
-    if (from - to).abs() == lanes { passes[row].push(from.floor_mod(lanes)) }
-  }
-
-  Seam { strip, passes }
+fn Strip.slots_of(self, corners: [Point]) -> List<Int> {
+  corners.filter_map(corner => @slot_of(corner))
 }
 
-// Whether a cell is to the right of an upright seam, or below a level one.
-pub fn Seam.is_before(self, cell: Point) -> Bool {
-  (along, across) = if @strip.is_upright { (cell.y, cell.x) } else { (cell.x, cell.y) }
-  own_lane = across - @strip.center + reach
-  @passes[along - @strip.start].count(lane => lane <= own_lane) % 2 == 1
+// Where a corner falls in the band, if it or a copy that's straight above or below it does.
+fn Strip.slot_of(self, corner: Point) -> Int? {
+  edge = @center - reach
+  (row, lane) = if @is_upright {
+    ((corner.y - @start).floor_mod(block.side), corner.x - edge)
+  } else {
+    (corner.x - @start, (corner.y - edge).floor_mod(block.side))
+  }
+
+  if 0 <= row < @rows and 0 <= lane < lanes { row * lanes + lane } else { none }
 }
 
 // The ink, and how far every cell is from it.
@@ -64,7 +81,7 @@ pub fn Terrain.new(take found: Ink) -> Terrain {
 }
 
 // A step crosses ink if there's some on both sides of it.
-pub fn Terrain.cost_between(self, a: Point, b: Point) -> StepCost {
+fn Terrain.cost_between(self, a: Point, b: Point) -> StepCost {
   room = @clearance(a) + @clearance(b)
   Cost { ink: if room == 0 { 1 } else { 0 }, crowding: crowding(room) }
 }

@@ -18,6 +18,16 @@ Repeat is Json
 pub data Point { x: Int, y: Int }
 Point is Json
 
+// The squares above, to the right, below and to the left.
+pub fn Point.neighbors(self) -> [Point; 4] {
+  [
+    Point { x: @x, y: @y - 1 },
+    Point { x: @x + 1, y: @y },
+    Point { x: @x, y: @y + 1 },
+    Point { x: @x - 1, y: @y },
+  ]
+}
+
 // Names one copy of the pattern. The home tile, in column 0 and row 0, is centered on the origin.
 pub data Tile { column: Int, row: Int }
 Tile is Json
