@@ -64,9 +64,23 @@ pub fn grid(repeat: Repeat) -> Tiling { Tiling { repeat, half } }
 // Numbers the cells of the home tile row by row. Copies of a cell share its number.
 pub fn index_of(repeat: Repeat, cell: Point) -> Int {
   claim 0 <= result < cell_count and home_cell(result) == grid(repeat).fold(cell)
+  claim result == number_of(repeat, cell.x, cell.y)
 
   folded = grid(repeat).fold(cell)
   (folded.y + half) * side + folded.x + half
+}
+
+pub spec fn number_of(repeat: Repeat, x: Int, y: Int) -> Int {
+  claim 0 <= result < cell_count
+
+  (across, down) = ((x + half).floor_mod(side), (y + half).floor_mod(side))
+  if (x + half).floor_div(side).floor_mod(2) == 0 { return down * side + across }
+  match repeat {
+    :straight => down * side + across
+    :half_drop => y.floor_mod(side) * side + across
+    :mirrored => down * side + side - 1 - across
+    :rotated => cell_count - 1 - (down * side + across)
+  }
 }
 
 pub fn home_cell(index: Int) -> Point { Point { x: index % side - half, y: index / side - half } }

@@ -8,6 +8,18 @@ import ./tiling { Point, Repeat }
 
 // For each cell of the home tile, there's a bit for each dye that may show in it.
 pub type Ink { pub readonly repeat: Repeat, dyes: List<u8> }
+  claim @dyes.size == block.cell_count
+
+pub spec fn holds_ink(found: Ink, x: Int, y: Int) -> Bool {
+  is_inked(found, block.number_of(found.repeat, x, y))
+}
+
+pub spec fn is_inked(found: Ink, index: Int) -> Bool { (found.dyes.get(index) else 0) != 0 }
+
+pub proof fn repeats_down_the_cloth(found: Ink, x: Int, y: Int, other_y: Int) {
+  require (y - other_y).floor_mod(block.side) == 0
+  claim holds_ink(found, x, y) == holds_ink(found, x, other_y)
+}
 
 // This is just over the distance from a cell's middle to its corner, in cells.
 const half_diagonal = 0.7072
@@ -24,7 +36,11 @@ pub fn Ink.of(design: Design) -> Ink {
   Ink { repeat: design.repeat, dyes }
 }
 
-pub fn Ink.is_at(self, cell: Point) -> Bool { @dyes[block.index_of(@repeat, cell)] != 0 }
+pub fn Ink.is_at(self, cell: Point) -> Bool {
+  claim result == holds_ink(self, cell.x, cell.y)
+
+  @dyes[block.index_of(@repeat, cell)] != 0
+}
 
 // The dyes that show on the cloth, each of which needs a block.
 pub fn Ink.dyes_used(self) -> List<Dye> {
@@ -33,11 +49,20 @@ pub fn Ink.dyes_used(self) -> List<Dye> {
 
 // For each cell of the home tile, how many steps it is from ink, up to `limit`.
 pub fn Ink.clearances(self, limit: Int) -> List<Int> {
+  require limit > 0
+  claim is_zero_on_ink(self, result)
+
   var steps = @dyes.map(showing => if showing == 0 { limit } else { 0 })
   for distance in 0..limit - 1 {
+    invariant is_zero_on_ink(self, steps)
+
     for index in 0..block.cell_count {
+      invariant is_zero_on_ink(self, steps)
+
       if steps[index] != distance { continue }
       for cell in neighbors(block.home_cell(index), distance) {
+        invariant is_zero_on_ink(self, steps)
+
         edit nearby = steps[block.index_of(@repeat, cell)]
         nearby = min(nearby, distance + 1)
       }
@@ -45,6 +70,11 @@ pub fn Ink.clearances(self, limit: Int) -> List<Int> {
   }
 
   steps
+}
+
+pub spec fn is_zero_on_ink(found: Ink, clearances: [Int]) -> Bool {
+  clearances.size == block.cell_count
+    and every i, steps in clearances { steps >= 0 and (steps == 0) == is_inked(found, i) }
 }
 
 // Allowing a diagonal at every other step makes clearances spread in octagons, and not in diamonds.

@@ -18,6 +18,8 @@ Repeat is Json
 pub data Point { x: Int, y: Int }
 Point is Json
 
+pub spec fn are_neighbors(a: Point, b: Point) -> Bool { (a.x - b.x).abs() + (a.y - b.y).abs() == 1 }
+
 // The squares above, to the right, below and to the left.
 pub fn Point.neighbors(self) -> [Point; 4] {
   [
