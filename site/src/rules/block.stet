@@ -10,15 +10,11 @@ pub const cell_count = side * side
 // overlap its neighbors nor leave a gap.
 pub type Block { pub readonly repeat: Repeat, pub readonly cells: List<Point> }
   claim @cells.size == cell_count
-  claim every i in 0..cell_count { is_copy_of(@repeat, @cells[i], i) }
-
-pub spec fn is_copy_of(repeat: Repeat, cell: Point, index: Int) -> Bool {
-  grid(repeat).fold(cell) returns _ and grid(repeat).fold(cell) == home_cell(index)
-}
+  claim every i in 0..cell_count { number_of(@repeat, @cells[i].x, @cells[i].y) == i }
 
 pub fn Block.new(repeat: Repeat, take cells: List<Point>) -> Block {
   proved require cells.size == cell_count
-  proved require every i in 0..cell_count { is_copy_of(repeat, cells[i], i) }
+  proved require every i in 0..cell_count { number_of(repeat, cells[i].x, cells[i].y) == i }
 
   Block { repeat, cells }
 }
@@ -49,8 +45,8 @@ pub fn Block.tile_over(self, cell: Point) -> Tile {
       if carries(grid(@repeat), tile, @cells[i], cell) { tile == found and i == own }
     }
   } by {
-    // Only one of the block's cells folds to where this one does.
-    tiling.copies_fold_alike(grid(@repeat), tile, @cells[i], cell)
+    // Only one of the block's cells has the same number as this one.
+    copies_share_a_number(@repeat, tile, @cells[i], cell)
 
     // And only one copy carries that cell here.
     tiling.copies_never_coincide(grid(@repeat), tile, found, @cells[i], cell)
@@ -81,6 +77,11 @@ pub spec fn number_of(repeat: Repeat, x: Int, y: Int) -> Int {
     :mirrored => down * side + side - 1 - across
     :rotated => cell_count - 1 - (down * side + across)
   }
+}
+
+proof fn copies_share_a_number(repeat: Repeat, tile: Tile, from: Point, to: Point) {
+  require carries(grid(repeat), tile, from, to)
+  claim number_of(repeat, from.x, from.y) == number_of(repeat, to.x, to.y)
 }
 
 pub fn home_cell(index: Int) -> Point { Point { x: index % side - half, y: index / side - half } }

@@ -11,17 +11,20 @@ part lemmas/seam
 pub const reach = block.side / 4
 const lanes = 2 * reach + 1
 
+// A band stays close to the home tile, and saying so rules out overflow.
+pub type Center = Int where -block.side <= it <= block.side
+
 // Where a band lies. Its rows of corners are counted along it from `start`.
-pub data Strip { is_upright: Bool, center: Int, start: Int }
-  where -1000 <= center <= 1000 and -1000 <= start <= 1000
+pub data Strip { is_upright: Bool, center: Center, start: Int }
+  where -2 * block.side <= start <= 2 * block.side
 
 // It runs down the line x = center. The cloth repeats that way, so it has no ends.
-pub fn Strip.upright(center: Int) -> Strip {
+pub fn Strip.upright(center: Center) -> Strip {
   Strip { is_upright: true, center, start: -block.half }
 }
 
 // It runs along the line y = center, right across the bands of a block's two sides.
-pub fn Strip.level(center: Int, left_center: Int) -> Strip {
+pub fn Strip.level(center: Center, left_center: Center) -> Strip {
   Strip { is_upright: false, center, start: left_center - reach }
 }
 
