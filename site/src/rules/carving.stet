@@ -1,11 +1,14 @@
 // All that a carver needs to know about a design. Positions here are in cells.
 import ./area { Area }
 import ./block { Block }
-import ./boundary { Boundary }
+import ./boundary { Boundary, crosses_least_ink }
 import ./design { Design }
-import ./ink { Ink }
+import ./enclosure { is_one_piece }
+import ./ink { Ink, holds_ink }
 import ./stroke { Dye, Segment, Stroke, units_per_mm }
-import ./tiling { Point }
+import ./tiling { Point, are_neighbors }
+
+part lemmas/carving
 
 pub data Carving {
   design: Design,
@@ -16,7 +19,53 @@ pub data Carving {
   dyes: List<Dye>,
 }
 
+// The block is on this step's right hand, and not on its left.
+spec fn is_edge_of(shape: Block, along: Segment) -> Bool {
+  are_neighbors(along.from, along.to)
+    and covers(shape, right_of(along.from, along.to))
+    and not covers(shape, right_of(along.to, along.from))
+}
+
+spec fn right_of(from: Point, to: Point) -> (Int, Int) {
+  if to.x > from.x { return (from.x, from.y) }
+  if to.y > from.y { return (from.x - 1, from.y) }
+  if to.x < from.x { (to.x, to.y - 1) } else { (to.x, to.y) }
+}
+
+spec fn covers(shape: Block, cell: (Int, Int)) -> Bool {
+  own = shape.cells[block.number_of(shape.repeat, cell.0, cell.1)]
+  (own.x, own.y) == cell
+}
+
+spec fn splits_ink(found: Ink, along: Segment) -> Bool {
+  (right, left) = (right_of(along.from, along.to), right_of(along.to, along.from))
+  holds_ink(found, right.0, right.1) and holds_ink(found, left.0, left.1)
+}
+
+spec fn is_step_of(loops: [List<Point>], along: Segment) -> Bool {
+  any corners in loops {
+    corners.size > 0 and is_step_toward(corners, corners[0], along)
+  }
+}
+
 pub fn Carving.of(drawing: Design) -> Carving {
+  claim result.design == drawing and result.block.repeat == drawing.repeat
+  claim is_one_piece(result.block.cells)
+  claim any routed: Boundary {
+    routed.block == result.block and crosses_least_ink(routed, Ink.of(drawing))
+  }
+
+  // The outline runs along all of the block's edge, and nowhere else.
+  claim every along: Segment {
+    is_step_of(result.outline, along) == is_edge_of(result.block, along)
+  }
+
+  // No cut goes unreported, and none is a false alarm.
+  claim every along: Segment {
+    result.cuts.has(along)
+      == (is_edge_of(result.block, along) and splits_ink(Ink.of(drawing), along))
+  }
+
   found = Ink.of(drawing)
   chosen = Boundary.around(found)
   edges = edges_of(chosen.block)
@@ -25,9 +74,7 @@ pub fn Carving.of(drawing: Design) -> Carving {
     block: chosen.block,
     bands: chosen.bands(),
     outline: loops_of(edges.map(edge => edge.along)),
-    cuts: edges
-      .filter(edge => found.is_at(edge.inside) and found.is_at(edge.outside))
-      .map(edge => edge.along),
+    cuts: cuts_among(edges, found),
     dyes: found.dyes_used(),
   }
 }
@@ -65,10 +112,17 @@ data Edge { along: Segment, inside: Point, outside: Point }
 
 // Each edge runs clockwise round its cell.
 fn edges_of(shape: Block) -> List<Edge> {
+  claim every edge in result { is_true_edge(shape, edge) }
+  claim every along: Segment { is_listed(result, along) == is_edge_of(shape, along) }
+
   corners = [(0, 0), (1, 0), (1, 1), (0, 1), (0, 0)]
   var edges = List<Edge>()
-  for inside in shape.cells {
+  for index, inside in shape.cells {
+    invariant are_listed_up_to(shape, edges, (index, 0))
+
     for i, outside in inside.neighbors() {
+      invariant are_listed_up_to(shape, edges, (index, i))
+
       if shape.has(outside) { continue }
       along = Segment { from: step(inside, corners[i]), to: step(inside, corners[i + 1]) }
       edges.push(Edge { along, inside, outside })
@@ -78,13 +132,45 @@ fn edges_of(shape: Block) -> List<Edge> {
   edges
 }
 
+fn cuts_among(edges: [Edge], found: Ink) -> List<Segment> {
+  proved require every edge in edges { is_between_its_cells(edge) }
+  claim every along: Segment {
+    result.has(along) == (is_listed(edges, along) and splits_ink(found, along))
+  }
+
+  inked = edges.filter(edge => found.is_at(edge.inside) and found.is_at(edge.outside))
+  prove every edge in inked {
+    edges.has(edge) and is_between_its_cells(edge) and splits_ink(found, edge.along)
+  }
+
+  prove every edge in edges {
+    if splits_ink(found, edge.along) { inked.has(edge) }
+  }
+
+  inked.map(edge => edge.along)
+}
+
 fn step(from: Point, by: (Int, Int)) -> Point { Point { x: from.x + by.0, y: from.y + by.1 } }
 
 fn loops_of(take unused: List<Segment>) -> List<List<Point>> {
+  claim every along: Segment { is_step_of(result, along) == (old unused).has(along) }
+
   var loops = List<List<Point>>()
   while unused.pop() is some(first) {
+    invariant every along: Segment {
+      (old unused).has(along) == (unused.has(along) or is_step_of(loops, along))
+    }
+
     var corners: List<Point> = [first.from], corner = first.to
     while corner != first.from {
+      invariant corners.size > 0 and corners[0] == first.from
+      invariant every along: Segment {
+        (old unused).has(along)
+          == (unused.has(along)
+            or is_step_of(loops, along)
+            or is_step_toward(corners, corner, along))
+      }
+
       corners.push(corner)
       next = unused.find_where(edge => edge.from == corner) else panic("an outline is closed")
       corner = unused.swap_remove(next).to
