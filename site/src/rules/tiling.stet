@@ -43,7 +43,7 @@ pub data Tiling { repeat: Repeat, half: Int } where half > 0
 pub data Pose { flips_x: Bool, flips_y: Bool, shift: Point }
 
 // What each repeat means, in numbers that can't overflow.
-spec fn image(tiling: Tiling, tile: (Int, Int), point: (Int, Int)) -> (Int, Int) {
+pub spec fn image(tiling: Tiling, tile: (Int, Int), point: (Int, Int)) -> (Int, Int) {
   (x, y) = point
   (across, down) = (tile.0 * 2 * tiling.half, tile.1 * 2 * tiling.half)
   if tile.0.floor_mod(2) == 0 { return (across + x, down + y) }
