@@ -2,8 +2,8 @@
 import json { Json }
 import ./area { Area }
 import ./block
-import ./stroke { Stroke, distance, units_per_cm }
-import ./tiling { Point, Repeat, Tile, Tiling, carries }
+import ./stroke { Stroke, distance, is_by_a_dab, shows_near, squared_distance, units_per_cm }
+import ./tiling { Point, Repeat, Tile, Tiling, carries, is_copy }
 
 // The side of one of a block's cells, in units. These make repeats of 10 to 28 cm.
 pub const smallest_cell = 5
@@ -39,13 +39,43 @@ pub fn Design.add(edit self, drawn: Stroke) {
   if not @repeat.flips_x { @center_on_drawing() }
 }
 
+spec fn is_topmost(design: Design, point: Point, reach: Int, found: Stroke?) -> Bool {
+  (strokes, grid) = (design.strokes, design.tiling())
+  top = found else return every drawn in strokes { not shows_near(drawn, point, reach, grid) }
+  shows_near(top, point, reach, grid) and any i in 0..strokes.size {
+    strokes[i] == top
+      and every later in i + 1..strokes.size { not shows_near(strokes[later], point, reach, grid) }
+  }
+}
+
+spec fn is_by_any_dab(design: Design, point: Point, reach: Int) -> Bool {
+  any drawn in design.strokes {
+    any source: Point {
+      is_copy(design.tiling(), source, point) and is_by_a_dab(drawn, source, reach)
+    }
+  }
+}
+
 // The topmost stroke that has a copy within `reach` of the point.
 pub fn Design.stroke_at(self, point: Point, reach: Int) -> Stroke? {
-  @stroke_in_home_tile(@tiling().fold(point), reach)
+  claim is_topmost(self, point, reach, result)
+
+  // The eraser always finds something within its reach of a dab of the brush, on any copy.
+  claim if is_by_any_dab(self, point, reach) { result is not none }
+
+  folded = @tiling().fold(point)
+  prove every source: Point {
+    is_copy(@tiling(), source, folded) == is_copy(@tiling(), source, point)
+  } by {
+    tiling.copies_show_the_same(@tiling(), folded, point, source)
+  }
+
+  @stroke_in_home_tile(folded, reach)
 }
 
 pub fn Design.erase(edit self, doomed: [Stroke]) {
   claim @strokes == (old @strokes).filter(kept => not doomed.has(kept))
+  claim identical(self, Design { ..old self, strokes: @strokes })
 
   @strokes.retain(kept => not doomed.has(kept))
 }
@@ -77,6 +107,8 @@ pub proof fn no_copy_outlives_its_stroke(
 
 fn Design.stroke_in_home_tile(self, point: Point, reach: Int) -> Stroke? {
   claim if result is some(found) { @strokes.has(found) }
+  claim if is_by_any_dab(self, point, reach) { result is not none }
+  claim is_topmost(self, point, reach, result)
 
   @strokes.last_where(drawn => drawn.has_copy_near(point, reach, @tiling()))
 }
@@ -103,8 +135,6 @@ fn Design.copy_meant_by(self, drawn: Area) -> Tile {
   candidates.min_by(tile => squared_distance(drawing.placed(grid, tile).middle(), drawn.middle()))
     else panic("there's a copy within a tile of every point")
 }
-
-fn squared_distance(a: Point, b: Point) -> Int { (a.x - b.x).pow(2) + (a.y - b.y).pow(2) }
 
 // Slides the home tile under the copy that's being drawn on, which changes nothing on the cloth
 // while no copy is flipped. If it's mirrored or rotated later, the axes then fall beside the

@@ -64,3 +64,26 @@ test "the top stroke is found on every copy" (repeat: Repeat, seed: u16, column:
     expect design.stroke_at(design.tiling().place(Tile { column, row }, point), 0) == top
   }
 }
+
+test "the eraser reaches just as far as it's told, from a line's side and its tip, on any copy" (
+  repeat: Repeat,
+  column: i8,
+  row: i8,
+) {
+  // The line slopes by 3 in 4, and runs on into the next tile. With the reach, its radius is 25.
+  design = Design { repeat, strokes: [mark(:line, [(100, 0), (500, 300)], width: 30)] }
+  spots = [(155, 10), (125, 50), (520, 315), (80, -15), (156, 10), (125, 51), (521, 315), (80, -16)]
+  is_found = spots.map(((x, y)) => {
+    design.stroke_at(design.tiling().place(Tile { column, row }, Point { x, y }), 10) is not none
+  })
+
+  expect is_found == [true, true, true, true, false, false, false, false]
+}
+
+test "the eraser finds a shape where it winds twice, but not in its bay, nor inside a bent line" {
+  star = [(0, -100), (59, 81), (-95, -31), (95, -31), (-59, 81)]
+  (filled, bent) =
+    (Design { strokes: [mark(:shape, star)] }, Design { strokes: [mark(:line, star)] })
+  expect dye_at(filled, 0, 0) == :indigo and dye_at(filled, 0, -60) == :indigo
+  expect dye_at(filled, 0, 70) is none and dye_at(bent, 0, 0) is none
+}

@@ -60,6 +60,10 @@ pub spec fn carries(tiling: Tiling, tile: Tile, from: Point, to: Point) -> Bool 
   image(tiling, (tile.column, tile.row), (from.x, from.y)) == (to.x, to.y)
 }
 
+pub spec fn is_copy(tiling: Tiling, from: Point, to: Point) -> Bool {
+  any tile: Tile { carries(tiling, tile, from, to) }
+}
+
 pub fn Tiling.side(self) -> Int { 2 * @half }
 
 pub fn Tiling.pose(self, tile: Tile) -> Pose {
@@ -100,6 +104,7 @@ pub fn Tiling.tile_at(self, point: Point) -> Tile {
 // The point of the home tile that this one is a copy of.
 pub fn Tiling.fold(self, point: Point) -> Point {
   claim -@half <= result.x < @half and -@half <= result.y < @half
+  claim is_copy(self, result, point)
 
   @unplace(@tile_at(point), point)
 }
@@ -131,6 +136,34 @@ pub proof fn copies_fold_alike(tiling: Tiling, tile: Tile, from: Point, to: Poin
     (second.column, second.row),
     (b.x, b.y),
   )
+}
+
+// Two points that are copies of each other are copies of just the same points.
+pub proof fn copies_show_the_same(tiling: Tiling, here: Point, there: Point, source: Point) {
+  require tiling.half >= 2 and is_copy(tiling, here, there)
+  claim is_copy(tiling, source, here) == is_copy(tiling, source, there)
+
+  prove every tile: Tile {
+    every other: Tile {
+      if carries(tiling, tile, here, there) {
+        (if carries(tiling, other, source, here) { is_copy(tiling, source, there) })
+          and (if carries(tiling, other, source, there) { is_copy(tiling, source, here) })
+      }
+    }
+  } by {
+    (onward, inner) = ((tile.column, tile.row), (other.column, other.row))
+    if carries(tiling, other, source, here) {
+      a_copy_of_a_copy_is_a_copy(tiling, onward, inner, (source.x, source.y))
+      a_tile_has_a_name(tiling, combined(tiling, onward, inner), source, there)
+    }
+
+    if carries(tiling, other, source, there) {
+      back = reversed(tiling, onward)
+      a_copy_leads_back(tiling, onward, (here.x, here.y))
+      a_copy_of_a_copy_is_a_copy(tiling, back, inner, (source.x, source.y))
+      a_tile_has_a_name(tiling, combined(tiling, back, inner), source, here)
+    }
+  }
 }
 
 pub proof fn copies_never_coincide(tiling: Tiling, a: Tile, b: Tile, from: Point, to: Point) {
