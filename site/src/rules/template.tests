@@ -1,5 +1,8 @@
+import ./block
 import ./design { Design }
-import ./marks { mark, patch }
+import ./marks { mark, patch, raised_trunk, scribbles }
+import ./sheet { Sheet, Spot, encloses }
+import ./tiling { Point, Repeat }
 
 test "a template is at real size, with its own dye black and later ones white" {
   strokes = [
@@ -23,4 +26,72 @@ test "the page of a reversed template is reversed with it" {
   expect left != -right
   expect svg_for(carved, :indigo, :front).contains("viewBox='{-right} ")
   expect svg_for(carved, :indigo, :back).contains("viewBox='{left} ")
+}
+
+// Both have lopsided blocks, and the scribbles are so crowded that ink runs over the edges.
+fn awkward_carving(repeat: Repeat, is_crowded: Bool) -> Carving {
+  Carving.of(if is_crowded { scribbles(repeat, 3, count: 40) } else { raised_trunk(repeat) })
+}
+
+// Where the middle of a point of the cloth is on a template.
+fn on_paper(point: Point, face: Face) -> Spot {
+  x = F64(point.x) + 0.5
+  Spot { x: if face == :front { -x } else { x }, y: F64(point.y) + 0.5 }
+}
+
+test "copies of what's sawn out along the red line cover every cell exactly once" {
+  set_time_limit(120s)
+  (carved, face) = (awkward_carving(each(Repeat.all), each(true, false)), each(Face.all))
+  page = Sheet.read(svg_for(carved, :indigo, face))
+  [left, top, width, height] = page.view_box else panic("a view box has four numbers")
+
+  // It's the only red line, and it's closed, on top, unclipped and all on the page.
+  saw = page.figures[page.figures.size - 1]
+  expect page.figures.filter(figure => figure.pen == "red") == [saw]
+  expect saw.spots.first() == saw.spots.last() and saw.clips.is_empty()
+  expect saw.fill == "none" and saw.pen_width == 1.0
+  expect saw.spots.all(spot => left < spot.x < left + width and top < spot.y < top + height)
+
+  size = carved.design.cell_size
+  around = carved.bounds().in_cells(size).grown(2)
+  var covers = List.filled(block.cell_count, 0)
+  for y in around.top..=around.bottom {
+    for x in around.left..=around.right {
+      // Opposite corners of a cell agree, so the line takes no part of one.
+      is_kept = [0, size - 1].map(inset => {
+        encloses(saw.spots, on_paper(Point { x: x * size + inset, y: y * size + inset }, face))
+      })
+
+      expect is_kept.all(it_is => it_is == carved.block.has(Point { x, y }))
+      if is_kept[0] {
+        covers[block.index_of(carved.design.repeat, Point { x, y })] += 1
+      }
+    }
+  }
+
+  expect covers.all(count => count == 1)
+}
+
+test "a template is black just where its dye shows on the cloth, and blank beyond the saw line" {
+  set_time_limit(120s)
+  (carved, face) = (awkward_carving(each(Repeat.all), each(true, false)), each(Face.all))
+  (around, size) = (carved.bounds().grown(20), carved.design.cell_size)
+  pages = carved.dyes.map(dye => (dye, Sheet.read(svg_for(carved, dye, face))))
+  var standing = 0, sawn_off = 0
+  for y in around.top..=around.bottom by 17 {
+    for x in around.left..=around.right by 17 {
+      point = Point { x, y }
+      showing = carved.design.stroke_at(point, 0)?.dye
+      is_on_block = carved.block.has(Point { x: x.floor_div(size), y: y.floor_div(size) })
+      for (dye, page) in pages {
+        color = page.color_at(on_paper(point, face))
+        if color == "red" { continue }
+        expect if is_on_block { (color == "black") == (showing == dye) } else { color is none }
+        if showing == dye and is_on_block { standing += 1 }
+        if showing == dye and not is_on_block { sawn_off += 1 }
+      }
+    }
+  }
+
+  expect standing > 100 and sawn_off > 20
 }
