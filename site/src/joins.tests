@@ -48,3 +48,11 @@ test "a band reaches a quarter of a tile to each side of its center" {
   spots = [(0, -243), (0, -237), (0, -83), (0, -77)]
   expect dyes_at(tab, spots).map(dye => dye == "cotton") == [true, false, false, true]
 }
+
+test "a rotated block's side finds its way round a hook that reaches past a turning point" {
+  tab = open_fresh_cloth()
+  tab.click("Rotated")
+  tab.type("Width", "12")
+  drag(tab, [(0, -40), (174, -40), (180, -40), (180, -34), (180, 15)])
+  expect verdict(tab) == ["Every join misses your drawing."]
+}
