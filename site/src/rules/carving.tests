@@ -18,6 +18,18 @@ test "the joins avoid a large animal wherever it's drawn" {
   expect carved.cuts.is_empty() and carved.outline.size == 1
 }
 
+test "a narrow gap is found wherever it falls in the tile" {
+  offset = 40 * each(0..16)
+  expect carve(:straight, [patch(offset + 4, offset + 4, offset + 620, offset + 620)]).cuts
+    .is_empty()
+}
+
+test "of the gaps that are free of ink, a side runs down the middle of the widest" {
+  // The gaps are from cell -50 to -46, and from -40 to -24.
+  carved = carve(:straight, [patch(-364, -330, -324, 330), patch(-188, -330, 236, 330)])
+  expect (carved.bounds().left.floor_mod(640), carved.bounds().width()) == (640 - 32 * 8, 640)
+}
+
 test "the boundary winds between slanting bars that no straight join could miss" {
   carved = carve(:straight, [mark(:line, [(-360, -150), (360, 150)], width: 60)])
   expect carved.cuts.is_empty() and carved.bounds().width() > 780

@@ -38,3 +38,24 @@ test "wherever a dye shows, its cell holds ink" {
     expect top.dye == :bare or (found.is_at(cell) and found.dyes_used().has(top.dye))
   }
 }
+
+// The least-ink claims take this map as given, so it's compared here with what the eraser finds.
+test "a cell holds ink if a stroke touches any point of it, and not if it's a cell away" {
+  set_time_limit(120s)
+  star = [(3, -100), (62, 81), (-92, -31), (98, -35), (-56, 84)]
+  size: design.CellSize = each(5, 14)
+  drawn = mark(each(stroke.Kind.all), star, width: each(3, 22))
+  drawing = Design { cell_size: size, strokes: [drawn] }
+  (found, around) = (Ink.of(drawing), drawn.bounds().in_cells(size).grown(2))
+  for y in around.top..=around.bottom {
+    for x in around.left..=around.right {
+      points =
+        List.filled_by(size * size, i => Point { x: x * size + i % size, y: y * size + i / size })
+      if found.is_at(Point { x, y }) {
+        expect drawing.stroke_at(Area.around(points).middle(), size) == drawn
+      } else {
+        expect points.all(point => drawing.stroke_at(point, 0) is none)
+      }
+    }
+  }
+}

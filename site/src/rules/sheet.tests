@@ -13,12 +13,19 @@ pub data Figure {
   clips: List<List<Spot>>,
 }
 
-pub data Sheet { view_box: List<F64>, figures: List<Figure> }
+pub data Sheet { size_in_mm: List<F64> = [], view_box: List<F64> = [], figures: List<Figure> }
 
-data Frame { scale: Spot, shift: Spot, clips: List<List<Spot>>, fill: Text = "black" }
+data Frame {
+  scale: Spot,
+  shift: Spot,
+  clips: List<List<Spot>>,
+  fill: Text = "black",
+  cap: Text = "butt",
+  join: Text = "miter",
+}
 
 pub fn Sheet.read(svg: Str) -> Sheet {
-  var sheet = Sheet { view_box: [], figures: [] }, clip_paths = Map<Text, List<Spot>>()
+  var sheet = Sheet { figures: [] }, clip_paths = Map<Text, List<Spot>>()
   var frames: List<Frame> = [
     Frame { scale: Spot { x: 1.0, y: 1.0 }, shift: Spot { x: 0.0, y: 0.0 }, clips: [] },
   ]
@@ -28,7 +35,11 @@ pub fn Sheet.read(svg: Str) -> Sheet {
     :start(tag) = token else continue
     frame = frames[frames.size - 1].inside(tag, clip_paths)
     match tag.name.lower_ascii() {
-      "svg" => sheet.view_box = numbers_in(attribute(tag, "viewbox"))
+      "svg" => {
+        if tag.get("xmlns") != "http://www.w3.org/2000/svg" { panic("it isn't an SVG") }
+        sheet.size_in_mm = ["width", "height"].map(name => millimeters(tag, name))
+        sheet.view_box = numbers_in(attribute(tag, "viewbox"))
+      }
       "title" => {}
       "g" => frames.push(frame)
       "clippath" => defining = "url(#{attribute(tag, "id")})"
@@ -84,6 +95,8 @@ fn distance_to(line: [Spot], spot: Spot) -> F64 {
 fn Frame.inside(self, tag: Tag, clip_paths: Map<Text, List<Spot>>) -> Frame {
   var inner = copy self
   if tag.get("fill") is some(fill) { inner.fill = fill }
+  if tag.get("stroke-linecap") is some(cap) { inner.cap = cap }
+  if tag.get("stroke-linejoin") is some(join) { inner.join = join }
   if tag.get("transform") is some(transform) {
     [x, y] = numbers_in(transform) else panic("a transform has two numbers")
     match transform.cut('(').0 {
@@ -107,6 +120,7 @@ fn Frame.place(self, spot: Spot) -> Spot {
 }
 
 fn Frame.figure_of(self, tag: Tag) -> Figure {
+  if @cap != "round" or @join != "round" { panic("the pen isn't round") }
   (spots, fill) = (spots_of(tag).map(spot => @place(spot)), @fill)
   if tag.name == "circle" {
     return Figure {
@@ -134,6 +148,10 @@ fn spots_of(tag: Tag) -> List<Spot> {
 fn attribute(tag: Tag, name: Str) -> Text { tag.get(name) else panic("an attribute is missing") }
 
 fn number(tag: Tag, name: Str) -> F64 { numbers_in(attribute(tag, name))[0] }
+
+fn millimeters(tag: Tag, name: Str) -> F64 {
+  numbers_in(attribute(tag, name).strip_suffix("mm") else panic("it isn't in millimeters"))[0]
+}
 
 fn numbers_in(text: Str) -> List<F64> {
   var plain: Text = text

@@ -44,6 +44,7 @@ test "copies of what's sawn out along the red line cover every cell exactly once
   (carved, face) = (awkward_carving(each(Repeat.all), each(true, false)), each(Face.all))
   page = Sheet.read(svg_for(carved, :indigo, face))
   [left, top, width, height] = page.view_box else panic("a view box has four numbers")
+  expect page.size_in_mm == [width / 4.0, height / 4.0]
 
   // It's the only red line, and it's closed, on top, unclipped and all on the page.
   saw = page.figures[page.figures.size - 1]
