@@ -61,9 +61,9 @@ pub fn block_within(lines: [List<Point>], repeat: Repeat, seed: Point) -> Block 
       invariant every i in 0..done { is_hemmed_in(flooded[i], flooded, lines) }
       invariant every i in 0..tried { is_closed_off(cell, around[i], flooded, lines) }
 
-      if walls.has(wall_at(cell.x + next.x + 1, cell.y + next.y + 1)) { continue }
       index = index_of(repeat, next)
       if reached[index] == next { continue }
+      if walls.has(wall_at(cell.x + next.x + 1, cell.y + next.y + 1)) { continue }
       if reached[index] is not none { panic("the lines keep a cell apart from its copies") }
       reached[index] = next
       flooded.push(next)

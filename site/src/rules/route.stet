@@ -138,7 +138,7 @@ fn Band.improve_around(self, slot: Int, edit chart: Chart, refund: Cost) -> Bool
 
   (below, down, right) = (slot + @lanes, @down[slot], @right[slot])
   downward = if below < @down.size {
-    chart.improve(slot, below, @lanes, down) or chart.improve(below, slot, -@lanes, down)
+    chart.improve_either(slot, below, down)
   } else if @is_endless {
     chart.improve(slot, below - @down.size, @lanes, down.minus(refund))
       or chart.improve(below - @down.size, slot, -@lanes, down.plus(refund))
@@ -146,9 +146,17 @@ fn Band.improve_around(self, slot: Int, edit chart: Chart, refund: Cost) -> Bool
     false
   }
 
-  sideways = @has_right(slot)
-    and (chart.improve(slot, slot + 1, 1, right) or chart.improve(slot + 1, slot, -1, right))
+  sideways = @has_right(slot) and chart.improve_either(slot, slot + 1, right)
   downward or sideways
+}
+
+// Within a lap, a step can only be a shortcut from the costlier of its ends.
+fn Chart.improve_either(edit self, a: Int, b: Int, step: StepCost) -> Bool {
+  if @to_go[b].is_below(@to_go[a]) {
+    @improve(a, b, b - a, step)
+  } else {
+    @improve(b, a, a - b, step)
+  }
 }
 
 // Takes the step from one slot to another, if it's a shortcut.

@@ -218,11 +218,12 @@ fn Terrain.cost_between(self, a: Point, b: Point) -> StepCost {
   claim result.ink == if holds_ink(@ink, a.x, a.y) and holds_ink(@ink, b.x, b.y) { 1 } else { 0 }
 
   room = @clearance(a) + @clearance(b)
-  Cost { ink: if room == 0 { 1 } else { 0 }, crowding: crowding(room) }
+  Cost { ink: if room == 0 { 1 } else { 0 }, crowding: crowdings[room] }
 }
 
-// It falls so steeply with the room on both sides that a route will go well out of its way to stay
-// in the middle of a gap.
-fn crowding(room: Int) -> Int { 1 + 1_000_000_000 / (room + 4).pow(4) }
+// Crowding falls so steeply with the room on both sides that a route will go well out of its way to
+// stay in the middle of a gap.
+const crowdings: List<Int> =
+  List.filled_by(2 * block.half + 1, room => 1 + 1_000_000_000 / (room + 4).pow(4))
 
 fn Terrain.clearance(self, cell: Point) -> Int { @clearances[block.index_of(@ink.repeat, cell)] }

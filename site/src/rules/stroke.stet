@@ -140,6 +140,9 @@ pub fn crossings(outline: [Segment], y: F64) -> List<Crossing> {
   })
 }
 
-pub fn squared_distance(a: Point, b: Point) -> Int { (a.x - b.x).pow(2) + (a.y - b.y).pow(2) }
+pub fn squared_distance(a: Point, b: Point) -> Int {
+  (across, down) = (a.x - b.x, a.y - b.y)
+  across * across + down * down
+}
 
 pub fn distance(a: Point, b: Point) -> F64 { F64(a.x - b.x).hypot(F64(a.y - b.y)) }
