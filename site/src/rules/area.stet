@@ -88,8 +88,6 @@ pub fn Area.copies_in(self, window: Area, tiling: Tiling) -> List<Tile> {
         if @has(from) and window.has(to) and carries(tiling, tile, from, to) { result.has(tile) }
       }
     }
-  } by {
-    prove reaches(self, tiling, tile, window)
   }
 
   var tiles = List<Tile>()

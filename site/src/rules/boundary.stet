@@ -125,9 +125,7 @@ fn turned_side(terrain: Terrain, x: Center) -> List<Point> {
     Point { x: 2 * start.x - routed[last - i].x, y: 2 * start.y - routed[last - i].y }
   })
 
-  line = turned + routed
-  prove line[line.size / 2..] == routed
-  line
+  turned + routed
 }
 
 // It may leave the left side and meet the right one wherever they pass through its band.

@@ -118,8 +118,6 @@ fn edges_of(shape: Block) -> List<Edge> {
   corners = [(0, 0), (1, 0), (1, 1), (0, 1), (0, 0)]
   var edges = List<Edge>()
   for index, inside in shape.cells {
-    invariant are_listed_up_to(shape, edges, (index, 0))
-
     for i, outside in inside.neighbors() {
       invariant are_listed_up_to(shape, edges, (index, i))
 
@@ -157,10 +155,6 @@ fn loops_of(take unused: List<Segment>) -> List<List<Point>> {
 
   var loops = List<List<Point>>()
   while unused.pop() is some(first) {
-    invariant every along: Segment {
-      (old unused).has(along) == (unused.has(along) or is_step_of(loops, along))
-    }
-
     var corners: List<Point> = [first.from], corner = first.to
     while corner != first.from {
       invariant corners.size > 0 and corners[0] == first.from

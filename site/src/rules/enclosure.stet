@@ -86,8 +86,6 @@ fn walls_along(lines: [List<Point>]) -> Set<Int> {
     invariant are_all_on(walls, lines)
 
     for i in 1..line.size {
-      invariant are_all_on(walls, lines)
-
       walls.add(wall_at(line[i - 1].x + line[i].x, line[i - 1].y + line[i].y))
     }
   }

@@ -54,15 +54,9 @@ pub fn Ink.clearances(self, limit: Int) -> List<Int> {
 
   var steps = @dyes.map(showing => if showing == 0 { limit } else { 0 })
   for distance in 0..limit - 1 {
-    invariant is_zero_on_ink(self, steps)
-
     for index in 0..block.cell_count {
-      invariant is_zero_on_ink(self, steps)
-
       if steps[index] != distance { continue }
       for cell in neighbors(block.home_cell(index), distance) {
-        invariant is_zero_on_ink(self, steps)
-
         edit nearby = steps[block.index_of(@repeat, cell)]
         nearby = min(nearby, distance + 1)
       }

@@ -43,7 +43,6 @@ pub fn Band.best_route(self, entries: [Int], exits: [Int]) -> Route {
 
   var route = Route { corners: [entry], cost: Cost {} }, corner = entry
   while not exits.has(@slot(corner)) {
-    invariant is_route(self, route.corners) and costs(self, route.corners, route.cost)
     invariant route.corners[0] == entry and route.corners[route.corners.size - 1] == corner
     invariant route.cost.ink == to_go[entry].ink - to_go[@slot(corner)].ink
     invariant route.cost.crowding == to_go[entry].crowding - to_go[@slot(corner)].crowding
@@ -70,12 +69,8 @@ pub fn Band.best_lap(self) -> Route {
     else panic("going straight down makes a lap")
   var chart = Chart(@down.size, Cost {})
   while @sweep(edit chart, best.cost) {
-    invariant is_lap(self, best.corners) and costs(self, best.corners, best.cost)
-
     laps = List.filled_by(@lanes, lane => @lap_from(lane, chart.moves))
     for lap in take laps {
-      invariant is_lap(self, best.corners) and costs(self, best.corners, best.cost)
-
       if lap is some(found) and found.cost.is_below(best.cost) {
         best = found
         chart.moves.fill(0)
@@ -178,9 +173,6 @@ fn Band.lap_from(self, start: Int, moves: [Int]) -> Route? {
   var route = Route { corners: [start], cost: Cost {} }, corner = start
   var is_visited = List.filled(@down.size, false)
   while not is_visited[@slot(corner)] and moves[@slot(corner)] != 0 {
-    invariant is_route(self, route.corners) and costs(self, route.corners, route.cost)
-    invariant route.corners[0] == start and route.corners[route.corners.size - 1] == corner
-
     is_visited[@slot(corner)] = true
     corner += moves[@slot(corner)]
     @extend(edit route, corner)

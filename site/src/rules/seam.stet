@@ -130,7 +130,6 @@ pub fn Strip.best_between(self, from: [Point], to: [Point], terrain: Terrain) ->
   } by {
     numbers = other.map(corner => number_at(self, corner))
     a_path_is_a_route(band, self, terrain.ink, other, numbers)
-    prove entries.has(slot_at(self, other[0])) and exits.has(slot_at(self, other[other.size - 1]))
     prove route.leads(band, numbers, entries, exits)
   }
 
@@ -146,9 +145,6 @@ fn Strip.band(self, terrain: Terrain) -> Band {
 
   var down = List<StepCost>(), right = List<StepCost>()
   for slot in 0..@rows() * lanes {
-    invariant down.size == slot and right.size == slot
-    invariant every i in 0..slot { is_priced_at(self, terrain.ink, i, down[i], right[i]) }
-
     cell = @corner(slot)
     upright = terrain.cost_between(Point { ..cell, x: cell.x - 1 }, cell)
     level = terrain.cost_between(Point { ..cell, y: cell.y - 1 }, cell)

@@ -160,6 +160,8 @@ pub proof fn copies_show_the_same(tiling: Tiling, here: Point, there: Point, sou
     if carries(tiling, other, source, there) {
       back = reversed(tiling, onward)
       a_copy_leads_back(tiling, onward, (here.x, here.y))
+
+      // Going there and then back is a copy of a copy too.
       a_copy_of_a_copy_is_a_copy(tiling, back, inner, (source.x, source.y))
       a_tile_has_a_name(tiling, combined(tiling, back, inner), source, here)
     }

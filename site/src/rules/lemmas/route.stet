@@ -122,8 +122,6 @@ proof fn every_lap_is_settled(band: Band, to_go: [Cost], refund: Cost, a: Int, b
     height(band, to_go, refund, b),
   )
 
-  prove is_settled_at(band, to_go, refund, slot_of(band, a))
-
   carries_into_the_next_lap(a, b, band.down.size)
 }
 

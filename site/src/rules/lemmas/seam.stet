@@ -61,9 +61,7 @@ proof fn a_step_costs_its_ink(band: Band, strip: Strip, found: Ink, from: Point,
   first = if a < b { from } else { to }
   slot = slot_at(strip, first)
   (x, y) = position_of(strip, slot)
-  prove slot == min(a, b).floor_mod(band.down.size)
   a_slot_is_in_line_with_its_corner(strip, first)
-  prove is_priced_at(strip, found, slot, band.down[slot], band.right[slot])
   ink.repeats_down_the_cloth(found, x, y, first.y)
   ink.repeats_down_the_cloth(found, x - 1, y, first.y)
   ink.repeats_down_the_cloth(found, x, y - 1, first.y - 1)
