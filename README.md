@@ -24,29 +24,45 @@ design is kept in the browser.
 
 ## The rules that it keeps
 
-The proofs cover calls that return, and so leave out coordinates large enough to overflow.
+The proofs cover calls that return, and so leave out coordinates large enough to overflow. The files
+named here are in site/src/rules.
 
 **Copies of the block cover every cell of the cloth exactly once.**
-- Proved for every block in all four repeats (`rules/block.stet`).
-- Only tested: that the outline encloses one tile's worth of cells, and that a print presses each
-  copy once for each dye. The outline on screen is smoothed, and a template's is exact.
+- Proved for every block in all four repeats (`block.stet`).
+- Proved: a design's block is in one piece, and its outline runs along all of its edge and nowhere
+  else (`carving.stet`).
+- Checked on every call: that the routes enclose just one copy of each cell. If they didn't, carving
+  would panic, and not give a wrong block. That they always do is only tested.
+- Only tested: that the outline is a single loop, and that a print presses each copy once for each
+  dye. The outline on screen is smoothed, and a template's is exact.
+- Only tested: the templates. The tests read each SVG with a small viewer of their own. Copies of
+  what's inside its red line cover every cell once, it's black just where its dye shows, and nothing
+  is drawn beyond the line.
 
 **The boundary follows the route that crosses the least ink within its allowed band.**
-- Proved: the search returns an unbroken route through the band that it's given, and no other crosses
-  less ink, even one that doubles back. Of those that tie, it returns the one that's least crowded by
-  nearby ink (`rules/route.stet`). That's among the routes that end in line with where they began,
-  so that they meet their own next copy. A rotated side and a top also have a fixed start.
-- Only tested: that the search ends, which cells hold ink, what each step costs, and turning the
-  routes into a block. One test counts the ink that finished blocks split, cell by cell, and compares
-  that with the least that their bands allow.
+- Proved: every edge of the block lies on the route of a side or of the top, or on a copy of one.
+  Each route is unbroken and stays in its band, and no other path on the cloth that could take its
+  place crosses less ink, however far it doubles back (`carving.stet`, `boundary.stet`, `seam.stet`).
+  A straight or half-drop side has to meet its own next copy, a rotated side has to join the points
+  that it turns about, and a top has to join the two sides. A mirrored block's sides have no choice.
+- Proved: the edges that are reported as cuts are just those with ink on both sides (`carving.stet`).
+- Proved: of the routes that tie, the search takes the least crowded (`route.stet`). How crowded each
+  step is, is only tested.
+- Only tested: that the search ends, which cells hold ink, where a band is placed, and that the
+  shaded bands are the ones that were searched. The tests also count the ink that finished blocks
+  split, and compare it with what a separate, plain search of those bands finds.
 
 **Erasing any copy of a stroke erases all of them.**
-- Proved: the eraser finds the same stroke on every copy, erasing removes just the chosen strokes,
-  and the eraser can't find one that's gone anywhere on the cloth (`rules/design.stet`).
-- Only tested: that it finds the topmost stroke under the pointer, and that every copy vanishes from
-  the picture.
+- Proved: the eraser finds the topmost stroke that has a copy in its reach, and finds nothing only if
+  none has. It finds the same one on every copy, erasing removes just the chosen strokes, and one
+  that's gone can't be found anywhere on the cloth (`design.stet`).
+- Proved: a stroke counts as in reach whenever the round dab at one of its points is (`stroke.stet`).
+- Only tested: the rest of what's in reach, which is the line between those points, a shape's inside
+  and nothing further off. So is that every copy vanishes from the picture.
 
-All that's painted, and every gesture and control, is only tested.
+All three rest on finding the copies of a stroke or a block that reach a window. It's proved that
+each copy whose rectangle does is listed once, and that no other is (`area.stet`). All that's
+painted, and every gesture and control, is only tested.
 
 ## Where the brief was silent
 
@@ -56,8 +72,9 @@ All that's painted, and every gesture and control, is only tested.
 - A band is half a tile wide. Where it's free to slide, five places are tried for it. That choice is
   an estimate, and isn't claimed to be the best.
 - The sides are routed first, and then the top between them. Each is the best in its own band, but
-  other sides might have allowed a better top. If the top slices a sliver off a bulge in a side,
-  that goes to the block that it touches.
+  other sides might have allowed a better top.
+- A side's band has no ends, so a side may double back into the tiles above and below. Only the
+  stretch beside the block is shaded. The top may meet a side anywhere in its own band.
 - A mirrored block's sides are straight, since one that crossed a mirror line would overlap its
   reflection. Its back is carved too, to print the mirrored columns. A rotated repeat gives every
   other column a half turn, and its sides have to pass through the points that it turns about.
