@@ -58,6 +58,16 @@ test "bare cotton alone makes no block" {
   expect tab.is_visible("Brush")
 }
 
+test "a dye that's been painted over has no block" {
+  tab = open_fresh_cloth()
+  drag(tab, [(0, 0)])
+  tab.click("Indigo")
+  drag(tab, [(0, 0)])
+  tab.click("Blocks")
+  wait(100ms)
+  expect tab.texts(css("h3")) == ["Indigo", "As printed"]
+}
+
 test "each block's template can be downloaded, and its back too if the repeat is mirrored" {
   tab = open_blocks_of_stripe()
   tab.click("Madder red template")

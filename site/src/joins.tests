@@ -56,3 +56,12 @@ test "a rotated block's side finds its way round a hook that reaches past a turn
   drag(tab, [(0, -40), (174, -40), (180, -40), (180, -34), (180, 15)])
   expect verdict(tab) == ["Every join misses your drawing."]
 }
+
+test "a line that's been scrubbed out with bare cotton isn't cut" {
+  tab = open_fresh_cloth()
+  tab.click("Mirrored")
+  drag(tab, [(140, 0), (170, 0)])
+  tab.click("Bare cotton")
+  for y in [-4, 0, 4] { drag(tab, [(120, y), (190, y)]) }
+  expect verdict(tab) == ["There's no ink for the joins to avoid yet."]
+}
