@@ -1,3 +1,4 @@
+import random
 import ./marks { mark, patch, scribbles }
 
 fn ink_of(strokes: [Stroke]) -> Ink { Ink.of(Design { repeat: :half_drop, strokes }) }
@@ -58,4 +59,81 @@ test "a cell holds ink if a stroke touches any point of it, and not if it's a ce
       }
     }
   }
+}
+
+// Whether a line or a row of dots covers a point. It's worked out in whole numbers.
+fn covers(drawn: Stroke, point: Point) -> Bool {
+  for i, from in drawn.points {
+    (x, y) = (point.x - from.x, point.y - from.y)
+    if 4 * (x * x + y * y) <= drawn.width.pow(2) { return true }
+    if drawn.kind == :dots { continue }
+    to = drawn.points.get(i + 1) else continue
+    (run, rise) = (to.x - from.x, to.y - from.y)
+    (along, aside, squared) = (x * run + y * rise, x * rise - y * run, run * run + rise * rise)
+    if 0 < along < squared and 4 * aside * aside <= drawn.width.pow(2) * squared { return true }
+  }
+
+  false
+}
+
+// Strokes in one small spot. Some are gone over again in another dye, and then part of the spot is
+// hatched with thin lines. Each may be drawn on any copy.
+fn overpainted(repeat: Repeat, cell_size: design.CellSize, seed: Int) -> Design {
+  var rng = random.new(seed), strokes = List<Stroke>()
+  for _ in 0..4 {
+    points = List.filled_by(rng.between(1, 4), _ => (rng.below(70), rng.below(70)))
+    kind = [stroke.Kind.line, :dots][rng.below(2)]
+    width = rng.between(3, 24)
+    for _ in 0..=rng.below(2) {
+      strokes.push(mark(kind, points, dye: Dye.all[rng.below(6)], width: width))
+    }
+  }
+
+  dye = [Dye.bare, :iron][rng.below(2)]
+  for y in -30..rng.below(100) by 6 {
+    strokes.push(mark(:line, [(-15, y), (85, y + 12)], dye: dye, width: 8))
+  }
+
+  drawing = Design { repeat, cell_size }
+  grid = drawing.tiling()
+
+  // The spot is in the middle of the tile, on an edge or on a corner.
+  (x, y) = (grid.half * rng.below(2) - 30, grid.half * rng.below(2) - 30)
+  for edit drawn in strokes {
+    tile = tiling.Tile { column: rng.between(-2, 2), row: rng.between(-2, 2) }
+    drawn = drawn.moved(point => grid.place(tile, Point { x: x + point.x, y: y + point.y }))
+  }
+
+  Design { ..drawing, strokes }
+}
+
+test "cells hold ink, and dyes get blocks, just where dye is left showing" (
+  repeat: Repeat,
+  size: design.CellSize,
+  seed: u16,
+) {
+  set_time_limit(120s)
+  drawing = overpainted(repeat, size, seed)
+  var showing = Map<Point, Dye>()
+  for drawn in drawing.strokes {
+    around = Area.around(drawn.points).grown(drawn.width)
+    for y in around.top..=around.bottom {
+      for x in around.left..=around.right {
+        if covers(drawn, Point { x, y }) {
+          showing[drawing.tiling().fold(Point { x, y })] = drawn.dye
+        }
+      }
+    }
+  }
+
+  showing.retain((_, dye) => dye != :bare)
+  inked = Set.of(showing.map((point, _) => Point {
+    x: point.x.floor_div(size),
+    y: point.y.floor_div(size),
+  }))
+
+  found = Ink.of(drawing)
+  cells = List.filled_by(block.cell_count, index => block.home_cell(index))
+  expect cells.count(cell => found.is_at(cell) != inked.has(cell)) == 0
+  expect Set.of(found.dyes_used()) == Set.of(showing.values())
 }
