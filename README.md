@@ -66,9 +66,9 @@ painted, and every gesture and control, is only tested.
 
 ## Where the brief was silent
 
-- A tile is 80 cells square, so a cell is 2 mm at the first size. A cell holds ink if a stroke comes
-  near enough that it may touch it, and a join crosses ink when it passes between two such cells. So
-  a gap of less than a cell or two counts as ink.
+- A tile is 80 cells square, so a cell is 2 mm at the first size. A cell holds ink if dye shows at
+  any of its points, which are a quarter of a millimeter apart. A join crosses ink when it passes
+  between two such cells, so a gap of less than a cell or two counts as ink.
 - A band is half a tile wide. Where it's free to slide, five places are tried for it. That choice is
   an estimate, and isn't claimed to be the best.
 - The sides are routed first, and then the top between them. Each is the best in its own band, but

@@ -1,12 +1,12 @@
-// Which cells of the cloth hold ink. It errs toward ink: a cell counts if a stroke may touch any
-// part of it, so a boundary that crosses no ink here crosses none on the cloth.
-import ./area { Area }
+// Which cells of the cloth hold ink. The strokes are laid down point by point, since it may take
+// several of them to cover what was in a cell.
 import ./block
+import ./coverage { runs_under }
 import ./design { Design }
-import ./stroke { Dye, Stroke, crossings }
+import ./stroke { Dye }
 import ./tiling { Point, Repeat }
 
-// For each cell of the home tile, there's a bit for each dye that may show in it.
+// For each cell of the home tile, there's a bit for each dye that shows in it.
 pub type Ink { pub readonly repeat: Repeat, dyes: List<u8> }
   claim @dyes.size == block.cell_count
 
@@ -21,17 +21,17 @@ pub proof fn repeats_down_the_cloth(found: Ink, x: Int, y: Int, other_y: Int) {
   claim holds_ink(found, x, y) == holds_ink(found, x, other_y)
 }
 
-// This is just over the distance from a cell's middle to its corner, in cells.
-const half_diagonal = 0.7072
-
 pub fn Ink.of(design: Design) -> Ink {
-  var dyes = List.filled(block.cell_count, u8(0))
-  for drawn in design.strokes {
-    for cell, is_whole in cells_under(drawn, design.cell_size) {
-      edit showing = dyes[block.index_of(design.repeat, cell)]
-      showing = if is_whole { bit_of(drawn.dye) } else { showing | bit_of(drawn.dye) }
+  (showing, side, size) = (dyes_showing(design), design.tiling().side(), design.cell_size)
+  dyes = List.filled_by(block.cell_count, index => {
+    (left, top) = (index % block.side * size, index / block.side * size)
+    var bits: u8 = 0
+    for y in top..top + size {
+      for x in left..left + size { bits |= showing[y * side + x] }
     }
-  }
+
+    bits
+  })
 
   Ink { repeat: design.repeat, dyes }
 }
@@ -82,37 +82,25 @@ fn bit_of(dye: Dye) -> u8 {
   if dye == :bare { 0 } else { u8(1) << Int(dye) }
 }
 
-// The cells that a stroke may touch, and whether it surely covers the whole of each.
-fn cells_under(drawn: Stroke, size: Int) -> Map<Point, Bool> {
-  var cells = Map<Point, Bool>()
-  slack = half_diagonal * F64(size)
-  for segment in drawn.segments() {
-    around = Area.around([segment.from, segment.to]).grown(drawn.width.ceil_div(2)).in_cells(size)
-    for y in around.top..=around.bottom {
-      for x in around.left..=around.right {
-        depth = drawn.radius() - segment.distance_to(middle_of(x, size), middle_of(y, size))
-        if depth < -slack { continue }
-        edit is_whole = cells.get_or_insert(Point { x, y }, false)
-        is_whole = is_whole or depth > slack
+// The bit of the dye that's on top at each point of the home tile, row by row.
+fn dyes_showing(design: Design) -> List<u8> {
+  grid = design.tiling()
+  var showing = List.filled(grid.side() * grid.side(), u8(0))
+  for drawn in design.strokes {
+    for run in runs_under(drawn) {
+      // It's folded in pieces, one for each tile that it crosses.
+      var x = run.left
+      while x <= run.right {
+        tile = grid.tile_at(Point { x, y: run.y })
+        end = min(run.right, tile.column * grid.side() + grid.half - 1)
+        a = grid.unplace(tile, Point { x, y: run.y })
+        b = grid.unplace(tile, Point { x: end, y: run.y })
+        middle = (a.y + grid.half) * grid.side() + grid.half
+        showing[middle + min(a.x, b.x)..=middle + max(a.x, b.x)].fill(bit_of(drawn.dye))
+        x = end + 1
       }
     }
   }
 
-  if drawn.kind == :shape { add_inside(edit cells, drawn, size) }
-  cells
+  showing
 }
-
-// A cell that the outline doesn't touch is wholly inside the shape if its middle is.
-fn add_inside(edit cells: Map<Point, Bool>, shape: Stroke, size: Int) {
-  outline = shape.segments()
-  around = shape.bounds().in_cells(size)
-  for y in around.top..=around.bottom {
-    edges = crossings(outline, middle_of(y, size))
-    for x in around.left..=around.right {
-      winding = edges.sum(edge => if edge.x < middle_of(x, size) { edge.winding } else { 0 })
-      if winding != 0 { _ = cells.get_or_insert(Point { x, y }, true) }
-    }
-  }
-}
-
-fn middle_of(cell: Int, size: Int) -> F64 { F64(cell * size) + F64(size - 1) / 2.0 }

@@ -1,5 +1,7 @@
 import random
+import ./area { Area }
 import ./marks { mark, patch, scribbles }
+import ./stroke { Stroke }
 
 fn ink_of(strokes: [Stroke]) -> Ink { Ink.of(Design { repeat: :half_drop, strokes }) }
 
@@ -61,19 +63,22 @@ test "a cell holds ink if a stroke touches any point of it, and not if it's a ce
   }
 }
 
-// Whether a line or a row of dots covers a point. It's worked out in whole numbers.
+// Whether a stroke covers a point. It's worked out in whole numbers.
 fn covers(drawn: Stroke, point: Point) -> Bool {
+  var winding = 0
   for i, from in drawn.points {
     (x, y) = (point.x - from.x, point.y - from.y)
     if 4 * (x * x + y * y) <= drawn.width.pow(2) { return true }
-    if drawn.kind == :dots { continue }
-    to = drawn.points.get(i + 1) else continue
+    if drawn.kind == :dots or (drawn.kind == :line and i == drawn.points.size - 1) { continue }
+    to = drawn.points[(i + 1) % drawn.points.size]
     (run, rise) = (to.x - from.x, to.y - from.y)
     (along, aside, squared) = (x * run + y * rise, x * rise - y * run, run * run + rise * rise)
     if 0 < along < squared and 4 * aside * aside <= drawn.width.pow(2) * squared { return true }
+    if 0 <= y < rise and aside > 0 { winding += 1 }
+    if rise <= y < 0 and aside < 0 { winding -= 1 }
   }
 
-  false
+  drawn.kind == :shape and winding != 0
 }
 
 // Strokes in one small spot. Some are gone over again in another dye, and then part of the spot is
@@ -81,8 +86,8 @@ fn covers(drawn: Stroke, point: Point) -> Bool {
 fn overpainted(repeat: Repeat, cell_size: design.CellSize, seed: Int) -> Design {
   var rng = random.new(seed), strokes = List<Stroke>()
   for _ in 0..4 {
-    points = List.filled_by(rng.between(1, 4), _ => (rng.below(70), rng.below(70)))
-    kind = [stroke.Kind.line, :dots][rng.below(2)]
+    points = List.filled_by(rng.between(1, 6), _ => (rng.below(70), rng.below(70)))
+    kind = stroke.Kind.all[rng.below(3)]
     width = rng.between(3, 24)
     for _ in 0..=rng.below(2) {
       strokes.push(mark(kind, points, dye: Dye.all[rng.below(6)], width: width))
