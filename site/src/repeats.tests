@@ -29,3 +29,13 @@ test "a larger repeat spreads the copies, and sliding to it is one step to undo"
   tab.click("Undo")
   expect tab.is_visible("16 cm") and dyes_at(tab, [(0, -220)]) == ["madder"]
 }
+
+test "a drawing that's begun in a turned column stays upright when the repeat changes" {
+  tab = open_fresh_cloth()
+  tab.click("Rotated")
+  drag(tab, [(320, -60), (320, 60)])
+  tab.click("Indigo")
+  drag(tab, [(320, -60)])
+  tab.click("Straight")
+  expect dyes_at(tab, [(320, -60), (320, 60)]) == ["indigo", "madder"]
+}
