@@ -17,6 +17,29 @@ test "a stroke stays where it was drawn as more are added" (repeat: Repeat, x: i
   expect dye_at(design, x, y) == :indigo and dye_at(design, 700, -90) == :indigo
 }
 
+test "a drawing stays just as it was drawn, wherever it's begun and whatever the repeat becomes" (
+  before: (Repeat, CellSize),
+  after: (Repeat, CellSize),
+  origin: (i16, i16),
+  x: i16,
+  y: i16,
+) {
+  var design = Design {
+    repeat: before.0,
+    cell_size: before.1,
+    origin: Point { x: origin.0, y: origin.1 },
+  }
+
+  dots = [(0, 0, Dye.indigo), (90, 10, Dye.madder), (20, 70, Dye.leaf)]
+  for (across, down, dye) in dots {
+    draw(edit design, mark(:dots, [(across + x, down + y)], dye: dye))
+  }
+
+  design.repeat = after.0
+  design.cell_size = after.1
+  for (across, down, dye) in dots { expect dye_at(design, across + x, down + y) == dye }
+}
+
 test "an eye that's drawn on the next elephant stays on its head when the repeat changes" {
   var design = Design { repeat: :half_drop }
   draw(edit design, patch(-100, -100, 100, 100))
