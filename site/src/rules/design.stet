@@ -32,10 +32,18 @@ pub fn Design.from_cloth(self, point: Point) -> Point {
 // Adds a stroke that was drawn on any copy. It's kept with the home copy, so that an eye that was
 // drawn on the next elephant stays on its head when the repeat changes.
 pub fn Design.add(edit self, drawn: Stroke) {
-  tile = @copy_meant_by(drawn.bounds())
   grid = @tiling()
-  @strokes.push(drawn.moved(point => grid.unplace(tile, point)))
-  @drawn_on = tile
+  if @strokes.is_empty() {
+    // The tile where a drawing begins becomes home, so that no repeat flips it.
+    @strokes.push(drawn)
+    @drawn_on = tiling.home
+    @slide_home_tile(grid.pose(grid.tile_at(drawn.bounds().middle())).shift)
+  } else {
+    tile = @copy_meant_by(drawn.bounds())
+    @strokes.push(drawn.moved(point => grid.unplace(tile, point)))
+    @drawn_on = tile
+  }
+
   if not @repeat.flips_x { @center_on_drawing() }
 }
 
@@ -121,7 +129,6 @@ fn Design.bounds(self) -> Area {
 // They've moved to another if the stroke is on that one alone, or is over a tile away.
 fn Design.copy_meant_by(self, drawn: Area) -> Tile {
   grid = @tiling()
-  if @strokes.is_empty() { return grid.tile_at(drawn.middle()) }
   drawing = @bounds()
   current = drawing.placed(grid, @drawn_on)
   if current.overlaps(drawn) { return @drawn_on }
@@ -143,7 +150,14 @@ fn Design.center_on_drawing(edit self) {
   middle = @bounds().middle()
   (x, y) = (middle.x / @cell_size * @cell_size, middle.y / @cell_size * @cell_size)
   shift = @tiling().pose(@drawn_on).shift
-  @origin = Point { x: @origin.x + shift.x + x, y: @origin.y + shift.y + y }
+  @origin = Point { x: @origin.x + shift.x, y: @origin.y + shift.y }
   @drawn_on = tiling.home
+  @slide_home_tile(Point { x, y })
+}
+
+// The home copy of the drawing stays where it is on the cloth.
+fn Design.slide_home_tile(edit self, shift: Point) {
+  Point { x, y } = shift
+  @origin = Point { x: @origin.x + x, y: @origin.y + y }
   @strokes = @strokes.map(drawn => drawn.moved(point => Point { x: point.x - x, y: point.y - y }))
 }

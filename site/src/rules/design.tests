@@ -30,14 +30,15 @@ test "a drawing stays just as it was drawn, wherever it's begun and whatever the
     origin: Point { x: origin.0, y: origin.1 },
   }
 
-  dots = [(0, 0, Dye.indigo), (90, 10, Dye.madder), (20, 70, Dye.leaf)]
-  for (across, down, dye) in dots {
-    draw(edit design, mark(:dots, [(across + x, down + y)], dye: dye))
+  // They start from one spot, so there's no doubt which copy they're drawn on.
+  spokes = [(-40, -30, Dye.indigo), (90, 10, Dye.madder), (20, 70, Dye.leaf)]
+  for (across, down, dye) in spokes {
+    draw(edit design, mark(:line, [(Int(x), Int(y)), (across + x, down + y)], dye: dye))
   }
 
   design.repeat = after.0
   design.cell_size = after.1
-  for (across, down, dye) in dots { expect dye_at(design, across + x, down + y) == dye }
+  for (across, down, dye) in spokes { expect dye_at(design, across + x, down + y) == dye }
 }
 
 test "an eye that's drawn on the next elephant stays on its head when the repeat changes" {
