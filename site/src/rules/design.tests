@@ -52,6 +52,16 @@ test "an eye that's drawn on the next elephant stays on its head when the repeat
   expect dye_at(design, 690, 270) == :madder and dye_at(design, 640, 320) == :indigo
 }
 
+test "it stays on that head even if a flower has been drawn between the elephants" {
+  var design = Design { repeat: :half_drop }
+  draw(edit design, patch(-200, -200, 200, 200))
+  draw(edit design, mark(:dots, [(560, 0)], dye: :leaf))
+  draw(edit design, mark(:dots, [(490, 170)], dye: :madder))
+  design.repeat = :straight
+  design.cell_size = 14
+  expect dye_at(design, 490, 170) == :madder and dye_at(design, 500, 170) == :indigo
+}
+
 test "a tail that's drawn far from the trunk belongs to the same elephant" {
   var design = Design { repeat: :straight }
   draw(edit design, mark(:dots, [(250, 0)]))
