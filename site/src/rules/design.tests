@@ -62,6 +62,36 @@ test "it stays on that head even if a flower has been drawn between the elephant
   expect dye_at(design, 490, 170) == :madder and dye_at(design, 500, 170) == :indigo
 }
 
+test "a detail stays on what it was painted on, whatever the drawing and the copy" (
+  before: Repeat,
+  after: (Repeat, CellSize),
+  seed: u16,
+) {
+  var design = scribbles(before, seed)
+  under = design.strokes.first_where(drawn => drawn.dye != :bare) else return
+  tile = Tile { column: each(-1..=1), row: each(-1..=1) }
+  spot = design.tiling().place(tile, under.points[0])
+  design.add(mark(:dots, [(spot.x, spot.y)]))
+  detail = design.strokes.pop() else panic("it was just added")
+
+  design.repeat = after.0
+  design.cell_size = after.1
+  design.strokes.retain(drawn => drawn.dye != :bare)
+  expect design.stroke_at(detail.points[0], 0) is not none
+}
+
+test "a trunk that runs from one elephant onto the next belongs to the one that's being drawn" {
+  var design = Design { repeat: :straight }
+  draw(edit design, patch(-200, -200, 200, 200))
+  ends = [(150, 0), (600, 0)]
+  draw(
+    edit design,
+    mark(:line, if each(true, false) { ends } else { ends.reversed() }, dye: :madder),
+  )
+  design.cell_size = 14
+  expect dye_at(design, 150, 0) == :madder and dye_at(design, 150, 10) == :indigo
+}
+
 test "a tail that's drawn far from the trunk belongs to the same elephant" {
   var design = Design { repeat: :straight }
   draw(edit design, mark(:dots, [(250, 0)]))
