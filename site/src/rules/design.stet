@@ -39,7 +39,7 @@ pub fn Design.add(edit self, drawn: Stroke) {
     @drawn_on = tiling.home
     @slide_home_tile(grid.pose(grid.tile_at(drawn.bounds().middle())).shift)
   } else {
-    tile = @copy_meant_by(drawn.bounds())
+    tile = @copy_under(drawn) else @copy_meant_by(drawn.bounds())
     @strokes.push(drawn.moved(point => grid.unplace(tile, point)))
     @drawn_on = tile
   }
@@ -125,8 +125,26 @@ fn Design.bounds(self) -> Area {
   Area.around(@strokes.flat_map(drawn => drawn.bounds().corners()))
 }
 
+// The copy whose ink a stroke starts and ends on. One end is enough for the copy that's in hand.
+fn Design.copy_under(self, drawn: Stroke) -> Tile? {
+  start = @copies_inked_at(drawn.points[0])
+  end = @copies_inked_at(drawn.points[drawn.points.size - 1])
+  if start.has(@drawn_on) or end.has(@drawn_on) { return @drawn_on }
+  start.last_where(tile => end.has(tile))
+}
+
+// They run from bottom to top.
+fn Design.copies_inked_at(self, point: Point) -> List<Tile> {
+  var tiles = List<Tile>()
+  for drawn in @strokes {
+    if drawn.dye != :bare { tiles.append(drawn.copies_over(point, @tiling())) }
+  }
+
+  tiles
+}
+
 // People mostly go on with the copy that they were drawing on, even where it has outgrown its tile.
-// They've moved to another if the stroke is on that one alone, or is over a tile away.
+// They've moved to another if the stroke is in that one's rectangle alone, or is over a tile away.
 fn Design.copy_meant_by(self, drawn: Area) -> Tile {
   grid = @tiling()
   drawing = @bounds()

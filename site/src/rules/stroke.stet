@@ -1,7 +1,7 @@
 // One mark on the cloth. Its points are on a grid of quarter millimeters, which are called units.
 import json { Json }
 import ./area { Area }
-import ./tiling { Point, Tiling, is_copy }
+import ./tiling { Point, Tile, Tiling, is_copy }
 
 pub const units_per_mm = 4
 pub const units_per_cm = 10 * units_per_mm
@@ -97,6 +97,12 @@ pub fn Stroke.has_copy_near(self, point: Point, reach: Int, tiling: Tiling) -> B
     source = tiling.unplace(tile, point)
     around.has(source) and @is_near(source, reach)
   })
+}
+
+// The copies of the stroke that cover a point.
+pub fn Stroke.copies_over(self, point: Point, tiling: Tiling) -> List<Tile> {
+  nearby = @bounds().copies_in(Area.around([point]), tiling)
+  nearby.filter(tile => @is_near(tiling.unplace(tile, point), 0))
 }
 
 fn Stroke.is_near(self, point: Point, reach: Int) -> Bool {
