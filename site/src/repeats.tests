@@ -39,3 +39,12 @@ test "a drawing that's begun in a turned column stays upright when the repeat ch
   tab.click("Straight")
   expect dyes_at(tab, [(320, -60), (320, 60)]) == ["indigo", "madder"]
 }
+
+test "choosing the repeat that's already chosen doesn't lose a stroke that was undone" {
+  tab = open_fresh_cloth()
+  tab.click("Mirrored")
+  for spot in [(0, 0), (0, 320), (20, 320)] { drag(tab, [spot]) }
+  tab.click("Undo")
+  tab.click("Mirrored")
+  expect tab.is_enabled("Redo")
+}
