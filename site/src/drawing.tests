@@ -47,6 +47,26 @@ test "a stroke and a fresh cloth can each be undone and redone" {
   expect dyes_at(tab, [(4, 80), (30, 60)]) == ["madder", "cotton"] and tab.is_disabled("Redo")
 }
 
+test "nothing that leaves the cloth as it was is a step, or costs what could be redone" {
+  set_time_limit(120s)
+  repeat = each("Straight", "Half drop", "Mirrored", "Rotated")
+  tab = open_fresh_cloth()
+  tab.click(repeat)
+  for spot in [(0, 0), (0, 320), (20, 320)] { drag(tab, [spot]) }
+  tab.click("Undo")
+  for control in [repeat, "Indigo", "Joins", "100%", "Blocks", "Draw"] { tab.click(control) }
+  tab.type("Size", "8")
+  for tool in ["Eraser", "Move"] {
+    tab.click(tool)
+    drag(tab, [(80, 80), (90, 90)])
+  }
+
+  tab.click("Redo")
+  expect stroke_count(tab) == 3
+  for _ in 0..2 { tab.click("Undo") }
+  expect stroke_count(tab) == 1
+}
+
 test "the drawing outlasts a reload, and Undo can't erase another tab's work" {
   tab = open_fresh_cloth()
   drag(tab, [(0, 0)])
