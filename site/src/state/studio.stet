@@ -39,9 +39,12 @@ pub fn erase(doomed: [Stroke]) {
   commit(changed)
 }
 
-pub fn set_repeat(repeat: Repeat) { commit(Design { ..@current, repeat, drawn_on: home }) }
+pub fn set_repeat(repeat: Repeat) {
+  if repeat != @current.repeat { commit(Design { ..@current, repeat, drawn_on: home }) }
+}
 
 pub fn resize(cell_size: CellSize) {
+  if cell_size == @current.cell_size { return }
   if not @is_resizing { @history.record(@current) }
   @is_resizing = true
   @saved.set(Design { ..@current, cell_size, drawn_on: home })
