@@ -1,4 +1,4 @@
-import test_tabs { css }
+import test_tabs { css, wait }
 import ./helpers { begin_drag, drag, dyes_at, open_fresh_cloth, point_to, stroke_count }
 
 with test_tabs
@@ -59,6 +59,17 @@ test "two fingers zoom and leave no mark, and then one finger draws" {
   tab.finger_up()
   expect tab.is_visible("200%") and stroke_count(tab) == 0
   tab.tap(css("#cloth"))
+  expect stroke_count(tab) == 1
+}
+
+test "a hand that brushes the screen doesn't wipe out the stroke that its finger is drawing" {
+  tab = open_fresh_cloth()
+  tab.finger_down(css("#cloth"), 300, 300)
+  tab.finger_move(css("#cloth"), 500, 300)
+  wait(1s)
+  tab.finger_down(css("#cloth"), 600, 600, finger: 2)
+  tab.finger_up(finger: 2)
+  tab.finger_up()
   expect stroke_count(tab) == 1
 }
 
