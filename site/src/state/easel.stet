@@ -1,6 +1,7 @@
 // What the pointer is doing on the cloth. Nothing reaches the design until a gesture ends well.
 import extra/gestures
 import ../rules/curve { between, stroke_through, whole }
+import ../rules/presses { Meaning, Progress, meaning_of }
 import ../rules/stroke { Kind, Stroke, distance }
 import ../rules/tiling { Point }
 import ./studio
@@ -51,15 +52,36 @@ fn stroke_of(current: Gesture) -> Stroke? {
 
 pub fn press(event: PointerEvent) {
   if event.button != main_button and event.button != middle_button { return }
-  if @is_idle or event.id == @owner.id {
-    @pointers = gestures.Pointers.new()
-    @pointers.press(event)
-    @owner = event
-    @gesture = gesture_begun_by(event)
-  } else if event.touch and @owner.touch {
-    // A second finger means that the first was the start of a pinch. A palm beside a pen doesn't.
-    @pointers.press(event)
-    @gesture = :panning
+  meaning = if @is_idle {
+    Meaning.new_gesture
+  } else {
+    meaning_of(event, @owner, progress_at(event))
+  }
+
+  match meaning {
+    :new_gesture => {
+      @pointers = gestures.Pointers.new()
+      @pointers.press(event)
+      @owner = event
+      @gesture = gesture_begun_by(event)
+    }
+    :pinch => {
+      @pointers.press(event)
+      @gesture = :panning
+    }
+    :stray => {}
+  }
+}
+
+fn progress_at(event: PointerEvent) -> Progress {
+  var furthest = 0.0
+  if @gesture is :drawing(_, trail) {
+    for point in trail { furthest = max(furthest, distance(trail[0], point)) }
+  }
+
+  Progress {
+    ms: whole(event.time_stamp - @owner.time_stamp),
+    pixels: whole(furthest * viewport.lens.zoom),
   }
 }
 

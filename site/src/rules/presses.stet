@@ -1,0 +1,26 @@
+// What a press means when another pointer has already begun a gesture.
+
+pub type Meaning = new_gesture | pinch | stray
+
+// How long ago the gesture began, and how far its stroke has gone, if it has one.
+pub data Progress { ms: Int, pixels: Int }
+
+pub fn meaning_of(press: PointerEvent, first: PointerEvent, progress: Progress) -> Meaning {
+  spec is_another_finger = press.touch and not press.pen and press.id != first.id
+
+  // A resting palm never keeps a pen from drawing.
+  claim if press.pen and first.touch { result == :new_gesture }
+
+  // A touch never takes away a pen's stroke, nor one that a finger is well into.
+  claim if is_another_finger and (not first.touch or (progress.ms > 300 and progress.pixels > 20)) {
+    result == :stray
+  }
+
+  // Two fingers can always pinch, if they land together or the first has held still.
+  claim if is_another_finger and first.touch and (progress.ms < 200 or progress.pixels < 10) {
+    result == :pinch
+  }
+
+  if press.id == first.id { return :new_gesture }
+  if press.touch and first.touch { :pinch } else { :stray }
+}
