@@ -62,6 +62,18 @@ test "two fingers zoom and leave no mark, and then one finger draws" {
   expect stroke_count(tab) == 1
 }
 
+test "a pinch may begin with a finger that has just slid, or one that has long held still" {
+  (slide, pause) = each((40.0, 0s), (4.0, 1s))
+  tab = open_fresh_cloth()
+  tab.finger_down(css("#cloth"), 300, 300)
+  tab.finger_move(css("#cloth"), 300.0 - slide, 300)
+  tab.finger_move(css("#cloth"), 300, 300)
+  wait(pause)
+  tab.finger_down(css("#cloth"), 400, 300, finger: 2)
+  tab.finger_move(css("#cloth"), 500, 300, finger: 2)
+  expect tab.is_visible("200%") and stroke_count(tab) == 0
+}
+
 test "a hand that brushes the screen doesn't wipe out the stroke that its finger is drawing" {
   tab = open_fresh_cloth()
   tab.finger_down(css("#cloth"), 300, 300)

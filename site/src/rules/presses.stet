@@ -5,6 +5,9 @@ pub type Meaning = new_gesture | pinch | stray
 // How long ago the gesture began, and how far its stroke has gone, if it has one.
 pub data Progress { ms: Int, pixels: Int }
 
+// The two fingers of a pinch don't land quite together, and the first may slide meanwhile.
+const pinch_slack = Progress { ms: 250, pixels: 16 }
+
 pub fn meaning_of(press: PointerEvent, first: PointerEvent, progress: Progress) -> Meaning {
   spec is_another_finger = press.touch and not press.pen and press.id != first.id
 
@@ -21,6 +24,7 @@ pub fn meaning_of(press: PointerEvent, first: PointerEvent, progress: Progress) 
     result == :pinch
   }
 
-  if press.id == first.id { return :new_gesture }
-  if press.touch and first.touch { :pinch } else { :stray }
+  if press.id == first.id or (press.pen and first.touch) { return :new_gesture }
+  is_under_way = progress.ms > pinch_slack.ms and progress.pixels > pinch_slack.pixels
+  if press.touch and first.touch and not is_under_way { :pinch } else { :stray }
 }
