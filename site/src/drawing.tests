@@ -78,6 +78,13 @@ test "the drawing outlasts a reload, and Undo can't erase another tab's work" {
   expect dyes_at(tab, [(0, 0), (60, 60), (30, 30)]) == ["madder", "madder", "cotton"]
 }
 
+// A test can't kill the browser, but it can see which area the drawing is in.
+test "the drawing is saved where it outlasts a crash" {
+  tab = open_fresh_cloth()
+  drag(tab, [(0, 0)])
+  expect tab.stored(:unsent, "design") is some(text) and text.contains("madder")
+}
+
 test "drawing goes on when the browser can't save" {
   tab = open_fresh_cloth()
   tab.set_storage_full(true)
