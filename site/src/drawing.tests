@@ -1,4 +1,4 @@
-import test_tabs { open_tab, wait }
+import test_tabs { open_blank_tab, open_tab, role, wait }
 import ./helpers { begin_drag, drag, dyes_at, open_fresh_cloth, stroke_count }
 
 with test_tabs
@@ -85,17 +85,29 @@ test "the drawing is saved where it outlasts a crash" {
   expect tab.stored(:unsent, "design") is some(text) and text.contains("madder")
 }
 
+test "a drawing that an earlier version saved is carried on with" {
+  tab = open_blank_tab()
+  dot = `{"kind": "dots", "dye": "indigo", "width": 20, "points": [{"x": 0, "y": 0}]}`
+  tab.store(:local, "design", `{"strokes": [` + dot + "]}")
+  tab.visit("/")
+  drag(tab, [(60, 60)])
+  tab.reload()
+  expect dyes_at(tab, [(0, 0), (60, 60)]) == ["indigo", "madder"] and stroke_count(tab) == 2
+  expect tab.browser_messages().is_empty()
+}
+
 test "drawing goes on when the browser can't save" {
   tab = open_fresh_cloth()
   tab.set_storage_full(true)
   drag(tab, [(0, 0)])
   drag(tab, [(60, 60)])
   expect dyes_at(tab, [(0, 0), (60, 60)]) == ["madder", "madder"]
+  expect tab.has_text(role(:alert), "save")
 }
 
 test "a saved design that breaks its limits gives way to the sample" {
   tab = open_fresh_cloth()
-  tab.store(:local, "design", `{"cell_size": 0}`)
+  tab.store(:unsent, "design", `{"cell_size": 0}`)
   tab.reload()
   expect dyes_at(tab, [(24, 60)]) == ["indigo"]
 }

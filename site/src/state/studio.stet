@@ -11,7 +11,12 @@ var history = undo.History<Design>.new(max_steps: 100)
 // A run of changes to the repeat's size is one step of the history.
 var is_resizing = false
 
-live saved = storage.slot("design", elephant.sample(), on.outside_change: forget_history())
+// A design that an earlier version of the page saved is read from here until it's next changed.
+live inherited = storage.slot("design", elephant.sample())
+
+// Only this area outlasts a crash of the browser.
+live saved =
+  storage.slot("design", @inherited.value, area: :unsent, on.outside_change: forget_history())
 
 pub live current = @saved.value
 pub live can_undo = @history.can_undo()
