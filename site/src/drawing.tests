@@ -78,6 +78,14 @@ test "the drawing outlasts a reload, and Undo can't erase another tab's work" {
   expect dyes_at(tab, [(0, 0), (60, 60), (30, 30)]) == ["madder", "madder", "cotton"]
 }
 
+test "one click on the sample doesn't cost someone their drawing" {
+  tab = open_fresh_cloth()
+  drag(tab, [(0, 0)])
+  tab.click("Sample elephant")
+  tab.reload()
+  expect stroke_count(tab) == 1
+}
+
 // A test can't kill the browser, but it can see which area the drawing is in.
 test "the drawing is saved where it outlasts a crash" {
   tab = open_fresh_cloth()
