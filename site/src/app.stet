@@ -1,15 +1,22 @@
+import widgets/dialog
 import widgets/tabs
 import widgets/toasts
 import widgets/tooltips
 import ./state/carver
 import ./state/commands
 import ./state/easel
+import ./state/studio
 import ./views/blocks { Blocks }
 import ./views/cloth { Cloth }
 import ./views/joins { Joins }
 import ./views/printing { PrintingTable }
 import ./views/repeats { Repeats }
 import ./views/tools { Dyes, History, Tools }
+
+// Undo doesn't outlast the page, so someone's own drawing is only replaced once they've agreed.
+claim before studio.start_over(_) {
+  studio.has_own_drawing returned false or dialog.confirm returned true
+}
 
 table Stage | label: Str {
   drawing   | "Draw"

@@ -114,8 +114,8 @@ pub fn lift(event: PointerEvent) {
   if event.id == @owner.id {
     if @gesture is :erasing(_, _) {
       studio.erase(@doomed)
-    } else {
-      studio.commit(studio.current_with(@wet))
+    } else if @wet is some(drawn) {
+      studio.draw(drawn)
     }
   }
 

@@ -23,7 +23,7 @@ pub live can_undo = @history.can_undo()
 pub live can_redo = @history.can_redo()
 
 // Makes a change as one step of the history.
-pub fn commit(take changed: Design) {
+fn commit(take changed: Design) {
   if changed == @current { return }
   @is_resizing = false
   @history.record(@current)
@@ -36,7 +36,13 @@ pub fn current_with(extra: Stroke?) -> Design {
   changed
 }
 
-pub fn clear() { commit(Design { ..@current, strokes: [] }) }
+pub fn draw(take drawn: Stroke) { commit(current_with(drawn)) }
+
+pub fn has_own_drawing() -> Bool {
+  not @current.strokes.is_empty() and @current.strokes != elephant.sample().strokes
+}
+
+pub fn start_over(take fresh: Design) { commit(fresh) }
 
 pub fn erase(doomed: [Stroke]) {
   var changed = copy @current

@@ -1,5 +1,6 @@
 // The controls for making marks.
 import icons { Icon }
+import ../rules/design { Design }
 import ../rules/elephant
 import ../rules/stroke { Dye, units_per_mm }
 import ../state/studio
@@ -72,12 +73,15 @@ pub view History() {
     <button disabled={not studio.can_redo} on.click={studio.step_forward()}>
       <Icon name={icons.redo_2}/>"Redo"
     </button>
-    <button disabled={studio.current.strokes.is_empty()} on.click={studio.clear()}>
+    <button
+      disabled={studio.current.strokes.is_empty()}
+      on.click={studio.start_over(Design { ..studio.current, strokes: [] })}
+    >
       "Fresh cloth"
     </button>
     <button
       on.click={
-        studio.commit(elephant.sample())
+        studio.start_over(elephant.sample())
         viewport.reset()
       }
     >
