@@ -85,6 +85,5 @@ painted, and every gesture and control, is only tested.
 In site/src, `rules/` has the pure rules and their claims, `state/` the vars and gestures, `paint/`
 the canvas code, and `views/` the markup. The page tests are beside app.stet.
 
-It uses Stet's look, icons, tabs, toasts, tooltips, shortcuts, extra/undo and extra/gestures. It
-leaves extra/zoomable, which is for a picture that has edges, and dialog, since clearing the cloth
-can be undone and so needs no question.
+It uses Stet's look, icons, tabs, dialog, toasts, tooltips, shortcuts, extra/undo and
+extra/gestures. It leaves extra/zoomable, which is for a picture that has edges.

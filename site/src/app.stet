@@ -50,6 +50,7 @@ view Page() {
         if @stage == :drawing { <DrawingRoom/> } else { <Workshop/> }
       </tabs.Panel>
     </main>
+    <dialog.ConfirmDialog/>
     <toasts.ToastList/>
     <tooltips.Tooltips/>
   </div>

@@ -86,6 +86,20 @@ test "one click on the sample doesn't cost someone their drawing" {
   expect stroke_count(tab) == 1
 }
 
+test "a drawing is kept or replaced as its owner answers, and replacing it can be undone" {
+  (button, strokes) = each(("Fresh cloth", 0), ("Sample elephant", 47))
+  tab = open_tab("/")
+  drag(tab, [(0, 0)])
+  for (answer, left) in [("Keep it", 48), ("Replace it", strokes)] {
+    tab.click(button)
+    tab.click(answer)
+    expect stroke_count(tab) == left
+  }
+
+  tab.click("Undo")
+  expect stroke_count(tab) == 48
+}
+
 // A test can't kill the browser, but it can see which area the drawing is in.
 test "the drawing is saved where it outlasts a crash" {
   tab = open_fresh_cloth()

@@ -1,5 +1,6 @@
 // The controls for making marks.
 import icons { Icon }
+import widgets/dialog
 import ../rules/design { Design }
 import ../rules/elephant
 import ../rules/stroke { Dye, units_per_mm }
@@ -73,19 +74,31 @@ pub view History() {
     <button disabled={not studio.can_redo} on.click={studio.step_forward()}>
       <Icon name={icons.redo_2}/>"Redo"
     </button>
-    <button
-      disabled={studio.current.strokes.is_empty()}
-      on.click={studio.start_over(Design { ..studio.current, strokes: [] })}
-    >
+    <button disabled={studio.current.strokes.is_empty()} on.click={await clear_cloth()}>
       "Fresh cloth"
     </button>
-    <button
-      on.click={
-        studio.start_over(elephant.sample())
-        viewport.reset()
-      }
-    >
-      "Sample elephant"
-    </button>
+    <button on.click={await show_sample()}>"Sample elephant"</button>
   </section>
+}
+
+fn clear_cloth() {
+  if not await may_replace_drawing() { return }
+  studio.start_over(Design { ..studio.current, strokes: [] })
+}
+
+fn show_sample() {
+  if not await may_replace_drawing() { return }
+  studio.start_over(elephant.sample())
+  viewport.reset()
+}
+
+fn may_replace_drawing() -> Bool {
+  if not studio.has_own_drawing() { return true }
+  await dialog.confirm(
+    "Replace your drawing?",
+    detail: "Only one drawing is kept. Undo can bring this one back, but not once you've left the page.",
+    accept: "Replace it",
+    decline: "Keep it",
+    is_destructive: true,
+  )
 }
