@@ -1,5 +1,9 @@
+import json
 import test_tabs { BrowserTab, TestColor, becomes_true, css, open_tab, wait }
 import ./helpers { drag, name_of, open_fresh_cloth }
+import ./rules/design { CellSize, Design }
+import ./rules/marks { mark, patch }
+import ./rules/tiling { Point, Repeat }
 
 with test_tabs
 
@@ -38,6 +42,36 @@ test "an even print has each dye just where the repeat puts it" {
 
   expect blue_dots(tab).all(color => name_of(color) == "indigo")
   expect name_of(color_at(tab, 185, 15)) == "cotton"
+}
+
+// Indigo all over, but for two bare dots, which draw the joins off the tile's edges.
+fn solid_cloth(repeat: Repeat, cell_size: CellSize) -> Design {
+  holes = mark(:dots, [(-170, -235), (60, -200)], dye: :bare, width: 40)
+  Design { repeat, cell_size, strokes: [patch(-600, -600, 600, 600), holes] }
+}
+
+fn print_evenly(drawing: Design) -> BrowserTab {
+  tab = open_tab("/")
+  tab.store(:unsent, "design", json.encode(drawing))
+  tab.click("Print")
+  wait(100ms)
+  tab.type("Unevenness", "0")
+  wait(1s)
+  tab
+}
+
+// The points, in units from the cotton's middle, whose pixels aren't indigo.
+fn pale_among(tab: BrowserTab, points: [Point]) -> List<Point> {
+  scale = tab.bounding_box(css("#cotton")).width / 4800.0
+  points.filter(point => {
+    (x, y) = (F64(point.x) + 2400.5, F64(point.y) + 1200.5)
+    name_of(tab.color_at(css("#cotton"), x * scale, y * scale)) != "indigo"
+  })
+}
+
+test "an even print of a 10 cm repeat has no pale line along a join" {
+  tab = print_evenly(solid_cloth(:straight, 5))
+  expect pale_among(tab, List.filled_by(40, i => Point { x: 150, y: 2 * i - 240 })) == []
 }
 
 test "the dyes go on one after another, and then the picture can be saved" {
