@@ -1,6 +1,7 @@
 import json
 import test_tabs { BrowserTab, TestColor, becomes_true, css, open_tab, wait }
 import ./helpers { drag, name_of, open_fresh_cloth }
+import ./rules/carving { Carving }
 import ./rules/design { CellSize, Design }
 import ./rules/marks { mark, patch }
 import ./rules/tiling { Point, Repeat }
@@ -72,6 +73,34 @@ fn pale_among(tab: BrowserTab, points: [Point]) -> List<Point> {
 test "an even print of a 10 cm repeat has no pale line along a join" {
   tab = print_evenly(solid_cloth(:straight, 5))
   expect pale_among(tab, List.filled_by(40, i => Point { x: 150, y: 2 * i - 240 })) == []
+}
+
+test "an even print of solid dye is solid along the block's edge, and at each bend" {
+  set_time_limit(120s)
+  (repeat, size) = each(
+    (Repeat.straight, 5),
+    (Repeat.half_drop, 7),
+    (Repeat.mirrored, 9),
+    (Repeat.rotated, 13),
+    (Repeat.half_drop, 8),
+  )
+  drawing = solid_cloth(repeat, size)
+  carved = Carving.of(drawing)
+  corners = carved.outline[0]
+  var around = List<Point>()
+  for i, corner in corners {
+    (before, after) = (corners[(i - 1).floor_mod(corners.size)], corners[(i + 1) % corners.size])
+    is_bend = before.x != after.x and before.y != after.y
+    if not is_bend and i % 40 != 20 { continue }
+    spot = Point { x: corner.x * size, y: corner.y * size }
+    if drawing.stroke_at(spot, 6)?.dye == :bare { continue }
+    for (x, y) in [(-1, -1), (1, -1), (1, 1), (-1, 1)] {
+      around.push(Point { x: spot.x + x, y: spot.y + y })
+    }
+  }
+
+  expect around.size >= 16
+  expect pale_among(print_evenly(drawing), around) == []
 }
 
 test "the dyes go on one after another, and then the picture can be saved" {
