@@ -1,7 +1,7 @@
 // Paints the printing blocks.
 import browser
 import random
-import ../rules/carving { Carving }
+import ../rules/carving { Carving, Grain }
 import ../rules/stroke { Dye }
 import ./boundary { smooth_outline }
 import ./pen { Pen, fresh_pen, paint_path, path_of, scratch_pen }
@@ -12,8 +12,13 @@ const picture_pixels = 720.0
 const thickness = 0.05
 
 // What one dye's block prints, on a clear canvas that covers the block's bounds.
-pub fn face_of(carved: Carving, dye: Dye, pixels_per_unit: F64) -> HTMLCanvasElement {
-  box = carved.bounds()
+pub fn face_of(
+  carved: Carving,
+  dye: Dye,
+  pixels_per_unit: F64,
+  grain: Grain = 1,
+) -> HTMLCanvasElement {
+  box = carved.bounds(grain: grain)
   (width, height) = (F64(box.width()), F64(box.height()))
   pen = scratch_pen(width * pixels_per_unit, height * pixels_per_unit)
   pen.scale(F64(pen.canvas.width) / width, F64(pen.canvas.height) / height)
@@ -26,7 +31,7 @@ pub fn face_of(carved: Carving, dye: Dye, pixels_per_unit: F64) -> HTMLCanvasEle
   }
 
   pen.global_composite_operation = :destination_in
-  pen.fill(Path2D(carved.outline_as_svg()))
+  pen.fill(Path2D(carved.outline_as_svg(grain: grain)))
   pen.canvas
 }
 

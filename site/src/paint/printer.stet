@@ -8,7 +8,10 @@ import ../rules/stroke { Dye }
 import ./blocks { face_of }
 import ./pen { Pen, fresh_pen, on_copy, pattern_of, scratch_pen }
 
-const pixels_per_unit = 0.5
+// A pixel is this many units wide. A join that ran through one would leave it pale.
+const grain = 2
+const pixels_per_unit = 1.0 / F64(grain)
+
 const speckle_pixels = 256.0
 
 pub type Printer {
@@ -26,7 +29,7 @@ pub fn Printer.new(canvas: HTMLCanvasElement, carved: Carving) -> Printer {
   Printer {
     pen,
     carved,
-    faces: Map.of(carved.dyes, dye => (dye, face_of(carved, dye, pixels_per_unit))),
+    faces: Map.of(carved.dyes, dye => (dye, face_of(carved, dye, pixels_per_unit, grain: grain))),
     speckle: make_speckle(),
     pad: scratch_pen(1.0, 1.0).canvas,
   }
@@ -34,7 +37,7 @@ pub fn Printer.new(canvas: HTMLCanvasElement, carved: Carving) -> Printer {
 
 pub fn Printer.stamp(self, press: Impression) {
   @ink_pad(press)
-  box = @carved.bounds()
+  box = @carved.bounds(grain: grain)
   (left, top) = (F64(box.left) + press.slip.0, F64(box.top) + press.slip.1)
   on_copy(@pen, @carved.design.tiling(), press.tile, () => {
     @pen.draw_image(@pad, left, top, box.width(), box.height())

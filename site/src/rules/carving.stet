@@ -80,14 +80,24 @@ pub fn Carving.of(drawing: Design) -> Carving {
 }
 
 // The rectangle round the block, in units.
-pub fn Carving.bounds(self) -> Area {
-  (corners, size) = (Area.around(@outline.flat_map(piece => piece)), @design.cell_size)
+pub fn Carving.bounds(self, grain: Grain = 1) -> Area {
+  corners = Area.around(@outline.flat_map(piece => piece))
   Area {
-    left: corners.left * size,
-    top: corners.top * size,
-    right: corners.right * size - 1,
-    bottom: corners.bottom * size - 1,
+    left: @in_units(corners.left, grain),
+    top: @in_units(corners.top, grain),
+    right: @in_units(corners.right, grain) - 1,
+    bottom: @in_units(corners.bottom, grain) - 1,
   }
+}
+
+// A block's edges can be rounded to multiples of this many units, to fall between pixels.
+pub type Grain = Int where 1 <= it <= 2
+
+// An odd unit goes to the nearest multiple of four, so flipped and shifted copies round alike, and
+// still meet.
+fn Carving.in_units(self, cells: Int, grain: Grain) -> Int {
+  exact = cells * @design.cell_size
+  if exact % grain == 0 { exact } else { (exact + 2).floor_div(4) * 4 }
 }
 
 // Every copy of a stroke that may reach the block, from bottom to top.
@@ -98,10 +108,12 @@ pub fn Carving.marks(self) -> List<Stroke> {
   })
 }
 
-// The exact outline in units, as the data of an SVG path.
-pub fn Carving.outline_as_svg(self) -> Text {
-  size = @design.cell_size
-  pieces = @outline.map(piece => piece.map(corner => "{corner.x * size},{corner.y * size}"))
+// The outline in units, as the data of an SVG path. It's exact unless it's rounded to a `grain`.
+pub fn Carving.outline_as_svg(self, grain: Grain = 1) -> Text {
+  pieces = @outline.map(piece => {
+    piece.map(corner => "{@in_units(corner.x, grain)},{@in_units(corner.y, grain)}")
+  })
+
   pieces.map(corners => "M{corners.join(" ")}Z").join("")
 }
 
