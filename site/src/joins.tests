@@ -1,4 +1,4 @@
-import test_tabs { BrowserTab, css, open_tab, wait }
+import test_tabs { BrowserTab, css, open_tab, role, wait }
 import ./helpers { begin_drag, drag, dyes_at, open_fresh_cloth }
 
 with test_tabs
@@ -47,6 +47,13 @@ test "a band reaches a quarter of a tile to each side of its center" {
   wait(100ms)
   spots = [(0, -243), (0, -237), (0, -83), (0, -77)]
   expect dyes_at(tab, spots).map(dye => dye == "cotton") == [true, false, false, true]
+}
+
+test "the bands are explained to someone who tabs to their switch" {
+  tab = open_tab("/")
+  tab.press_in("Joins", "tab")
+  wait(2s)
+  expect tab.texts(role(:tooltip)) == ["The strips of cloth that the joins may wind through"]
 }
 
 test "a rotated block's side finds its way round a hook that reaches past a turning point" {
