@@ -22,6 +22,16 @@ test "every stage fits a phone, which starts further out" {
   }
 }
 
+test "every tip is on a control that a keyboard can reach" {
+  tab = open_tab("/")
+  expect tab.count(css("[data-tip]")) > 0
+  for name in ["Draw", "Blocks", "Print"] {
+    tab.click(name)
+    wait(100ms)
+    expect tab.count(css("[data-tip]:not(button, input, :has(input[data-tip]))")) == 0
+  }
+}
+
 test "random use doesn't break the page" {
   set_time_limit(120s)
   tab = open_tab("/")
