@@ -4,6 +4,8 @@ import ../rules/design { largest_cell }
 import ../state/carver
 import ../state/viewport
 
+const bands_tip = "The strips of cloth that the joins may wind through"
+
 fn verdict(carved: Carving) -> Text {
   if carved.dyes.is_empty() { return "There's no ink for the joins to avoid yet." }
   if carved.cuts.is_empty() { return "Every join misses your drawing." }
@@ -24,10 +26,11 @@ pub view Joins() {
         />
         "Joins"
       </label>
-      <label data-tip="The strips of cloth that the joins may wind through">
+      <label data-tip={bands_tip}>
         <input
           type="checkbox"
           role="switch"
+          data-tip={bands_tip}
           checked={viewport.shows_bands}
           on.change={viewport.show_bands(checked)}
         />
