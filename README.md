@@ -9,6 +9,19 @@ Chromium.
     stet prove
     stet release        # writes the site to site/dist
 
+## Questions for the owner
+
+- **Should a keyboard be able to draw and erase?** It works every control, and moves and zooms the
+  cloth, but can't make or remove a mark. That would take a crosshair, steered by the arrow keys.
+- **Is one drawing enough?** Starting another replaces it, and Undo holds 100 steps, until the page
+  is left or another tab draws. The alternative is to save designs as files, or keep a gallery.
+- **Should the eraser prefer the stroke that's right under it?** It takes the topmost within five
+  pixels, so a click on one line can take a later one beside it. Otherwise, just missing a thin line
+  would take the shape beneath. It also takes any exact duplicate of the stroke.
+- **Should a band be tried in more than five places?** Forty places cut less ink in one random design
+  of twenty, and avoided every cut in about one of a hundred, for eight times the searching. Routing
+  a top for each of the five sides cut less in about one of a hundred.
+
 ## Using it
 
 1. **Draw** anywhere with the brush, filled shapes or dots, in five dyes. Bare cotton carves dye
@@ -19,8 +32,7 @@ Chromium.
    a picture.
 
 Scroll or use two fingers to move the cloth, and pinch or Ctrl+scroll to zoom. B, S, D, E and M pick
-the tools, Ctrl+Z undoes, and Escape drops a stroke. Drawing needs a mouse, a pen or a finger. The
-design is kept in the browser.
+the tools, Ctrl+Z undoes, and Escape drops a stroke. The design is kept in the browser.
 
 ## The rules that it keeps
 
@@ -48,21 +60,33 @@ named here are in site/src/rules.
 - Proved: the edges that are reported as cuts are just those with ink on both sides (`carving.stet`).
 - Proved: of the routes that tie, the search takes the least crowded (`route.stet`). How crowded each
   step is, is only tested.
-- Only tested: that the search ends, which cells hold ink, where a band is placed, and that the
-  shaded bands are the ones that were searched. The tests also count the ink that finished blocks
-  split, and compare it with what a separate, plain search of those bands finds.
+- Only tested: that the search ends, a band's width and place, and that the shaded bands are the
+  ones that were searched. The tests also count the ink that finished blocks split, and compare it
+  with what a separate, plain search of those bands finds.
+- Only tested: which cells hold ink, and which dyes get a block. The proofs take those as given. The
+  tests compare them with a plain model that paints generated layers of strokes.
 
 **Erasing any copy of a stroke erases all of them.**
 - Proved: the eraser finds the topmost stroke that has a copy in its reach, and finds nothing only if
-  none has. It finds the same one on every copy, erasing removes just the chosen strokes, and one
-  that's gone can't be found anywhere on the cloth (`design.stet`).
+  none has. It finds the same one on every copy, erasing removes just the chosen strokes and their
+  exact duplicates, and one that's gone can't be found anywhere on the cloth (`design.stet`).
 - Proved: a stroke counts as in reach whenever the round dab at one of its points is (`stroke.stet`).
 - Only tested: the rest of what's in reach, which is the line between those points, a shape's inside
   and nothing further off. So is that every copy vanishes from the picture.
 
 All three rest on finding the copies of a stroke or a block that reach a window. It's proved that
-each copy whose rectangle does is listed once, and that no other is (`area.stet`). All that's
-painted, and every gesture and control, is only tested.
+each copy whose rectangle does is listed once, and that no other is (`area.stet`).
+
+**A drawing isn't lost by accident.**
+- Proved: the page starts over only after a yes, or after finding that the drawing isn't the person's
+  own (site/src/app.stet). Telling whether it's their own is only tested.
+- Proved: a touch counts as stray once a pen is down or a finger is well into a stroke, and a pen
+  takes over from a palm (`presses.stet`). Measuring the stroke and acting on that answer are only
+  tested, and only with fingers.
+- Only tested: that the design is saved in the storage that outlasts a crash, and that a drawing
+  stays as it was drawn when the repeat changes.
+
+All that's painted, and every other gesture and control, is only tested.
 
 ## Where the brief was silent
 
@@ -78,6 +102,10 @@ painted, and every gesture and control, is only tested.
 - A mirrored block's sides are straight, since one that crossed a mirror line would overlap its
   reflection. Its back is carved too, to print the mirrored columns. A rotated repeat gives every
   other column a half turn, and its sides have to pass through the points that it turns about.
+- A stroke belongs to the copy whose ink it's drawn on, and moves with that one when the repeat
+  changes. On bare cloth the page has to guess, and favors the copy that was drawn on last. So once a
+  drawing outgrows its tile, an eye in the next elephant's empty outline may go with the wrong one.
+- A touch that the system interrupts leaves no mark.
 - Colors don't overprint. A later stroke is carved out of the other dyes' blocks.
 
 ## The code
