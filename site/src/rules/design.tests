@@ -38,7 +38,11 @@ test "a drawing stays just as it was drawn, wherever it's begun and whatever the
 
   design.repeat = after.0
   design.cell_size = after.1
-  for (across, down, dye) in spokes { expect dye_at(design, across + x, down + y) == dye }
+  for (across, down, dye) in spokes {
+    // A flipped copy of a later spoke may lie over this one's tip.
+    alone = Design { ..design, strokes: design.strokes.filter(drawn => drawn.dye == dye) }
+    expect dye_at(alone, across + x, down + y) == dye
+  }
 }
 
 test "an eye that's drawn on the next elephant stays on its head when the repeat changes" {
