@@ -9,19 +9,6 @@ Chromium.
     stet prove
     stet release        # writes the site to site/dist
 
-## Questions for the owner
-
-- **Should a keyboard be able to draw and erase?** It works every control, and moves and zooms the
-  cloth, but can't make or remove a mark. That would take a crosshair, steered by the arrow keys.
-- **Is one drawing enough?** Starting another replaces it, and Undo holds 100 steps, until the page
-  is left or another tab draws. The alternative is to save designs as files, or keep a gallery.
-- **Should the eraser prefer the stroke that's right under it?** It takes the topmost within five
-  pixels, so a click on one line can take a later one beside it. Otherwise, just missing a thin line
-  would take the shape beneath. It also takes any exact duplicate of the stroke.
-- **Should a band be tried in more than five places?** Forty places cut less ink in one random design
-  of twenty, and avoided every cut in about one of a hundred, for eight times the searching. Routing
-  a top for each of the five sides cut less in about one of a hundred.
-
 ## Using it
 
 1. **Draw** anywhere with the brush, filled shapes or dots, in five dyes. Bare cotton carves dye
@@ -32,7 +19,24 @@ Chromium.
    a picture.
 
 Scroll or use two fingers to move the cloth, and pinch or Ctrl+scroll to zoom. B, S, D, E and M pick
-the tools, Ctrl+Z undoes, and Escape drops a stroke. The design is kept in the browser.
+the tools, Ctrl+Z undoes, and Escape drops a stroke. A keyboard works every control, and moves and
+zooms the cloth, but doesn't draw or erase.
+
+The browser keeps one drawing, and starting another replaces it. Undo holds 100 steps, until the page
+is left or another tab draws.
+
+### What the eraser takes
+
+Bare cotton counts like any dye, and a single click with any drawing tool counts as a dot.
+
+- If the stroke that shows right under the pointer is a line or dots, it takes that stroke.
+- If it's a filled shape, it takes that shape. But where the topmost stroke within five pixels is a
+  line or dots, it takes that instead, so that a thin detail stays easy to hit.
+- If no stroke is under the pointer, it takes the topmost within five pixels, or nothing.
+
+Every copy of the stroke goes. So do its exact duplicates, since a double click leaves two dots that
+look like one. A swipe follows the same rule at each spot on its way, and is one step to undo. What
+fades under a hovering eraser is just what a click there would take.
 
 ## The rules that it keeps
 
@@ -93,8 +97,8 @@ All that's painted, and every other gesture and control, is only tested.
 - A tile is 80 cells square, so a cell is 2 mm at the first size. A cell holds ink if dye shows at
   any of its points, which are a quarter of a millimeter apart. A join crosses ink when it passes
   between two such cells, so a gap of less than a cell or two counts as ink.
-- A band is half a tile wide. Where it's free to slide, five places are tried for it. That choice is
-  an estimate, and isn't claimed to be the best.
+- A band is half a tile wide. Where it's free to slide, five places are tried for it, and no more.
+  That choice is an estimate, and isn't claimed to be the best.
 - The sides are routed first, and then the top between them. Each is the best in its own band, but
   other sides might have allowed a better top.
 - A side's band has no ends, so a side may double back into the tiles above and below. Only the
