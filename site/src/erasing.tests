@@ -1,5 +1,5 @@
-import test_tabs { BrowserTab }
-import ./helpers { drag, dyes_at, open_fresh_cloth, point_to, stroke_count }
+import test_tabs { BrowserTab, open_tab }
+import ./helpers { drag, dyes_at, open_fresh_cloth, open_with_2_mm_brush, point_to, stroke_count }
 
 with test_tabs
 
@@ -57,4 +57,90 @@ test "erasing a detail leaves what's under it, and picking a dye puts the eraser
   tab.click("Eraser")
   drag(tab, [(50, 30), (51, 30)])
   expect dyes_at(tab, [(50, 30)]) == ["madder"]
+}
+
+// A madder line, and a later one that's within the eraser's reach of its middle.
+fn open_close_lines(repeat: Str = "Half drop", second_dye: Str = "Indigo") -> BrowserTab {
+  tab = open_with_2_mm_brush(repeat: repeat)
+  drag(tab, [(-50, 0), (50, 0)])
+  tab.click(second_dye)
+  drag(tab, [(-50, 6), (50, 6)])
+  tab.click("Eraser")
+  tab
+}
+
+test "of two close lines, the one that's pointed at fades and then goes" {
+  tab = open_close_lines()
+  point_to(tab, 0, 0)
+  hovered = dyes_at(tab, [(30, 0), (30, 6)])
+  expect hovered[0].starts_with("rgb") and hovered[1] == "indigo"
+  drag(tab, [(0, 0)])
+  expect dyes_at(tab, [(30, 0), (30, 6)]) == ["cotton", "indigo"]
+}
+
+test "the same one of two close lines goes when the next copy is pointed at" {
+  set_time_limit(120s)
+  (repeat, y) = each(("Half drop", 160), ("Straight", 0), ("Mirrored", 0), ("Rotated", 0))
+  tab = open_close_lines(repeat: repeat)
+  drag(tab, [(320, y)])
+  expect dyes_at(tab, [(30, 0), (350, y), (-290, y), (30, 6)])
+    == ["cotton", "cotton", "cotton", "indigo"]
+  expect stroke_count(tab) == 1
+}
+
+test "a line of bare cotton doesn't take a click that's on the line beside it" {
+  tab = open_close_lines(second_dye: "Bare cotton")
+  drag(tab, [(0, 0)])
+  expect dyes_at(tab, [(30, 0)]) == ["cotton"] and stroke_count(tab) == 1
+}
+
+test "a click on the lotus's turmeric petal takes it, and not the madder one above" {
+  tab = open_tab("/")
+  tab.click("Eraser")
+  expect dyes_at(tab, [(104, -121), (102, -141)]) == ["turmeric", "madder"]
+  drag(tab, [(104, -121)])
+  expect dyes_at(tab, [(104, -121), (102, -141)]) == ["cotton", "madder"]
+  expect stroke_count(tab) == 46
+}
+
+test "a swipe beside a line takes it off a shape, and a click further off takes the shape" {
+  tab = open_with_2_mm_brush()
+  tab.click("Indigo")
+  tab.click("Shape")
+  drag(tab, [
+    (-60, -60), (0, -60), (60, -60), (60, 0), (60, 60), (0, 60), (-60, 60), (-60, 0), (-60, -60),
+  ])
+  tab.click("Turmeric")
+  tab.click("Brush")
+  drag(tab, [(-40, 0), (40, 0)])
+  tab.click("Eraser")
+  drag(tab, [(-20, 5), (20, -5)])
+  expect dyes_at(tab, [(30, 0), (0, 30)]) == ["indigo", "indigo"] and stroke_count(tab) == 1
+  tab.click("Undo")
+  drag(tab, [(0, 30)])
+  expect dyes_at(tab, [(30, 0), (0, 30)]) == ["turmeric", "cotton"] and stroke_count(tab) == 1
+}
+
+test "a click on bare cloth takes a line within five pixels, and otherwise isn't a step" {
+  tab = open_close_lines()
+  drag(tab, [(0, -9)])
+  expect stroke_count(tab) == 2
+  tab.click("Undo")
+  expect stroke_count(tab) == 1
+  tab.click("Redo")
+  drag(tab, [(0, -4)])
+  expect dyes_at(tab, [(30, 0), (30, 6)]) == ["cotton", "indigo"]
+}
+
+test "both dots of a double click go together, whichever tool made them" {
+  set_time_limit(120s)
+  tab = open_close_lines()
+  for tool in ["Brush", "Shape", "Dots"] {
+    tab.click(tool)
+    for _ in 0..2 { drag(tab, [(340, 100)]) }
+    expect stroke_count(tab) == 4
+    tab.click("Eraser")
+    drag(tab, [(340, 100)])
+    expect stroke_count(tab) == 2
+  }
 }

@@ -35,6 +35,14 @@ pub fn open_fresh_cloth() -> BrowserTab {
   tab
 }
 
+// At 100%, its lines are 4 pixels thick.
+pub fn open_with_2_mm_brush(repeat: Str = "Half drop") -> BrowserTab {
+  tab = open_fresh_cloth()
+  tab.click(repeat)
+  tab.type("Width", "8")
+  tab
+}
+
 pub fn point_to(tab: BrowserTab, x: Int, y: Int) {
   box = tab.bounding_box(css("#cloth"))
   tab.point_at(css("#cloth"), box.width / 2.0 + F64(x), box.height / 2.0 + F64(y))
