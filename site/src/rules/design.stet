@@ -67,8 +67,6 @@ spec fn is_by_any_dab(design: Design, point: Point, reach: Int) -> Bool {
 // The topmost stroke that has a copy within `reach` of the point.
 pub fn Design.stroke_at(self, point: Point, reach: Int) -> Stroke? {
   claim is_topmost(self, point, reach, result)
-
-  // The eraser always finds something within its reach of a dab of the brush, on any copy.
   claim if is_by_any_dab(self, point, reach) { result is not none }
 
   folded = @tiling().fold(point)
@@ -79,6 +77,47 @@ pub fn Design.stroke_at(self, point: Point, reach: Int) -> Stroke? {
   }
 
   @stroke_in_home_tile(folded, reach)
+}
+
+// A single click leaves a dot, whatever the tool.
+spec fn is_line_or_dots(drawn: Stroke) -> Bool { drawn.kind != :shape or drawn.points.size == 1 }
+
+// A copy of this layer's stroke covers the point, and no later stroke hides it there.
+spec fn is_seen_at(design: Design, layer: Int, point: Point) -> Bool {
+  (strokes, grid) = (design.strokes, design.tiling())
+  shows_near(strokes[layer], point, 0, grid)
+    and every later in layer + 1..strokes.size { not shows_near(strokes[later], point, 0, grid) }
+}
+
+// What the eraser takes at one spot.
+pub fn Design.stroke_to_erase(self, point: Point, reach: Size) -> Stroke? {
+  spec under = @stroke_at(point, 0)
+  spec nearby = @stroke_at(point, reach)
+
+  // A click on a line or a dot that can be seen takes that stroke, whatever lies beside it.
+  claim every layer, drawn in @strokes {
+    if is_line_or_dots(drawn) and is_seen_at(self, layer, point) { result == drawn }
+  }
+
+  // A filled shape gives way only to a line or dots that's the topmost stroke in reach.
+  claim if under is some(shape) and not is_line_or_dots(shape) {
+    result == if nearby is some(top) and is_line_or_dots(top) { top } else { shape }
+  }
+
+  // Where no stroke is under the point, it takes the topmost in reach.
+  claim if under is none { is_topmost(self, point, reach, result) }
+
+  // It takes nothing that's out of reach, and takes nothing only if nothing is in reach.
+  claim if result is some(taken) {
+    @strokes.has(taken) and shows_near(taken, point, reach, @tiling())
+  } else {
+    every drawn in @strokes { not shows_near(drawn, point, reach, @tiling()) }
+  }
+
+  // It always finds something within its reach of a dab of the brush, on any copy.
+  claim if is_by_any_dab(self, point, reach) { result is not none }
+
+  @stroke_at(point, reach)
 }
 
 pub fn Design.erase(edit self, doomed: [Stroke]) {
@@ -94,10 +133,10 @@ pub proof fn any_copy_finds_the_same_stroke(
   tile: Tile,
   here: Point,
   there: Point,
-  reach: Int,
+  reach: Size,
 ) {
   require carries(design.tiling(), tile, here, there)
-  claim design.stroke_at(there, reach) == design.stroke_at(here, reach)
+  claim design.stroke_to_erase(there, reach) == design.stroke_to_erase(here, reach)
 
   tiling.copies_fold_alike(design.tiling(), tile, here, there)
 }
@@ -107,10 +146,10 @@ pub proof fn no_copy_outlives_its_stroke(
   design: Design,
   erased: Stroke,
   anywhere: Point,
-  reach: Int,
+  reach: Size,
 ) {
   require not design.strokes.has(erased)
-  claim design.stroke_at(anywhere, reach) != erased
+  claim design.stroke_to_erase(anywhere, reach) != erased
 }
 
 fn Design.stroke_in_home_tile(self, point: Point, reach: Int) -> Stroke? {

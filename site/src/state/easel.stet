@@ -147,7 +147,7 @@ fn strokes_along(from: Point, to: Point) -> List<Stroke> {
   var found = List<Stroke>()
   for step in 1..=steps {
     spot = studio.current.from_cloth(between(from, to, F64(step) / F64(steps)))
-    top = studio.current.stroke_at(spot, whole(reach)) else continue
+    top = studio.current.stroke_to_erase(spot, whole(reach)) else continue
     if not found.has(top) { found.push(top) }
   }
 
