@@ -132,6 +132,18 @@ test "a click on bare cloth takes a line within five pixels, and otherwise isn't
   expect dyes_at(tab, [(30, 0), (30, 6)]) == ["cotton", "indigo"]
 }
 
+test "a single click with the shape tool is a dot, which a later line beside it doesn't outrank" {
+  tab = open_with_2_mm_brush()
+  tab.click("Shape")
+  drag(tab, [(0, 0)])
+  tab.click("Indigo")
+  tab.click("Brush")
+  drag(tab, [(-50, 6), (50, 6)])
+  tab.click("Eraser")
+  drag(tab, [(0, 0)])
+  expect dyes_at(tab, [(0, 0), (0, 6)]) == ["cotton", "indigo"]
+}
+
 test "both dots of a double click go together, whichever tool made them" {
   set_time_limit(120s)
   tab = open_close_lines()

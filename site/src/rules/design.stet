@@ -107,9 +107,10 @@ pub fn Design.stroke_to_erase(self, point: Point, reach: Size) -> Stroke? {
   // Where no stroke is under the point, it takes the topmost in reach.
   claim if under is none { is_topmost(self, point, reach, result) }
 
-  // It takes nothing that's out of reach, and takes nothing only if nothing is in reach.
+  // What it takes is under the point or in reach, and it takes nothing only if nothing is in reach.
   claim if result is some(taken) {
-    @strokes.has(taken) and shows_near(taken, point, reach, @tiling())
+    @strokes.has(taken)
+      and (shows_near(taken, point, 0, @tiling()) or shows_near(taken, point, reach, @tiling()))
   } else {
     every drawn in @strokes { not shows_near(drawn, point, reach, @tiling()) }
   }
@@ -117,7 +118,12 @@ pub fn Design.stroke_to_erase(self, point: Point, reach: Size) -> Stroke? {
   // It always finds something within its reach of a dab of the brush, on any copy.
   claim if is_by_any_dab(self, point, reach) { result is not none }
 
-  @stroke_at(point, reach)
+  pointed_at = @stroke_at(point, 0) else return @stroke_at(point, reach)
+  if pointed_at.is_filled() and @stroke_at(point, reach) is some(top) and not top.is_filled() {
+    return top
+  }
+
+  pointed_at
 }
 
 pub fn Design.erase(edit self, doomed: [Stroke]) {

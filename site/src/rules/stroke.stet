@@ -36,6 +36,8 @@ pub fn Stroke.radius(self) -> F64 { F64(@width) / 2.0 }
 // A single point is a dot, whatever drew it.
 pub fn Stroke.is_dotted(self) -> Bool { @kind == :dots or @points.size == 1 }
 
+pub fn Stroke.is_filled(self) -> Bool { @kind == :shape and not @is_dotted() }
+
 pub fn Stroke.moved(self, move: fn(Point) -> Point) -> Stroke {
   Stroke { ..self, points: @points.map(point => move(point)) }
 }
