@@ -156,3 +156,14 @@ test "both dots of a double click go together, whichever tool made them" {
     expect stroke_count(tab) == 2
   }
 }
+
+test "a quick swipe takes a thin line that has a later one close beside it" {
+  tab = open_fresh_cloth()
+  tab.type("Width", "4")
+  drag(tab, [(-50, 0), (50, 0)])
+  tab.click("Indigo")
+  drag(tab, [(-50, 3), (50, 3)])
+  tab.click("Eraser")
+  drag(tab, [(0, -20), (0, 25)])
+  expect stroke_count(tab) == 0
+}
