@@ -2,6 +2,7 @@
 import json { Json }
 import ./area { Area }
 import ./block
+import ./curve { between, whole }
 import ./stroke { Stroke, distance, is_by_a_dab, shows_near, squared_distance, units_per_cm }
 import ./tiling { Point, Repeat, Tile, Tiling, carries, is_copy }
 
@@ -124,6 +125,19 @@ pub fn Design.stroke_to_erase(self, point: Point, reach: Size) -> Stroke? {
   }
 
   pointed_at
+}
+
+// What the eraser takes at each spot on its way, so that a quick swipe doesn't jump over a thin
+// line.
+pub fn Design.strokes_rubbed(self, from: Point, to: Point, reach: Size) -> List<Stroke> {
+  steps = 1 + whole(distance(from, to) / F64(reach))
+  var found = List<Stroke>()
+  for step in 1..=steps {
+    taken = @stroke_to_erase(between(from, to, F64(step) / F64(steps)), reach) else continue
+    if not found.has(taken) { found.push(taken) }
+  }
+
+  found
 }
 
 pub fn Design.erase(edit self, doomed: [Stroke]) {

@@ -1,5 +1,6 @@
+import random
 import ./marks { mark, patch, scribbles }
-import ./stroke { Dye }
+import ./stroke { Dye, Kind }
 
 // The dye at a point that's measured from the cloth's own origin.
 fn dye_at(design: Design, x: Int, y: Int) -> Dye? {
@@ -154,4 +155,38 @@ test "the eraser finds a shape where it winds twice, but not in its bay, nor ins
     (Design { strokes: [mark(:shape, star)] }, Design { strokes: [mark(:line, star)] })
   expect dye_at(filled, 0, 0) == :indigo and dye_at(filled, 0, -60) == :indigo
   expect dye_at(filled, 0, 70) is none and dye_at(bent, 0, 0) is none
+}
+
+// The eraser's reach in units, from the closest zoom to the furthest.
+type Reach = Int where 3 <= it <= 40
+
+// Thin strokes that crowd round the origin.
+fn thicket(repeat: Repeat, seed: Int) -> Design {
+  var rng = random.new(seed)
+  strokes = List.filled_by(12, _ => {
+    points = List.filled_by(rng.between(1, 4), _ => (rng.between(-70, 70), rng.between(-70, 70)))
+    mark(Kind.all[rng.below(3)], points, dye: Dye.all[rng.below(6)], width: rng.between(3, 8))
+  })
+
+  Design { repeat, strokes }
+}
+
+test "a swipe of any length takes just what clicks at all the points on its way would, on any copy" (
+  repeat: Repeat,
+  seed: u16,
+  reach: Reach,
+  tile: (i8, i8),
+  start: (i8, i8),
+  end: (i8, i8),
+) {
+  design = thicket(repeat, seed)
+  copy_at = Tile { column: tile.0, row: tile.1 }
+  from = design.tiling().place(copy_at, Point { x: start.0, y: start.1 })
+  to = design.tiling().place(copy_at, Point { x: end.0, y: end.1 })
+  length = max((to.x - from.x).abs(), (to.y - from.y).abs())
+  way = List.filled_by(length, i => between(from, to, F64(i) / F64(length))) + [to]
+  clicked = way.filter_map(spot => design.stroke_to_erase(spot, reach))
+  rubbed = design.strokes_rubbed(from, to, reach)
+  expect design.strokes.map(drawn => rubbed.has(drawn))
+    == design.strokes.map(drawn => clicked.has(drawn))
 }

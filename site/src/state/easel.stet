@@ -1,6 +1,6 @@
 // What the pointer is doing on the cloth. Nothing reaches the design until a gesture ends well.
 import extra/gestures
-import ../rules/curve { between, stroke_through, whole }
+import ../rules/curve { stroke_through, whole }
 import ../rules/presses { Meaning, Progress, meaning_of }
 import ../rules/stroke { Kind, Stroke, distance }
 import ../rules/tiling { Point }
@@ -140,16 +140,8 @@ pub fn abandon() { @gesture = :idle }
 
 fn point_of(event: PointerEvent) -> Point { viewport.lens.point_under(event.x, event.y) }
 
-// The topmost stroke at each spot on the way, so that a quick swipe doesn't jump over a thin line.
 fn strokes_along(from: Point, to: Point) -> List<Stroke> {
   reach = eraser_reach / viewport.lens.zoom
-  steps = 1 + whole(distance(from, to) / reach)
-  var found = List<Stroke>()
-  for step in 1..=steps {
-    spot = studio.current.from_cloth(between(from, to, F64(step) / F64(steps)))
-    top = studio.current.stroke_to_erase(spot, whole(reach)) else continue
-    if not found.has(top) { found.push(top) }
-  }
-
-  found
+  drawing = studio.current
+  drawing.strokes_rubbed(drawing.from_cloth(from), drawing.from_cloth(to), whole(reach))
 }
