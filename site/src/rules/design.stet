@@ -2,7 +2,7 @@
 import json { Json }
 import ./area { Area }
 import ./block
-import ./curve { between, whole }
+import ./curve { between }
 import ./stroke { Stroke, distance, is_by_a_dab, shows_near, squared_distance, units_per_cm }
 import ./tiling { Point, Repeat, Tile, Tiling, carries, is_copy }
 
@@ -10,6 +10,9 @@ import ./tiling { Point, Repeat, Tile, Tiling, carries, is_copy }
 pub const smallest_cell = 5
 pub const largest_cell = 14
 pub type CellSize = Int where smallest_cell <= it <= largest_cell
+
+// To keep up with the hand, a swipe sets distant strokes aside for this many points at a time.
+const stretch_length = 32
 
 pub data Design {
   repeat: Repeat = :half_drop,
@@ -127,14 +130,18 @@ pub fn Design.stroke_to_erase(self, point: Point, reach: Size) -> Stroke? {
   pointed_at
 }
 
-// What the eraser takes at each spot on its way, so that a quick swipe doesn't jump over a thin
-// line.
+// What the eraser takes on its way. It tries every point, since a stroke may show at only one.
 pub fn Design.strokes_rubbed(self, from: Point, to: Point, reach: Size) -> List<Stroke> {
-  steps = 1 + whole(distance(from, to) / F64(reach))
+  steps = max(1, max((to.x - from.x).abs(), (to.y - from.y).abs()))
+  way = List.filled_by(steps + 1, step => between(from, to, F64(step) / F64(steps)))
   var found = List<Stroke>()
-  for step in 1..=steps {
-    taken = @stroke_to_erase(between(from, to, F64(step) / F64(steps)), reach) else continue
-    if not found.has(taken) { found.push(taken) }
+  for stretch in way.chunks(stretch_length) {
+    nearby = @cropped_to(stretch[stretch.size / 2], reach + stretch.size)
+    for spot in stretch {
+      if nearby.strokes.all(drawn => found.has(drawn)) { break }
+      taken = nearby.stroke_to_erase(spot, reach) else continue
+      if not found.has(taken) { found.push(taken) }
+    }
   }
 
   found
@@ -178,6 +185,14 @@ fn Design.stroke_in_home_tile(self, point: Point, reach: Int) -> Stroke? {
   claim is_topmost(self, point, reach, result)
 
   @strokes.last_where(drawn => drawn.has_copy_near(point, reach, @tiling()))
+}
+
+// Leaves out the strokes that have no copy within `radius` of the point.
+fn Design.cropped_to(self, point: Point, radius: Int) -> Design {
+  Design {
+    ..self,
+    strokes: @strokes.filter(drawn => drawn.has_copy_near(point, radius, @tiling())),
+  }
 }
 
 fn Design.bounds(self) -> Area {

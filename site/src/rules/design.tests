@@ -171,7 +171,7 @@ fn thicket(repeat: Repeat, seed: Int) -> Design {
   Design { repeat, strokes }
 }
 
-test "a swipe of any length takes just what clicks at all the points on its way would, on any copy" (
+test "a swipe takes just what clicks at all the points on its way would, on any copy" (
   repeat: Repeat,
   seed: u16,
   reach: Reach,
@@ -182,7 +182,7 @@ test "a swipe of any length takes just what clicks at all the points on its way 
   design = thicket(repeat, seed)
   copy_at = Tile { column: tile.0, row: tile.1 }
   from = design.tiling().place(copy_at, Point { x: start.0, y: start.1 })
-  to = design.tiling().place(copy_at, Point { x: end.0, y: end.1 })
+  to = each(from, design.tiling().place(copy_at, Point { x: end.0, y: end.1 }))
   length = max((to.x - from.x).abs(), (to.y - from.y).abs())
   way = List.filled_by(length, i => between(from, to, F64(i) / F64(length))) + [to]
   clicked = way.filter_map(spot => design.stroke_to_erase(spot, reach))
