@@ -1,5 +1,8 @@
 import test_tabs { css, wait }
-import ./helpers { begin_drag, drag, dyes_at, open_fresh_cloth, point_to, stroke_count }
+import ./helpers {
+  begin_drag, drag, dyes_at, land_finger, open_fresh_cloth, open_with_2_mm_brush, point_to,
+  slide_finger, stroke_count,
+}
 
 with test_tabs
 
@@ -83,6 +86,21 @@ test "a hand that brushes the screen doesn't wipe out the stroke that its finger
   tab.finger_up(finger: 2)
   tab.finger_up()
   expect stroke_count(tab) == 1
+}
+
+test "a hand that slides on the screen doesn't drag the finger's stroke over to itself" {
+  tab = open_with_2_mm_brush(repeat: "Straight")
+  land_finger(tab, 1, -100, 0)
+  slide_finger(tab, 1, 0, 0)
+  wait(1s)
+  land_finger(tab, 2, 60, 100)
+  slide_finger(tab, 2, 80, 100)
+  tab.finger_up(finger: 2)
+  tab.finger_up()
+  expect stroke_count(tab) == 1
+
+  // A trail may stop a little short of its pointer, so this looks along the hand's way too.
+  expect dyes_at(tab, [(-50, 0), (70, 100), (80, 100)]) == ["madder", "cotton", "cotton"]
 }
 
 test "an interrupted touch leaves no mark" {

@@ -60,6 +60,16 @@ pub fn drag(tab: BrowserTab, trail: [(Int, Int)]) {
   tab.pointer_up()
 }
 
+pub fn land_finger(tab: BrowserTab, finger: Int, x: Int, y: Int) {
+  box = tab.bounding_box(css("#cloth"))
+  tab.finger_down(css("#cloth"), box.width / 2.0 + F64(x), box.height / 2.0 + F64(y), finger: finger)
+}
+
+pub fn slide_finger(tab: BrowserTab, finger: Int, x: Int, y: Int) {
+  box = tab.bounding_box(css("#cloth"))
+  tab.finger_move(css("#cloth"), box.width / 2.0 + F64(x), box.height / 2.0 + F64(y), finger: finger)
+}
+
 pub fn stroke_count(tab: BrowserTab) -> Int? {
   tab.name_of(css("#cloth")).words().list().filter_map(word => word.to_int()).first()
 }
