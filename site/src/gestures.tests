@@ -1,4 +1,5 @@
-import test_tabs { css, wait }
+import random
+import test_tabs { BrowserTab, css, open_tab, wait }
 import ./helpers {
   begin_drag, drag, dyes_at, land_finger, open_fresh_cloth, open_with_2_mm_brush, point_to,
   slide_finger, stroke_count,
@@ -101,6 +102,55 @@ test "a hand that slides on the screen doesn't drag the finger's stroke over to 
 
   // A trail may stop a little short of its pointer, so this looks along the hand's way too.
   expect dyes_at(tab, [(-50, 0), (70, 100), (80, 100)]) == ["madder", "cotton", "cotton"]
+}
+
+type Pointer = finger | mouse
+
+// Makes a gesture along a trail, and runs `meanwhile` before each move once it's well under way.
+fn trace_with(tab: BrowserTab, pointer: Pointer, trail: [(Int, Int)], meanwhile: fn()) {
+  for i, (x, y) in trail {
+    if i == 2 { wait(400ms) }
+    if i >= 2 { meanwhile() }
+    match (pointer, i) {
+      (:finger, 0) => land_finger(tab, 1, x, y)
+      (:finger, _) => slide_finger(tab, 1, x, y)
+      (:mouse, 0) => begin_drag(tab, [(x, y)])
+      (:mouse, _) => point_to(tab, x, y)
+    }
+  }
+
+  if pointer == :finger { tab.finger_up() } else { tab.pointer_up() }
+}
+
+test "whatever stray touches do, a gesture saves just the design that it would have without them" {
+  set_time_limit(120s)
+  (tool, pointer, seed) = each(
+    ("Brush", Pointer.finger, 1),
+    ("Shape", Pointer.finger, 2),
+    ("Dots", Pointer.mouse, 3),
+    ("Eraser", Pointer.mouse, 4),
+  )
+  var rng = random.new(seed)
+  trail = [(-100, 0), (0, 0)] + List.filled_by(3, _ => (rng.between(-99, 99), rng.between(-99, 99)))
+  tab = open_tab("/")
+  tab.click(tool)
+  trace_with(tab, pointer, trail, () => {})
+  undisturbed = tab.stored(:unsent, "design")
+  tab.click("Undo")
+  expect tab.stored(:unsent, "design") != undisturbed
+
+  // Each stray lands, slides, and lifts in its turn, and the last outlasts the gesture.
+  var stray = 1
+  trace_with(tab, pointer, trail, () => {
+    stray += 1
+    land_finger(tab, stray, rng.between(-200, 200), rng.between(-200, 200))
+    slide_finger(tab, stray, rng.between(-200, 200), rng.between(-200, 200))
+    if stray > 2 { tab.finger_up(finger: stray - 1) }
+  })
+
+  slide_finger(tab, stray, 0, 0)
+  tab.finger_up(finger: stray)
+  expect tab.stored(:unsent, "design") == undisturbed
 }
 
 test "an interrupted touch leaves no mark" {
