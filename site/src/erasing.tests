@@ -167,3 +167,15 @@ test "a quick swipe takes a thin line that has a later one close beside it" {
   drag(tab, [(0, -20), (0, 25)])
   expect stroke_count(tab) == 0
 }
+
+test "at 400%, the eraser takes a line that's 3 pixels away, and not one that's 8 away" {
+  tab = open_with_2_mm_brush(repeat: "Straight")
+  drag(tab, [(-50, 0), (50, 0)])
+  for _ in 0..7 { tab.click("Zoom in") }
+  expect tab.is_visible("400%")
+  tab.click("Eraser")
+  drag(tab, [(0, 16)])
+  expect stroke_count(tab) == 1
+  drag(tab, [(0, 11)])
+  expect stroke_count(tab) == 0
+}
