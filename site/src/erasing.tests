@@ -1,4 +1,4 @@
-import test_tabs { BrowserTab, open_tab }
+import test_tabs { BrowserTab, css, open_tab }
 import ./helpers { drag, dyes_at, open_fresh_cloth, open_with_2_mm_brush, point_to, stroke_count }
 
 with test_tabs
@@ -178,4 +178,31 @@ test "at 400%, the eraser takes a line that's 3 pixels away, and not one that's 
   expect stroke_count(tab) == 1
   drag(tab, [(0, 11)])
   expect stroke_count(tab) == 0
+}
+
+test "the eraser reaches five pixels past either edge of a line, at every step of the zoom" {
+  set_time_limit(120s)
+  side = each(-1.0, 1.0)
+  tab = open_with_2_mm_brush(repeat: "Straight")
+  drag(tab, [(-50, 0), (50, 0)])
+  tab.click("Eraser")
+  for _ in 0..7 { tab.click("Zoom out") }
+  box = tab.bounding_box(css("#cloth"))
+  for step in 0..=13 {
+    if step > 0 { tab.click("Zoom in") }
+    percent = min(25.0 * 1.25.pow(F64(step)), 400.0)
+    expect tab.is_visible("{percent.to_fixed(0)}%")
+
+    // The cloth is measured in quarter millimeters, so the reach may be out by one of those.
+    unit = percent / 200.0
+    edge = box.height / 2.0 + unit * (0.5 + 4.0 * side)
+    for (gap, left) in [(5.1 + unit, 1), (4.9 - unit, 0)] {
+      tab.point_at(css("#cloth"), box.width / 2.0, edge + gap * side)
+      tab.pointer_down()
+      tab.pointer_up()
+      expect (step, stroke_count(tab)) == (step, some(left))
+    }
+
+    tab.click("Undo")
+  }
 }
