@@ -71,12 +71,16 @@ named here are in site/src/rules.
   tests compare them with a plain model that paints generated layers of strokes.
 
 **Erasing any copy of a stroke erases all of them.**
-- Proved: the eraser finds the topmost stroke that has a copy in its reach, and finds nothing only if
-  none has. It finds the same one on every copy, erasing removes just the chosen strokes and their
+- Proved: at one spot, the eraser chooses by the three rules above, so a line or dot that shows there
+  is the one that it takes. It takes only a stroke that's under the spot or in reach, and takes
+  nothing only if none is in reach (`design.stet`).
+- Proved: it chooses the same stroke on every copy, erasing removes just the chosen strokes and their
   exact duplicates, and one that's gone can't be found anywhere on the cloth (`design.stet`).
 - Proved: a stroke counts as in reach whenever the round dab at one of its points is (`stroke.stet`).
-- Only tested: the rest of what's in reach, which is the line between those points, a shape's inside
-  and nothing further off. So is that every copy vanishes from the picture.
+- Only tested: the rest of what's under a spot or in reach, which is the line between those points, a
+  shape's inside and nothing further off. So is that the reach is five pixels at every zoom.
+- Only tested: that a hover, a click and a swipe make that choice at each of their spots, and that
+  every copy vanishes from the picture.
 
 All three rest on finding the copies of a stroke or a block that reach a window. It's proved that
 each copy whose rectangle does is listed once, and that no other is (`area.stet`).
@@ -86,7 +90,7 @@ each copy whose rectangle does is listed once, and that no other is (`area.stet`
   own (site/src/app.stet). Telling whether it's their own is only tested.
 - Proved: a touch counts as stray once a pen is down or a finger is well into a stroke, and a pen
   takes over from a palm (`presses.stet`). Measuring the stroke and acting on that answer are only
-  tested, and only with fingers.
+  tested, and not with a pen. The tests check that stray touches change nothing that a gesture saves.
 - Only tested: that the design is saved in the storage that outlasts a crash, and that a drawing
   stays as it was drawn when the repeat changes.
 
@@ -109,6 +113,8 @@ All that's painted, and every other gesture and control, is only tested.
 - A stroke belongs to the copy whose ink it's drawn on, and moves with that one when the repeat
   changes. On bare cloth the page has to guess, and favors the copy that was drawn on last. So once a
   drawing outgrows its tile, an eye in the next elephant's empty outline may go with the wrong one.
+- The eraser's spots and its reach are measured in those quarter millimeters, so its five pixels may
+  be out by one of them. That's half a pixel at 100%, and two at 400%.
 - A touch that the system interrupts leaves no mark.
 - Colors don't overprint. A later stroke is carved out of the other dyes' blocks.
 
