@@ -62,12 +62,22 @@ pub fn drag(tab: BrowserTab, trail: [(Int, Int)]) {
 
 pub fn land_finger(tab: BrowserTab, finger: Int, x: Int, y: Int) {
   box = tab.bounding_box(css("#cloth"))
-  tab.finger_down(css("#cloth"), box.width / 2.0 + F64(x), box.height / 2.0 + F64(y), finger: finger)
+  tab.finger_down(
+    css("#cloth"),
+    box.width / 2.0 + F64(x),
+    box.height / 2.0 + F64(y),
+    finger: finger,
+  )
 }
 
 pub fn slide_finger(tab: BrowserTab, finger: Int, x: Int, y: Int) {
   box = tab.bounding_box(css("#cloth"))
-  tab.finger_move(css("#cloth"), box.width / 2.0 + F64(x), box.height / 2.0 + F64(y), finger: finger)
+  tab.finger_move(
+    css("#cloth"),
+    box.width / 2.0 + F64(x),
+    box.height / 2.0 + F64(y),
+    finger: finger,
+  )
 }
 
 pub fn stroke_count(tab: BrowserTab) -> Int? {
