@@ -14,7 +14,8 @@ Chromium.
 1. **Draw** anywhere with the brush, filled shapes or dots, in five dyes. Bare cotton carves dye
    away. Choose a straight, half-drop, mirrored or rotated repeat, from 10 to 28 cm. The block's
    boundary backs away from the brush as you draw, and is marked in pink where it has to cut ink.
-2. **Blocks** shows a carved block for each dye, with an SVG template at its real size.
+2. **Blocks** shows a carved block for each dye, with an SVG template at its real size, and prints
+   the carver's pack.
 3. **Print** stamps 120 × 60 cm of cotton, a dye at a time and with uneven pressure, and saves it as
    a picture.
 
@@ -37,6 +38,23 @@ Bare cotton counts like any dye, and a single click with any drawing tool counts
 Every copy of the stroke goes. So do its exact duplicates, since a double click leaves two dots that
 look like one. A swipe follows the same rule at each spot on its way, and is one step to undo. What
 fades under a hovering eraser is just what a click there would take.
+
+### The carver's pack
+
+On Blocks, its button and the browser's own Print command both print the pack alone, for the design
+as it is now. With nothing to carve there's no pack.
+
+- **The plan** is sheet 1. It says what to cut, how to rule the cloth with chalk, and how to stamp
+  this repeat, with a picture of six presses.
+- **Each template** follows at its real size, in the order of Blocks, and a mirrored block's front is
+  followed by its back. Every sheet is upright, and fits A4 and US Letter with 6 mm clear all round.
+- **A sheet's window** is 190 × 230 mm, and shares a 10 mm strip with each neighbor. Ticks outside the
+  frame show where the neighbor's edge goes. Windows are turned sideways only if that saves sheets.
+- **Four blue guide marks** run in from a template's edge until they first meet the saw line, where
+  the notches go. They're the ends of an upright and a level line, and a line's notches are at least
+  half a repeat apart. All the dyes and both faces share them. The downloaded templates have none.
+- **Chalk lines** are a repeat apart, or half that for a half drop's level ones. Every press has all
+  four notches on them.
 
 ## The rules that it keeps
 
