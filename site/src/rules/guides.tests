@@ -1,0 +1,62 @@
+import ./design { Design }
+import ./elephant
+import ./marks { hooks, raised_trunk, scribbles }
+
+// Only the outline matters to the guides. It runs through these corners, a cell at a time.
+fn outlined(repeat: Repeat, turns: [(Int, Int)]) -> Carving {
+  var corners = List<Point>()
+  for i, (x, y) in turns {
+    (to_x, to_y) = turns[(i + 1) % turns.size]
+    steps = (to_x - x).abs() + (to_y - y).abs()
+    for step in 0..steps {
+      corners.push(Point { x: x + (to_x - x) * step / steps, y: y + (to_y - y) * step / steps })
+    }
+  }
+
+  Carving { ..Carving.of(Design { repeat }), outline: [corners] }
+}
+
+fn ends_of(line: Segment) -> List<(Int, Int)> {
+  [(line.from.x, line.from.y), (line.to.x, line.to.y)]
+}
+
+test "the lines go through the block's middle, unless it has to be flipped about them" {
+  square = [(-30, -70), (50, -70), (50, 10), (-30, 10)]
+  crossings = Repeat.all.map(repeat => Guides.of(outlined(repeat, square)).crossing())
+  expect crossings.map(point => (point.x, point.y)) == [(10, -30), (10, -30), (0, -30), (0, -40)]
+}
+
+test "a line keeps clear of a waist that would bring its notches too close" {
+  waisted = [(-40, -40), (-2, -40), (-2, 1), (5, 1), (5, -40), (40, -40), (40, 40), (-40, 40)]
+  expect ends_of(Guides.of(outlined(:straight, waisted)).upright) == [(-2, -40), (-2, 40)]
+}
+
+test "a notch is on the first of the edges that its line meets" {
+  hooked = [(-40, -40), (40, -40), (40, 40), (-55, 40), (-55, -9), (-50, -9), (-50, 30), (-40, 30)]
+  expect ends_of(Guides.of(outlined(:straight, hooked)).level) == [(-55, 0), (40, 0)]
+}
+
+test "however a block winds, all four notches of every press land on chalk lines" {
+  set_time_limit(120s)
+  (repeat, seed) = (each(Repeat.all), each(0..6))
+  designs = [
+    Design { ..elephant.sample(), repeat, cell_size: 5 + seed },
+    hooks(repeat, seed),
+    scribbles(repeat, seed, count: 18),
+    raised_trunk(repeat, lower_by: 110 * seed),
+  ]
+  for drawing in designs {
+    guides = Guides.of(Carving.of(drawing))
+    (start, gap) = (guides.crossing(), if repeat == :half_drop { 40 } else { 80 })
+    for column in -1..3 {
+      pose = grid(repeat).pose(guides.tile_pressed(column, seed - 3))
+      for (x, _) in ends_of(guides.upright) {
+        expect pose.shift.x + (if pose.flips_x { -x } else { x }) == start.x + 80 * column
+      }
+
+      for (_, y) in ends_of(guides.level) {
+        expect (pose.shift.y + (if pose.flips_y { -y } else { y }) - start.y) % gap == 0
+      }
+    }
+  }
+}
