@@ -108,3 +108,11 @@
   .bench section { gap: 0.3rem; padding: 0.5rem 0 }
   .bench { order: 1; border-right: 0; border-top: 1px solid var(--thread) }
 }
+
+/* Wherever there's a carver's pack, it's printed in place of the page. */
+@page pack { size: portrait; margin: 6mm }
+
+@media print {
+  :has(.pack) { page: pack; display: block; height: auto; min-height: 0; background: white; color-scheme: light }
+  :has(.pack) > :not(.pack, :has(.pack)) { display: none }
+}

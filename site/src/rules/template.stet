@@ -1,5 +1,6 @@
 // A block's face as an SVG file at its real size, to trace onto wood or lino. What's black is left
 // standing, and the red line is where to saw.
+import ./area { Area }
 import ./carving { Carving }
 import ./stroke { Dye, Stroke, units_per_mm }
 
@@ -11,12 +12,23 @@ pub table Face | x_scale: Int {
 
 const margin = 5 * units_per_mm
 
+// Where an area of the cloth is on this face's template, or the other way round.
+pub fn Face.flip(self, area: Area) -> Area {
+  if self == :front {
+    Area { ..area, left: -area.right - 1, right: -area.left - 1 }
+  } else {
+    area
+  }
+}
+
+// The whole of a template, with its margin.
+pub fn page_of(carved: Carving, face: Face) -> Area { face.flip(carved.bounds().grown(margin)) }
+
 // Only numbers and fixed words go into the file, so nothing needs escaping.
 pub fn svg_for(carved: Carving, dye: Dye, face: Face) -> Text {
-  box = carved.bounds().grown(margin)
-  left = if face == :front { -box.right - 1 } else { box.left }
+  box = page_of(carved, face)
   size = "width='{in_mm(box.width())}mm' height='{in_mm(box.height())}mm'"
-  view_box = "{left} {box.top} {box.width()} {box.height()}"
+  view_box = "{box.left} {box.top} {box.width()} {box.height()}"
   marks = carved.marks().map(mark => element(mark, if mark.dye == dye { "black" } else { "white" }))
   """
     <svg xmlns='http://www.w3.org/2000/svg' {size} viewBox='{view_box}'>

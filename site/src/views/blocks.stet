@@ -3,8 +3,10 @@ import browser
 import icons { Icon }
 import ../paint/blocks { paint_block, paint_proof }
 import ../rules/carving { Carving }
+import ../rules/pieces { sheet_count }
 import ../rules/stroke { Dye, units_per_cm }
 import ../rules/template { Face, svg_for }
+import ./pack { Pack }
 
 fn in_cm(units: Int) -> Text { (F64(units) / F64(units_per_cm)).to_fixed(1) }
 
@@ -14,6 +16,24 @@ fn download(carved: Carving, dye: Dye, face: Face) {
 }
 
 pub view Blocks(carved: Carving) {
+  // A large drawing's pack is slow to draw, so that waits until it's first printed.
+  var is_pack_wanted = Window.matches_media("print")
+
+  // The listeners last as long as the task does.
+  task listen_for_printing {
+    window.on_beforeprint(_ => @is_pack_wanted = true)
+    window.match_media("print").on_change(_ => @is_pack_wanted = true)
+    await until @is_pack_wanted
+  }
+
+  action print_pack() {
+    skip if running
+
+    @is_pack_wanted = true
+    await next_draw()
+    Window.print()
+  }
+
   <div class="workshop">
     <header>
       <hgroup>
@@ -29,6 +49,12 @@ pub view Blocks(carved: Carving) {
           }
         </p>
       </hgroup>
+      <div class="row">
+        <button aria-describedby="sheet-count" on.click={print_pack()}>
+          <Icon name={icons.printer}/>"Carver's pack"
+        </button>
+        <p id="sheet-count">"{sheet_count(carved)} sheets"</p>
+      </div>
     </header>
     <ul>
       for dye in carved.dyes { <BlockCard carved={carved} dye={dye}/> }
@@ -42,6 +68,7 @@ pub view Blocks(carved: Carving) {
       </li>
     </ul>
   </div>
+  if @is_pack_wanted { <Pack carved={carved}/> }
 }
 
 view BlockCard(carved: Carving, dye: Dye) {

@@ -1,0 +1,150 @@
+import codec
+import sha256
+import test_tabs { BrowserTab, css, open_tab, wait }
+import ./helpers { drag, open_fresh_cloth }
+
+with test_tabs
+
+const sample_dyes = ["Indigo", "Madder red", "Turmeric", "Leaf green", "Iron black"]
+
+fn go_to_blocks(tab: BrowserTab) {
+  tab.click("Blocks")
+  wait(100ms)
+}
+
+// The sample's pack, as the browser's own Print command shows it.
+fn open_pack(repeat: Str, size_in_cm: Int) -> BrowserTab {
+  tab = open_tab("/")
+  tab.click(repeat)
+  tab.type("Size", "{size_in_cm / 2}")
+  go_to_blocks(tab)
+  tab.set_printing(true)
+  tab
+}
+
+fn titles(tab: BrowserTab) -> List<Text> { tab.texts(css(".sheet .title")) }
+
+fn on_sheet(number: Int, selector: Str) -> Text { css(".sheet:nth-child({number}) {selector}") }
+
+// A browser has 96 pixels to the inch.
+fn size_in_mm(tab: BrowserTab, target: Str) -> Text {
+  box = tab.bounding_box(target)
+  [box.width, box.height].map(pixels => (pixels * 25.4 / 96.0).to_fixed(0)).join(" × ")
+}
+
+test "the sample's pack is a plan and a sheet for each dye, with none of the page" {
+  tab = open_pack("Half drop", 16)
+  expect tab.count(css(".sheet")) == 6
+  expect titles(tab) == sample_dyes.map(dye => "{dye}, front")
+  expect tab.texts(on_sheet(2, "text")) == [
+    "Indigo, front",
+    "Row 1, column 1",
+    "Top of the block",
+    "Sheet 2 of 6",
+    "10 cm, if this was printed at 100%",
+  ]
+  expect size_in_mm(tab, css(".sheet:nth-child(2)")) == "197 × 266"
+  expect size_in_mm(tab, on_sheet(2, ".frame")).starts_with("190 × 230")
+  expect size_in_mm(tab, on_sheet(2, "[stroke=red]")) == "174 × 174"
+  expect size_in_mm(tab, on_sheet(2, ".bar")).starts_with("100 × ")
+  expect tab.texts(css("button, .masthead, .workshop")).is_empty()
+  tab.set_printing(false)
+  expect tab.texts(css("button"))[..4] == ["Draw", "Blocks", "Print", "Carver's pack"]
+  expect tab.is_visible("6 sheets") and titles(tab).is_empty()
+}
+
+test "a large template's sheets run left to right and then downward" {
+  tab = open_pack("Half drop", 28)
+  expect titles(tab) == sample_dyes.flat_map(dye => List<Text>.filled(4, "{dye}, front"))
+  labels = [2, 3, 4, 5, 6, 21].map(number => tab.texts(on_sheet(number, "text")))
+  expect labels.map(words => "{words[3]}: {words[1]}") == [
+    "Sheet 2 of 21: Row 1, column 1", "Sheet 3 of 21: Row 1, column 2",
+    "Sheet 4 of 21: Row 2, column 1", "Sheet 5 of 21: Row 2, column 2",
+    "Sheet 6 of 21: Row 1, column 1", "Sheet 21 of 21: Row 2, column 2",
+  ]
+  tab.set_printing(false)
+  expect tab.is_visible("21 sheets")
+}
+
+test "in a mirrored repeat, each front is followed by its back" {
+  (size, sheets_a_face, total) = each((18, 1, 11), (20, 2, 21))
+  tab = open_pack("Mirrored", size)
+  expect titles(tab) == sample_dyes.flat_map(dye => {
+    List<Text>.filled(sheets_a_face, "{dye}, front")
+      + List<Text>.filled(sheets_a_face, "{dye}, back")
+  })
+
+  tab.set_printing(false)
+  expect tab.is_visible("{total} sheets")
+}
+
+test "the pack follows the design, and leaves out a dye that's covered" {
+  tab = open_fresh_cloth()
+  for (dye, width) in [("Madder red", "12"), ("Indigo", "24")] {
+    tab.click(dye)
+    tab.type("Width", width)
+    drag(tab, [(-50, 0), (50, 15)])
+  }
+
+  go_to_blocks(tab)
+  expect tab.is_visible("2 sheets")
+  tab.set_printing(true)
+  expect titles(tab) == ["Indigo, front"] and not tab.screen().lower_ascii().contains("madder")
+  expect size_in_mm(tab, on_sheet(2, ".arrow")) == "12 × 7"  // It lies sideways.
+  tab.set_printing(false)
+  tab.click("Draw")
+  tab.click("Undo")
+  go_to_blocks(tab)
+  tab.set_printing(true)
+  expect titles(tab) == ["Madder red, front"] and not tab.screen().lower_ascii().contains("indigo")
+}
+
+test "the pack follows a change that's made in another tab" {
+  tab = open_pack("Half drop", 16)
+  open_tab("/").click("Mirrored")
+  wait(1s)
+  expect titles(tab)[..2] == ["Indigo, front", "Indigo, back"]
+}
+
+test "with nothing to carve, there's no pack and no button" {
+  tab = open_fresh_cloth()
+  if each(false, true) {
+    tab.click("Bare cotton")
+    drag(tab, [(-50, 0), (50, 15)])
+  }
+
+  go_to_blocks(tab)
+  expect tab.is_visible("There's nothing to carve yet") and not tab.is_visible("Carver's pack")
+  tab.set_printing(true)
+  expect tab.is_visible("There's nothing to carve yet") and tab.count(css(".sheet")) == 0
+}
+
+test "Draw and Print still print themselves" {
+  tab = open_pack("Half drop", 16)
+  tab.set_printing(false)
+  (stage, picture) = each(("Draw", "#cloth"), ("Print", "#cotton"))
+  tab.click(stage)
+  tab.set_printing(true)
+  expect tab.is_visible(css(picture)) and tab.count(css(".sheet")) == 0
+}
+
+test "printing the pack changes nothing, not even a downloaded template" {
+  tab = open_tab("/")
+  tab.resize(400, 600)
+  go_to_blocks(tab)
+  tab.click("Carver's pack")
+  tab.scroll_by(css(".workshop"), 0.0, 300.0)
+  wait(1s)
+  (screen, boxes) = (tab.screen(), tab.bounding_boxes(css("canvas")))
+  tab.set_printing(true)
+  expect titles(tab).size == 5
+  tab.set_printing(false)
+  expect tab.screen() == screen and tab.bounding_boxes(css("canvas")) == boxes
+
+  // This is the file that the page gave before it had a pack.
+  tab.click("Indigo template")
+  expect codec.hex(sha256.sha256(tab.downloads()[0].text()))
+    == "7ac937d192ee9ef1d8b9b207d78c93a8c2adc0e7c4ff133aa788734a1dc46431"
+  tab.click("Draw")
+  expect tab.is_disabled("Undo")
+}

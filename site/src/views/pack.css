@@ -1,0 +1,14 @@
+.pack { display: none; color: #222 }
+
+/* With 6 mm clear all round, A4 leaves 198 mm across and US Letter leaves 267.4 mm down. */
+.sheet { display: block; width: 197mm; max-width: none; height: 266mm; margin: 0 auto; break-inside: avoid }
+.sheet + .sheet { break-before: page }
+
+text { font-size: 15px; fill: currentColor }
+.title { font-size: 24px; font-weight: 600 }
+.arrow, .bar { fill: currentColor }
+.frame { fill: none; stroke: #666 }
+
+@media print {
+  .pack { display: block }
+}

@@ -1,0 +1,76 @@
+// The carver's pack, which is only seen on paper. Its pictures are drawn in units.
+import ../rules/carving { Carving }
+import ../rules/pieces { Piece, pieces_of, sheet_count }
+import ../rules/paper { long_side, short_side }
+import ../rules/stroke { Stroke, units_per_cm }
+
+pub view Pack(carved: Carving) {
+  (marks, outline, total) = (carved.marks(), carved.outline_as_svg(), sheet_count(carved))
+
+  <div class="pack">
+    <section class="sheet"><p>"Sheet 1 of {total}"</p></section>
+    for piece in pieces_of(carved) {
+      <TemplateSheet piece={piece} total={total}>
+        <Template piece={piece} marks={marks} outline={outline}/>
+      </TemplateSheet>
+    }
+  </div>
+}
+
+// It's measured from the frame's top left corner.
+view TemplateSheet(piece: Piece, total: Int, children: view()) {
+  shown = piece.window()
+  angle = if piece.layout.is_turned { -90 } else { 0 }
+
+  <svg class="sheet" width="197mm" height="266mm" viewBox="-14 -80 788 1064">
+    <text class="title" x="0" y="-48">"{piece.dye.label}, {piece.face.name}"</text>
+    <text x="0" y="-24">"Row {piece.row + 1}, column {piece.column + 1}"</text>
+    <g class="arrow" transform="translate(340 -48) rotate({angle})"><Arrow/></g>
+    <text x="374" y="-43">"Top of the block"</text>
+    <text x={short_side} y="-48" text-anchor="end">"Sheet {piece.number} of {total}"</text>
+    <g transform="translate(0 {if piece.layout.is_turned { long_side } else { 0 }}) rotate({angle})">
+      <svg
+        width={shown.width()}
+        height={shown.height()}
+        viewBox="{shown.left} {shown.top} {shown.width()} {shown.height()}"
+      >
+        <g transform="scale({piece.face.x_scale} 1)">children()</g>
+      </svg>
+    </g>
+    <rect class="frame" x="-0.5" y="-0.5" width={short_side + 1} height={long_side + 1}/>
+    <rect class="bar" y={long_side + 26} width={10 * units_per_cm} height="6"/>
+    <text x="0" y={long_side + 52}>"10 cm, if this was printed at 100%"</text>
+  </svg>
+}
+
+// It points up, and is centered on the origin.
+view Arrow() {
+  <polygon points="0,-24 14,-2 4,-2 4,24 -4,24 -4,-2 -14,-2"/>
+}
+
+// The picture that template.stet writes to a file, as it would be on the back.
+view Template(piece: Piece, marks: [Stroke], outline: Str) {
+  <clipPath id="block-{piece.number}"><path d={outline}/></clipPath>
+  <g stroke-linecap="round" stroke-linejoin="round">
+    <g clip-path="url(#block-{piece.number})">
+      <g transform="translate(0.5 0.5)">
+        for i, mark in piece.marks_among(marks) key i {
+          <Mark mark={mark} color={if mark.dye == piece.dye { "black" } else { "white" }}/>
+        }
+      </g>
+    </g>
+    <path d={outline} fill="none" stroke="red"/>
+  </g>
+}
+
+// Dots are tiny steps of a round pen, which print many times faster than a circle for each.
+view Mark(mark: Stroke, color: Literal) {
+  points = mark.points.map(point => "{point.x},{point.y}")
+  route = if mark.is_dotted() {
+    points.map(point => "M{point}h0.01").join("")
+  } else {
+    "M{points.join(" ")}{if mark.is_filled() { "Z" } else { "" }}"
+  }
+
+  <path d={route} fill={if mark.is_filled() { color } else { "none" }} stroke={color} stroke-width={mark.width}/>
+}
