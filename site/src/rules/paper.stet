@@ -56,6 +56,30 @@ pub fn Layout.window(self, row: Int, column: Int) -> Area {
   Area { left, top, right: left + width - 1, bottom: top + height - 1 }
 }
 
+// Where its neighbors' edges fall in a window: the x of those beside it, and then the y of those
+// above and below.
+pub fn Layout.joins(self, row: Int, column: Int) -> (List<Int>, List<Int>) {
+  claim every x: Int {
+    result.0.has(x)
+      == ((column > 0 and x == edges_of(self, row, column - 1).2)
+        or (column + 1 < @columns and x == edges_of(self, row, column + 1).0))
+  }
+
+  claim every y: Int {
+    result.1.has(y)
+      == ((row > 0 and y == edges_of(self, row - 1, column).3)
+        or (row + 1 < @rows and y == edges_of(self, row + 1, column).1))
+  }
+
+  shown = @window(row, column)
+  var xs = List<Int>(), ys = List<Int>()
+  if column > 0 { xs.push(shown.left + strip) }
+  if column + 1 < @columns { xs.push(shown.right + 1 - strip) }
+  if row > 0 { ys.push(shown.top + strip) }
+  if row + 1 < @rows { ys.push(shown.bottom + 1 - strip) }
+  (xs, ys)
+}
+
 // A window starts 10 mm before the earlier ones end.
 spec fn edges_of(layout: Layout, row: Int, column: Int) -> (Int, Int, Int, Int) {
   (wide, tall) = if layout.is_turned { (230, 190) } else { (190, 230) }

@@ -11,47 +11,79 @@ pub data Figure {
   pen: Text,
   pen_width: F64,
   clips: List<List<Spot>>,
+  class: Text = "",  // This is its own, or else the nearest that's around it.
 }
 
-pub data Sheet { size_in_mm: List<F64> = [], view_box: List<F64> = [], figures: List<Figure> }
+pub data Label { text: Text, start: Spot, is_upright: Bool }
 
+pub data Sheet {
+  size_in_mm: List<F64> = [],
+  view_box: List<F64> = [],
+  figures: List<Figure>,
+  labels: List<Label> = [],
+}
+
+// `across` and `down` are where a step to the right and a step down lead on the page.
 data Frame {
-  scale: Spot,
-  shift: Spot,
-  clips: List<List<Spot>>,
+  across: Spot = Spot { x: 1.0, y: 0.0 },
+  down: Spot = Spot { x: 0.0, y: 1.0 },
+  shift: Spot = Spot { x: 0.0, y: 0.0 },
+  clips: List<List<Spot>> = [],
+  class: Text = "",
   fill: Text = "black",
   cap: Text = "butt",
   join: Text = "miter",
 }
 
-pub fn Sheet.read(svg: Str) -> Sheet {
+pub fn Sheet.read(svg: Str, is_file: Bool = true) -> Sheet {
   var sheet = Sheet { figures: [] }, clip_paths = Map<Text, List<Spot>>()
-  var frames: List<Frame> = [
-    Frame { scale: Spot { x: 1.0, y: 1.0 }, shift: Spot { x: 0.0, y: 0.0 }, clips: [] },
-  ]
+  var frames: List<Frame> = [Frame {}]
   var defining: Text? = none
   for token in html.tokens(svg) {
-    if token is :end(name) and name == "g" { _ = frames.pop() }
+    if token is :end(name) and (name == "g" or name == "svg") { _ = frames.pop() }
+    if frames.is_empty() { break }
+    if token is :text(words) and not sheet.labels.is_empty() {
+      sheet.labels[sheet.labels.size - 1].text += words
+    }
+
     :start(tag) = token else continue
     frame = frames[frames.size - 1].inside(tag, clip_paths)
     match tag.name.lower_ascii() {
+      "svg" if not sheet.view_box.is_empty() => frames.push(frame.through_window(tag))
       "svg" => {
-        if tag.get("xmlns") != "http://www.w3.org/2000/svg" { panic("it isn't an SVG") }
+        if is_file and tag.get("xmlns") != "http://www.w3.org/2000/svg" { panic("it isn't an SVG") }
         sheet.size_in_mm = ["width", "height"].map(name => millimeters(tag, name))
         sheet.view_box = numbers_in(attribute(tag, "viewbox"))
       }
       "title" => {}
       "g" => frames.push(frame)
+      "text" => sheet.labels.push(Label {
+        text: "",
+        start: frame.place(spot_of(tag, "x", "y")),
+        is_upright: frame.across.x == 1.0 and frame.down.y == 1.0,
+      })
       "clippath" => defining = "url(#{attribute(tag, "id")})"
       else => if defining.take() is some(url) {
         clip_paths[url] = spots_of(tag)
       } else {
-        sheet.figures.push(frame.figure_of(tag))
+        sheet.figures.append(frame.figures_of(tag))
       }
     }
   }
 
   sheet
+}
+
+pub fn Sheet.moved(self, move: fn(Spot) -> Spot) -> Sheet {
+  Sheet { ..self, figures: @figures.map(figure => Figure {
+    ..figure,
+    spots: figure.spots.map(spot => move(spot)),
+    clips: figure.clips.map(clip => clip.map(spot => move(spot))),
+  }) }
+}
+
+pub fn Sheet.of_class(self, class: Str) -> List<Figure> {
+  @figures.filter(figure => figure.class == class)
 }
 
 // The color of what's on top there, or none if it's bare paper.
@@ -97,12 +129,16 @@ fn Frame.inside(self, tag: Tag, clip_paths: Map<Text, List<Spot>>) -> Frame {
   if tag.get("fill") is some(fill) { inner.fill = fill }
   if tag.get("stroke-linecap") is some(cap) { inner.cap = cap }
   if tag.get("stroke-linejoin") is some(join) { inner.join = join }
-  if tag.get("transform") is some(transform) {
-    [x, y] = numbers_in(transform) else panic("a transform has two numbers")
-    match transform.cut('(').0 {
-      "scale" => inner.scale = Spot { x: @scale.x * x, y: @scale.y * y }
-      "translate" => inner.shift = @place(Spot { x, y })
-      else => panic("it isn't a scale or a translation")
+  if tag.get("class") is some(class) { inner.class = class }
+  for step in (tag.get("transform") else "").split(')') {
+    (name, some(numbers)) = step.trim().cut('(') else continue
+    inner = match (name, numbers_in(numbers)) {
+      ("scale", [x, y]) => inner.with_axes(Spot { x, y: 0.0 }, Spot { x: 0.0, y })
+      ("translate", [x, y]) => Frame { ..inner, shift: inner.place(Spot { x, y }) }
+      ("rotate", [degrees]) if degrees == 0.0 => inner
+      ("rotate", [degrees]) if degrees == -90.0 =>
+        inner.with_axes(Spot { x: 0.0, y: -1.0 }, Spot { x: 1.0, y: 0.0 })
+      else => panic("it isn't a scale, a translation or a quarter turn")
     }
   }
 
@@ -115,12 +151,38 @@ fn Frame.inside(self, tag: Tag, clip_paths: Map<Text, List<Spot>>) -> Frame {
   inner
 }
 
+fn Frame.with_axes(self, across: Spot, down: Spot) -> Frame {
+  unshifted = Frame { across: @across, down: @down }
+  Frame { ..self, across: unshifted.place(across), down: unshifted.place(down) }
+}
+
+// An SVG inside another shows only what's in its view box.
+fn Frame.through_window(self, tag: Tag) -> Frame {
+  [x, y, width, height] = numbers_in(attribute(tag, "viewbox")) else panic("it has four numbers")
+  if spot_of(tag, "width", "height") != (Spot { x: width, y: height }) { panic("it's scaled") }
+  clips = @clips + [rectangle(tag).map(spot => @place(spot))]
+  Frame { ..self, clips, shift: @place(Spot { x: -x, y: -y }) }
+}
+
 fn Frame.place(self, spot: Spot) -> Spot {
-  Spot { x: spot.x * @scale.x + @shift.x, y: spot.y * @scale.y + @shift.y }
+  Spot {
+    x: spot.x * @across.x + spot.y * @down.x + @shift.x,
+    y: spot.x * @across.y + spot.y * @down.y + @shift.y,
+  }
+}
+
+// A path of tiny steps is a dot at each.
+fn Frame.figures_of(self, tag: Tag) -> List<Figure> {
+  dots = (tag.get("d") else "").strip_suffix("h0.01") else return [@figure_of(tag)]
+  dots.split_text("h0.01").list().map(dot => {
+    @figure_of(Tag { ..tag, attributes: [("d", dot)] + tag.attributes })
+  })
 }
 
 fn Frame.figure_of(self, tag: Tag) -> Figure {
-  if @cap != "round" or @join != "round" { panic("the pen isn't round") }
+  is_carved = tag.name == "circle" or (tag.get("stroke") is not none and tag.name != "line")
+  if is_carved and (@cap != "round" or @join != "round") { panic("the pen isn't round") }
+  if tag.name == "line" and @cap != "butt" { panic("a line runs on past its ends") }
   (spots, fill) = (spots_of(tag).map(spot => @place(spot)), @fill)
   if tag.name == "circle" {
     return Figure {
@@ -133,17 +195,29 @@ fn Frame.figure_of(self, tag: Tag) -> Figure {
   }
 
   pen_width = if tag.get("stroke-width") is none { 1.0 } else { number(tag, "stroke-width") }
-  Figure { spots, fill, pen: tag.get("stroke") else "none", pen_width, clips: @clips }
+  Figure { spots, fill, pen: tag.get("stroke") else "none", pen_width, clips: @clips, class: @class }
 }
 
 // A closed figure ends with its first spot.
 fn spots_of(tag: Tag) -> List<Spot> {
-  if tag.name == "circle" { return [Spot { x: number(tag, "cx"), y: number(tag, "cy") }] }
+  if tag.name == "circle" { return [spot_of(tag, "cx", "cy")] }
+  if tag.name == "line" { return [spot_of(tag, "x1", "y1"), spot_of(tag, "x2", "y2")] }
+  if tag.name == "rect" { return rectangle(tag) }
   text = attribute(tag, if tag.name == "path" { "d" } else { "points" })
   if tag.name == "path" and text.find_last('M') != 0 { panic("a path has one move, at its start") }
   spots = numbers_in(text).chunks(2).map(pair => Spot { x: pair[0], y: pair[1] })
   if tag.name == "polygon" or text.ends_with("Z") { spots + [spots[0]] } else { spots }
 }
+
+// It runs clockwise from its top left corner.
+fn rectangle(tag: Tag) -> List<Spot> {
+  [x, y] = ["x", "y"].map(name => if tag.get(name) is none { 0.0 } else { number(tag, name) })
+    else panic("there are two names")
+  (right, bottom) = (x + number(tag, "width"), y + number(tag, "height"))
+  [(x, y), (right, y), (right, bottom), (x, bottom), (x, y)].map(at => Spot { x: at.0, y: at.1 })
+}
+
+fn spot_of(tag: Tag, x: Str, y: Str) -> Spot { Spot { x: number(tag, x), y: number(tag, y) } }
 
 fn attribute(tag: Tag, name: Str) -> Text { tag.get(name) else panic("an attribute is missing") }
 
@@ -155,6 +229,6 @@ fn millimeters(tag: Tag, name: Str) -> F64 {
 
 fn numbers_in(text: Str) -> List<F64> {
   var plain: Text = text
-  for noise in ["scale(", "translate(", ")", ",", "M", "Z"] { plain = plain.replace(noise, " ") }
+  for noise in [",", "M", "Z"] { plain = plain.replace(noise, " ") }
   plain.words().list().map(word => word.to_float() else panic("it isn't a number"))
 }

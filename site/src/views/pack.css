@@ -7,7 +7,8 @@
 text { font-size: 15px; fill: currentColor }
 .title { font-size: 24px; font-weight: 600 }
 .arrow, .bar { fill: currentColor }
-.frame { fill: none; stroke: #666 }
+.tick { stroke: currentColor; stroke-width: 1.5 }
+.frame { stroke: #666 }
 
 @media print {
   .pack { display: block }

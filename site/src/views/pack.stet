@@ -2,7 +2,9 @@
 import ../rules/carving { Carving }
 import ../rules/pieces { Piece, pieces_of, sheet_count }
 import ../rules/paper { long_side, short_side }
-import ../rules/stroke { Stroke, units_per_cm }
+import ../rules/stroke { Stroke, units_per_cm, units_per_mm }
+
+const tick_length = 3 * units_per_mm
 
 pub view Pack(carved: Carving) {
   (marks, outline, total) = (carved.marks(), carved.outline_as_svg(), sheet_count(carved))
@@ -36,11 +38,43 @@ view TemplateSheet(piece: Piece, total: Int, children: view()) {
       >
         <g transform="scale({piece.face.x_scale} 1)">children()</g>
       </svg>
+      <Ticks piece={piece}/>
     </g>
-    <rect class="frame" x="-0.5" y="-0.5" width={short_side + 1} height={long_side + 1}/>
+    <rect
+      class="frame"
+      fill="none"
+      x="-0.5"
+      y="-0.5"
+      width={short_side + 1}
+      height={long_side + 1}
+    />
     <rect class="bar" y={long_side + 26} width={10 * units_per_cm} height="6"/>
     <text x="0" y={long_side + 52}>"10 cm, if this was printed at 100%"</text>
+    if piece.layout.size() > 1 {
+      <text x={short_side} y={long_side + 34} text-anchor="end">
+        "Trim a neighbor along its frame,"
+      </text>
+      <text x={short_side} y={long_side + 52} text-anchor="end">
+        "lay its edge on the ticks, and tape it."
+      </text>
+    }
   </svg>
+}
+
+// There's one outside the frame at each end of a neighbor's edge.
+view Ticks(piece: Piece) {
+  (shown, (xs, ys)) = (piece.window(), piece.layout.joins(piece.row, piece.column))
+
+  <g class="tick" transform="translate({-shown.left} {-shown.top})">
+    for x in xs {
+      <line x1={x} y1={shown.top - tick_length} x2={x} y2={shown.top}/>
+      <line x1={x} y1={shown.bottom + 1} x2={x} y2={shown.bottom + 1 + tick_length}/>
+    }
+    for y in ys {
+      <line x1={shown.left - tick_length} y1={y} x2={shown.left} y2={y}/>
+      <line x1={shown.right + 1} y1={y} x2={shown.right + 1 + tick_length} y2={y}/>
+    }
+  </g>
 }
 
 // It points up, and is centered on the origin.
@@ -72,5 +106,10 @@ view Mark(mark: Stroke, color: Literal) {
     "M{points.join(" ")}{if mark.is_filled() { "Z" } else { "" }}"
   }
 
-  <path d={route} fill={if mark.is_filled() { color } else { "none" }} stroke={color} stroke-width={mark.width}/>
+  <path
+    d={route}
+    fill={if mark.is_filled() { color } else { "none" }}
+    stroke={color}
+    stroke-width={mark.width}
+  />
 }
