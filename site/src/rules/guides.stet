@@ -3,6 +3,7 @@
 import ./area { Area }
 import ./block { Block, grid, half, side }
 import ./carving { Carving }
+import ./design { CellSize }
 import ./stroke { Segment }
 import ./tiling { Point, Repeat, Tile, carries, image }
 
@@ -74,6 +75,20 @@ fn across(corner: Point, is_upright: Bool) -> Int {
 
 fn along(corner: Point, is_upright: Bool) -> Int {
   if is_upright { corner.y } else { corner.x }
+}
+
+// The four guide marks, in units. Each runs from the edge of the page to its notch.
+pub fn Guides.marks(self, page: Area, cell_size: CellSize) -> List<Segment> {
+  [top, bottom, left, right] = [@upright.from, @upright.to, @level.from, @level.to].map(notch => {
+    Point { x: notch.x * cell_size, y: notch.y * cell_size }
+  }) else panic("there are four notches")
+
+  [
+    Segment { from: Point { ..top, y: page.top }, to: top },
+    Segment { from: Point { ..bottom, y: page.bottom + 1 }, to: bottom },
+    Segment { from: Point { ..left, x: page.left }, to: left },
+    Segment { from: Point { ..right, x: page.right + 1 }, to: right },
+  ]
 }
 
 // How far apart the upright chalk lines are, and then the level ones.

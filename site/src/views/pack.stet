@@ -1,25 +1,39 @@
 // The carver's pack, which is only seen on paper. Its pictures are drawn in units.
 import ../rules/carving { Carving }
-import ../rules/pieces { Piece, pieces_of, sheet_count }
+import ../rules/guides { Guides }
 import ../rules/paper { long_side, short_side }
+import ../rules/pieces { Piece, pieces_of, sheet_count }
 import ../rules/stroke { Stroke, units_per_cm, units_per_mm }
+import ../rules/template { page_of }
 
 const tick_length = 3 * units_per_mm
 
 pub view Pack(carved: Carving) {
   (marks, outline, total) = (carved.marks(), carved.outline_as_svg(), sheet_count(carved))
+  guide_marks = Guides.of(carved).marks(page_of(carved, :back), carved.design.cell_size)
 
   <div class="pack">
     <section class="sheet"><p>"Sheet 1 of {total}"</p></section>
     for piece in pieces_of(carved) {
       <TemplateSheet piece={piece} total={total}>
+        for i, mark in guide_marks key i {
+          <line
+            x1={mark.from.x}
+            y1={mark.from.y}
+            x2={mark.to.x}
+            y2={mark.to.y}
+            stroke="blue"
+            stroke-width="2"
+          />
+        }
         <Template piece={piece} marks={marks} outline={outline}/>
       </TemplateSheet>
     }
   </div>
 }
 
-// It's measured from the frame's top left corner.
+// It's measured from the frame's top left corner. Its children are drawn as they'd be on a back,
+// and it reverses them for a front.
 view TemplateSheet(piece: Piece, total: Int, children: view()) {
   shown = piece.window()
   angle = if piece.layout.is_turned { -90 } else { 0 }
@@ -82,7 +96,7 @@ view Arrow() {
   <polygon points="0,-24 14,-2 4,-2 4,24 -4,24 -4,-2 -14,-2"/>
 }
 
-// The picture that template.stet writes to a file, as it would be on the back.
+// The picture that template.stet writes to a file.
 view Template(piece: Piece, marks: [Stroke], outline: Str) {
   <clipPath id="block-{piece.number}"><path d={outline}/></clipPath>
   <g stroke-linecap="round" stroke-linejoin="round">

@@ -1,11 +1,13 @@
 // These do with the pack's sheets what a carver would, going only by what's on the paper.
+import random
+import ../rules/curve { whole }
 import ../rules/design { Design }
 import ../rules/elephant
-import ../rules/marks { raised_trunk, scribbles }
+import ../rules/marks { hooks, mark, raised_trunk, scribbles }
 import ../rules/sheet { Figure, Sheet, Spot, encloses }
 import ../rules/stroke { Dye }
 import ../rules/template { Face, svg_for }
-import ../rules/tiling { Repeat }
+import ../rules/tiling { Point, Repeat }
 
 fn sample_in(repeat: Repeat, size_in_cm: Int) -> Carving {
   Carving.of(Design { ..elephant.sample(), repeat, cell_size: size_in_cm / 2 })
@@ -202,4 +204,147 @@ test "the elephant faces left on a front, and right on a back" {
       else panic("the sample has two indigo strokes")
     expect (tail.right > body.right, tail.left < body.left) == (face == :front, face == :back)
   }
+}
+
+fn saw_line_of(laid: [Sheet]) -> List<Spot> {
+  (laid[0].figures.first_where(figure => figure.pen == "red") else panic("it has a saw line")).spots
+}
+
+// The inner ends of the top, bottom, left and right guide marks, on sheets that are upright.
+fn notches_of(laid: [Sheet]) -> List<Spot> {
+  blue = laid[0].figures.filter(figure => figure.pen == "blue")
+  upright = blue.filter(mark => mark.spots[0].x == mark.spots[1].x).map(mark => mark.spots[1])
+  level = blue.filter(mark => mark.spots[0].y == mark.spots[1].y).map(mark => mark.spots[1])
+  upright.sorted_by(notch => notch.y) + level.sorted_by(notch => notch.x)
+}
+
+test "guide marks run from the edge to the saw line, in the same places on every dye and face" {
+  set_time_limit(120s)
+  repeat = each(Repeat.all)
+  carved = match each(0..4) {
+    0 => sample_in(repeat, 28)
+    1 => Carving.of(hooks(repeat, 5))
+    2 => Carving.of(scribbles(repeat, 3, count: 40))
+    else => Carving.of(raised_trunk(repeat))
+  }
+
+  (pages, half_repeat) = (sheets_of(carved), F64(carved.design.tiling().half))
+  var places = List<List<Spot>>()
+  for dye in carved.dyes {
+    for face in faces_in(repeat) {
+      (file, laid) = file_and_sheets(carved, pages, dye, face)
+      [x, y, width, height] = file.view_box else panic("a view box has four numbers")
+      [top, bottom, left, right] = notches_of(laid) else panic("there are four guide marks")
+      expect top.x == bottom.x and bottom.y - top.y >= half_repeat
+      expect left.y == right.y and right.x - left.x >= half_repeat
+      expected = [
+        (Spot { ..top, y }, top),
+        (Spot { ..bottom, y: y + height }, bottom),
+        (Spot { ..left, x }, left),
+        (Spot { ..right, x: x + width }, right),
+      ]
+
+      saw = saw_line_of(laid)
+      for page in laid {
+        blue = page.figures.filter(figure => figure.pen == "blue")
+        expect blue.size == 4
+        for (edge, notch) in expected {
+          found =
+            blue.first_where(mark => mark.spots == [edge, notch]) else panic("a mark is amiss")
+
+          // No other corner of the saw line is as near as the width of its pen.
+          around = extent_of(found.spots)
+          wider = Extent {
+            left: around.left - found.pen_width,
+            top: around.top - found.pen_width,
+            right: around.right + found.pen_width,
+            bottom: around.bottom + found.pen_width,
+          }
+
+          expect saw[1..].filter(corner => wider.has(corner)) == [notch]
+        }
+      }
+
+      // Seen through the wood, the back's notches are the front's.
+      seen = if face == :front {
+        [top, bottom, left, right]
+      } else {
+        [top, bottom, right, left].map(notch => Spot { ..notch, x: -notch.x })
+      }
+
+      places.push(seen)
+    }
+  }
+
+  expect places.size > 0 and places.all(notches => notches == places[0])
+}
+
+test "a mirrored block's upright guide marks are midway between its straight sides" {
+  laid =
+    joined(sheets_of(sample_in(:mirrored, 18)), :indigo, each(Face.all), Spot { x: 0.0, y: 0.0 })
+  (saw, top) = (extent_of(saw_line_of(laid)), notches_of(laid)[0])
+  expect (top.x - saw.left, saw.right - top.x) == (4.0 * 90.0, 4.0 * 90.0)
+}
+
+// One carved face, and where its guide lines cross.
+data Stamp { laid: List<Sheet>, saw: List<Spot>, crossing: Spot }
+
+fn stamp_of(carved: Carving, pages: [Sheet], dye: Dye, face: Face) -> Stamp {
+  (_, laid) = file_and_sheets(carved, pages, dye, face)
+  notches = notches_of(laid)
+  Stamp { saw: saw_line_of(laid), crossing: Spot { x: notches[0].x, y: notches[2].y }, laid }
+}
+
+// Its color this far from its crossing when it's face down, or none if it's not there.
+fn Stamp.color_at(self, right: F64, down: F64) -> Text? {
+  spot = Spot { x: @crossing.x - right, y: @crossing.y + down }
+  if not encloses(@saw, spot) { return none }
+  page = @laid.last_where(page => window_of(page).has(spot)) else panic("a sheet is missing")
+  page.color_at(spot) else "white"
+}
+
+test "stamped by their guide marks on the chalk grid, the blocks print the cloth that was drawn" {
+  set_time_limit(120s)
+  (repeat, size) = (each(Repeat.all), each(10, 16, 28))
+  var drawing = Design { ..elephant.sample(), repeat, cell_size: size / 2 }
+  if each(false, true) {
+    drawing.strokes.clear()
+    drawing.add(mark(:line, [(200, 200), (440, 440)], dye: :madder, width: 12))
+  }
+
+  carved = Carving.of(drawing)
+  (pages, side) = (sheets_of(carved), 40 * size)
+  (across, down) = (side, if repeat == :half_drop { side / 2 } else { side })
+  var rng = random.new(1), inked = 0
+  for dye in carved.dyes {
+    stamps = faces_in(repeat).map(face => stamp_of(carved, pages, dye, face))
+
+    // The first press lies where its template's own picture does on the cloth.
+    (start_x, start_y) = (whole(-stamps[0].crossing.x), whole(stamps[0].crossing.y))
+    for _ in 0..4000 / carved.dyes.size {
+      (x, y) = (rng.below(3 * side) - side / 2, rng.below(3 * side) - side / 2)
+      var presses = List<Text>()
+      for column in 0..3 {
+        for row in 0..3 {
+          is_other = column == 1
+          line = if repeat == :half_drop { 2 * row + column % 2 } else { row }
+          way = if is_other and repeat == :rotated { -1.0 } else { 1.0 }
+          stamp = stamps[if is_other and repeat == :mirrored { 1 } else { 0 }]
+          (right, lower) = (F64(x - column * across) + 0.5, F64(y - line * down) + 0.5)
+          if stamp.color_at(way * right, way * lower) is some(color) { presses.push(color) }
+        }
+      }
+
+      // There's no overlap anywhere, and no gap inside the outer presses.
+      expect presses.size <= 1
+      if side / 4 <= x < 7 * side / 4 and side / 2 <= y < 7 * side / 4 { expect presses.size == 1 }
+      color = presses.first() else continue
+      if color == "red" { continue }  // The saw line hides the outermost eighth of a millimeter.
+      is_dyed = color == "black"
+      expect is_dyed == (drawing.stroke_at(Point { x: start_x + x, y: start_y + y }, 0)?.dye == dye)
+      if is_dyed { inked += 1 }
+    }
+  }
+
+  expect inked > 5
 }
