@@ -53,6 +53,28 @@ test "the sample's pack is a plan and a sheet for each dye, with none of the pag
   expect tab.is_visible("6 sheets") and titles(tab).is_empty()
 }
 
+test "the plan says what to cut, and how to rule and stamp the cloth" {
+  tab = open_pack("Half drop", 16)
+  expect tab.texts(on_sheet(1, ":is(h2, p, li)")) == [
+    "The plan: Half drop repeat, 16 cm",
+    "Sheet 1 of 6",
+    "Cut 5 blocks of 17.4 × 17.4 cm.",
+    "Print every sheet at 100%, and measure its 10 cm bar.",
+    "Black is left standing, and prints. Carve the rest away.",
+    "Red is the saw line.",
+    "Blue is a guide mark. Notch the block's edge where each one meets the saw line.",
+    "Trace each template as it is, and copy its arrow onto the block's edge.",
+    "Upright lines are 16 cm apart.",
+    "Level lines are 8 cm apart.",
+    "Every press has all four notches on chalk lines: the top and bottom ones on an upright line, "
+      + "and the side ones on a level line. Each upright line makes a column.",
+    "Press on every second level line, with the arrow up.",
+    "But in every other column (the second, the fourth and so on), use the level lines in between.",
+    "Dyes, in order: Indigo, Madder red, Turmeric, Leaf green, Iron black.",
+    "Finish one dye before the next, and set each block down just as you did the first.",
+  ]
+}
+
 test "a large template's sheets run left to right and then downward" {
   tab = open_pack("Half drop", 28)
   expect titles(tab) == sample_dyes.flat_map(dye => List<Text>.filled(4, "{dye}, front"))

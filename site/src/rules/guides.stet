@@ -77,12 +77,15 @@ fn along(corner: Point, is_upright: Bool) -> Int {
   if is_upright { corner.y } else { corner.x }
 }
 
+// The top, bottom, left and right notches, in units.
+pub fn Guides.notches(self, cell_size: CellSize) -> List<Point> {
+  ends = [@upright.from, @upright.to, @level.from, @level.to]
+  ends.map(end => Point { x: end.x * cell_size, y: end.y * cell_size })
+}
+
 // The four guide marks, in units. Each runs from the edge of the page to its notch.
 pub fn Guides.marks(self, page: Area, cell_size: CellSize) -> List<Segment> {
-  [top, bottom, left, right] = [@upright.from, @upright.to, @level.from, @level.to].map(notch => {
-    Point { x: notch.x * cell_size, y: notch.y * cell_size }
-  }) else panic("there are four notches")
-
+  [top, bottom, left, right] = @notches(cell_size) else panic("there are four notches")
   [
     Segment { from: Point { ..top, y: page.top }, to: top },
     Segment { from: Point { ..bottom, y: page.bottom + 1 }, to: bottom },

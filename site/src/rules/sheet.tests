@@ -75,11 +75,14 @@ pub fn Sheet.read(svg: Str, is_file: Bool = true) -> Sheet {
 }
 
 pub fn Sheet.moved(self, move: fn(Spot) -> Spot) -> Sheet {
-  Sheet { ..self, figures: @figures.map(figure => Figure {
-    ..figure,
-    spots: figure.spots.map(spot => move(spot)),
-    clips: figure.clips.map(clip => clip.map(spot => move(spot))),
-  }) }
+  Sheet {
+    ..self,
+    figures: @figures.map(figure => Figure {
+      ..figure,
+      spots: figure.spots.map(spot => move(spot)),
+      clips: figure.clips.map(clip => clip.map(spot => move(spot))),
+    }),
+  }
 }
 
 pub fn Sheet.of_class(self, class: Str) -> List<Figure> {
@@ -191,11 +194,19 @@ fn Frame.figure_of(self, tag: Tag) -> Figure {
       pen: fill,
       pen_width: 2.0 * number(tag, "r"),
       clips: @clips,
+      class: @class,
     }
   }
 
   pen_width = if tag.get("stroke-width") is none { 1.0 } else { number(tag, "stroke-width") }
-  Figure { spots, fill, pen: tag.get("stroke") else "none", pen_width, clips: @clips, class: @class }
+  Figure {
+    spots,
+    fill,
+    pen: tag.get("stroke") else "none",
+    pen_width,
+    clips: @clips,
+    class: @class,
+  }
 }
 
 // A closed figure ends with its first spot.

@@ -2,7 +2,7 @@
 // standing, and the red line is where to saw.
 import ./area { Area }
 import ./carving { Carving }
-import ./stroke { Dye, Stroke, units_per_mm }
+import ./stroke { Dye, Stroke, units_per_cm, units_per_mm }
 
 // The front is the reverse of what it prints. The back prints a mirrored repeat's other columns.
 pub table Face | x_scale: Int {
@@ -56,4 +56,10 @@ fn element(mark: Stroke, color: Str) -> Text {
   "<{tag} points='{points}' fill='{fill}' stroke='{color}' stroke-width='{mark.width}'/>"
 }
 
+pub fn blocks_to_cut(carved: Carving) -> Text {
+  (count, box) = (carved.dyes.size.with_noun("block", "blocks"), carved.bounds())
+  "{count} of {in_cm(box.width())} × {in_cm(box.height())} cm"
+}
+
+fn in_cm(units: Int) -> Text { (F64(units) / F64(units_per_cm)).to_fixed(1) }
 fn in_mm(units: Int) -> Text { (F64(units) / F64(units_per_mm)).to_fixed(2) }

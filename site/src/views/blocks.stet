@@ -4,11 +4,9 @@ import icons { Icon }
 import ../paint/blocks { paint_block, paint_proof }
 import ../rules/carving { Carving }
 import ../rules/pieces { sheet_count }
-import ../rules/stroke { Dye, units_per_cm }
-import ../rules/template { Face, svg_for }
+import ../rules/stroke { Dye }
+import ../rules/template { Face, blocks_to_cut, svg_for }
 import ./pack { Pack }
-
-fn in_cm(units: Int) -> Text { (F64(units) / F64(units_per_cm)).to_fixed(1) }
 
 fn download(carved: Carving, dye: Dye, face: Face) {
   name = "{dye.name}-block-{face.name}.svg"
@@ -37,10 +35,7 @@ pub view Blocks(carved: Carving) {
   <div class="workshop">
     <header>
       <hgroup>
-        <h2>
-          "{carved.dyes.size.with_noun("block", "blocks")} of "
-          "{in_cm(carved.bounds().width())} × {in_cm(carved.bounds().height())} cm"
-        </h2>
+        <h2>{blocks_to_cut(carved)}</h2>
         <p>
           "A block is carved in reverse, so that it prints the right way round. "
           "Print a template at 100% to trace it at its real size."

@@ -5,15 +5,17 @@ import ../rules/paper { long_side, short_side }
 import ../rules/pieces { Piece, pieces_of, sheet_count }
 import ../rules/stroke { Stroke, units_per_cm, units_per_mm }
 import ../rules/template { page_of }
+import ./plan { Plan }
 
 const tick_length = 3 * units_per_mm
 
 pub view Pack(carved: Carving) {
   (marks, outline, total) = (carved.marks(), carved.outline_as_svg(), sheet_count(carved))
-  guide_marks = Guides.of(carved).marks(page_of(carved, :back), carved.design.cell_size)
+  guides = Guides.of(carved)
+  guide_marks = guides.marks(page_of(carved, :back), carved.design.cell_size)
 
   <div class="pack">
-    <section class="sheet"><p>"Sheet 1 of {total}"</p></section>
+    <section class="sheet"><Plan carved={carved} guides={guides} total={total}/></section>
     for piece in pieces_of(carved) {
       <TemplateSheet piece={piece} total={total}>
         for i, mark in guide_marks key i {
@@ -92,7 +94,7 @@ view Ticks(piece: Piece) {
 }
 
 // It points up, and is centered on the origin.
-view Arrow() {
+pub view Arrow() {
   <polygon points="0,-24 14,-2 4,-2 4,24 -4,24 -4,-2 -14,-2"/>
 }
 
@@ -112,7 +114,7 @@ view Template(piece: Piece, marks: [Stroke], outline: Str) {
 }
 
 // Dots are tiny steps of a round pen, which print many times faster than a circle for each.
-view Mark(mark: Stroke, color: Literal) {
+pub view Mark(mark: Stroke, color: Literal) {
   points = mark.points.map(point => "{point.x},{point.y}")
   route = if mark.is_dotted() {
     points.map(point => "M{point}h0.01").join("")

@@ -9,7 +9,7 @@ import ../rules/stroke { Dye }
 import ../rules/template { Face, svg_for }
 import ../rules/tiling { Point, Repeat }
 
-fn sample_in(repeat: Repeat, size_in_cm: Int) -> Carving {
+pub fn sample_in(repeat: Repeat, size_in_cm: Int) -> Carving {
   Carving.of(Design { ..elephant.sample(), repeat, cell_size: size_in_cm / 2 })
 }
 
@@ -20,9 +20,9 @@ fn sheets_of(carved: Carving) -> List<Sheet> {
   rests[1..].map(rest => Sheet.read(start + rest, is_file: false))
 }
 
-data Extent { left: F64, top: F64, right: F64, bottom: F64 }
+pub data Extent { left: F64, top: F64, right: F64, bottom: F64 }
 
-fn extent_of(spots: [Spot]) -> Extent {
+pub fn extent_of(spots: [Spot]) -> Extent {
   (xs, ys) = (spots.map(spot => spot.x).sorted(), spots.map(spot => spot.y).sorted())
   Extent { left: xs[0], top: ys[0], right: xs[xs.size - 1], bottom: ys[ys.size - 1] }
 }
@@ -36,7 +36,7 @@ fn window_of(page: Sheet) -> Extent {
 fn Extent.has(self, spot: Spot) -> Bool { @left < spot.x < @right and @top < spot.y < @bottom }
 
 // An arrow has just one corner at its tip, and two at its tail.
-fn heading_of(arrow: Figure) -> Text {
+pub fn heading_of(arrow: Figure) -> Text {
   (corners, around) = (arrow.spots[1..], extent_of(arrow.spots))
   is_tall = around.bottom - around.top > around.right - around.left
   if is_tall {
@@ -303,6 +303,11 @@ fn Stamp.color_at(self, right: F64, down: F64) -> Text? {
   page.color_at(spot) else "white"
 }
 
+fn number_after(text: Str, words: Str) -> Int {
+  rest = text.cut_text(words).1 else panic("the plan doesn't say")
+  rest.cut(' ').0.to_int() else panic("it isn't a number")
+}
+
 test "stamped by their guide marks on the chalk grid, the blocks print the cloth that was drawn" {
   set_time_limit(120s)
   (repeat, size) = (each(Repeat.all), each(10, 16, 28))
@@ -314,7 +319,9 @@ test "stamped by their guide marks on the chalk grid, the blocks print the cloth
 
   carved = Carving.of(drawing)
   (pages, side) = (sheets_of(carved), 40 * size)
-  (across, down) = (side, if repeat == :half_drop { side / 2 } else { side })
+  plan = Pack.html(carved).text()
+  (across, down) =
+    (40 * number_after(plan, "Upright lines are "), 40 * number_after(plan, "Level lines are "))
   var rng = random.new(1), inked = 0
   for dye in carved.dyes {
     stamps = faces_in(repeat).map(face => stamp_of(carved, pages, dye, face))
