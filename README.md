@@ -6,6 +6,7 @@ Chromium.
 
     stet run --watch    # serves it at http://127.0.0.1:8080
     stet test           # needs Node 22.15 or later, and Chromium
+    stet test --scripts # also prints the carver's pack to PDF, and measures it
     stet prove
     stet release        # writes the site to site/dist
 
@@ -103,6 +104,25 @@ named here are in site/src/rules.
 All three rest on finding the copies of a stroke or a block that reach a window. It's proved that
 each copy whose rectangle does is listed once, and that no other is (`area.stet`).
 
+**Stamped with their notches on the chalk lines, the blocks print just the cloth that was drawn.**
+- Proved, in all four repeats: with the block's two lines on the chalk grid, and every other column
+  dropped, turned over or given a half turn, each cell of the cloth is covered by just one press, and
+  by the block's copy of that very cell (`guides.stet`).
+- Proved: a line's notches are its first and last meetings with the saw line (`guides.stet`).
+- Checked on every call: that they're at least half a repeat apart. If no line would do, the pack
+  would panic, and not give a poor one. That one always does is only tested.
+- Only tested: that the blue marks end at those notches on every dye and face, and the plan's words,
+  figures and picture. The tests join the sheets, stamp them by their marks on the plan's grid, and
+  compare each dye with the drawing.
+
+**Joined at their marks, a block's sheets give its whole template at real size.**
+- Proved: with each window laid over the strips of those before it, every point of a template shows
+  on just one. No fewer windows would do, either way round, and they aren't turned on a tie. The
+  places that are worked out for the ticks are just the neighbors' edges (`paper.stet`).
+- Only tested: that each window gets a sheet, in order, and all that's drawn on it. The tests join
+  the sheets by their ticks, and compare them with the downloaded file. A script prints to PDF on both
+  papers, counts the pages, and measures the template sheets' windows, bars and margins.
+
 **A drawing isn't lost by accident.**
 - Proved: the page starts over only after a yes, or after finding that the drawing isn't the person's
   own (site/src/app.stet). Telling whether it's their own is only tested.
@@ -133,13 +153,19 @@ All that's painted, and every other gesture and control, is only tested.
   drawing outgrows its tile, an eye in the next elephant's empty outline may go with the wrong one.
 - The eraser's spots and its reach are measured in those quarter millimeters, so its five pixels may
   be out by one of them. That's half a pixel at 100%, and two at 400%.
+- A guide line is as near the block's middle as it can be. A mirrored or rotated block's upright one
+  is midway between the lines or points that it's flipped about, and a rotated block's level one goes
+  through two turning points. Notches don't avoid ink, so cut shallow ones where black meets the edge.
+- A turned window has the block's top on the left. Every window gets a sheet, even if it shows only
+  an empty corner. The plan rounds a block's size to the millimeter, as Blocks does.
 - A touch that the system interrupts leaves no mark.
 - Colors don't overprint. A later stroke is carved out of the other dyes' blocks.
 
 ## The code
 
 In site/src, `rules/` has the pure rules and their claims, `state/` the vars and gestures, `paint/`
-the canvas code, and `views/` the markup. The page tests are beside app.stet.
+the canvas code, and `views/` the markup. The page tests are beside app.stet. A template is drawn
+twice, as a file by `rules/template.stet` and as markup by `views/pack.stet`, so change both.
 
 It uses Stet's look, icons, tabs, dialog, toasts, tooltips, shortcuts, extra/undo and
 extra/gestures. It leaves extra/zoomable, which is for a picture that has edges.
