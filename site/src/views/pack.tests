@@ -100,6 +100,21 @@ fn faces_in(repeat: Repeat) -> List<Face> {
   if repeat == :mirrored { [:front, :back] } else { [:front] }
 }
 
+// The size of the sample's templates in millimeters, and how many sheets its pack has.
+fn sizes_of(repeat: Repeat, size_in_cm: Int) -> (F64, F64, Int) {
+  carved = sample_in(repeat, size_in_cm)
+  page = page_of(carved, :front)
+  (F64(page.width()) / 4.0, F64(page.height()) / 4.0, sheet_count(carved))
+}
+
+test "the sample's templates and packs have the right sizes" {
+  expect sizes_of(:half_drop, 16) == (184.0, 184.0, 6)
+  expect sizes_of(:half_drop, 28) == (321.5, 297.0, 21)
+  expect sizes_of(:mirrored, 18) == (190.0, 203.5, 11)
+  expect sizes_of(:mirrored, 20) == (210.0, 222.5, 21)
+  expect sizes_of(:rotated, 16) == (196.0, 178.0, 6)
+}
+
 test "joined at their ticks, a block's sheets are the template that's downloaded" {
   set_time_limit(120s)
   repeat = each(Repeat.all)
