@@ -11,7 +11,7 @@ import path from "node:path";
 import { setTimeout as sleep } from "node:timers/promises";
 import { inflateSync } from "node:zlib";
 
-const { SITE, PORT, CHROME, CHROME_PATH } = process.env;
+const { SITE, CHROME, CHROME_PATH, STET_NO_BROWSER_SANDBOX } = process.env;
 const mm = 25.4 / 72;  // A PDF measures in points.
 const papers = { A4: [210, 297], Letter: [215.9, 279.4] };
 const cases = [["Half drop", 16, 6], ["Half drop", 28, 21], ["Mirrored", 18, 11], ["Rotated", 16, 6]];
@@ -22,14 +22,13 @@ const server = http.createServer((request, response) => {
   response.setHeader("content-type", file.endsWith(".js") ? "text/javascript" : "text/html");
   response.end(fs.readFileSync(file));
 });
-await once(server.listen(PORT, "127.0.0.1"), "listening");
+await once(server.listen(0, "127.0.0.1"), "listening");
 
-// Chromium has no sandbox for root.
 const profile = fs.mkdtempSync(path.join(os.tmpdir(), "pack-"));
 const flags = ["--headless", "--remote-debugging-pipe", `--user-data-dir=${profile}`];
 const chromium = spawn(
   CHROME ?? CHROME_PATH ?? "chromium",
-  process.getuid() === 0 ? [...flags, "--no-sandbox"] : flags,
+  STET_NO_BROWSER_SANDBOX === "1" ? [...flags, "--no-sandbox"] : flags,
   { stdio: ["ignore", "ignore", "ignore", "pipe", "pipe"], timeout: 300_000 },
 );
 const exited = once(chromium, "exit");
@@ -110,7 +109,8 @@ const isNear = (size, wanted, slack) =>
   wanted.every((length, i) => Math.abs(Math.abs(size[i]) - length) < slack);
 
 try {
-  const { targetId } = await send("Target.createTarget", { url: `http://127.0.0.1:${PORT}/` });
+  const url = `http://127.0.0.1:${server.address().port}/`;
+  const { targetId } = await send("Target.createTarget", { url });
   ({ sessionId } = await send("Target.attachToTarget", { targetId, flatten: true }));
   for (const [repeat, size, count] of cases) {
     await showBlocks(repeat, size);
