@@ -40,6 +40,25 @@ Every copy of the stroke goes. So do its exact duplicates, since a double click 
 look like one. A swipe follows the same rule at each spot on its way, and is one step to undo. What
 fades under a hovering eraser is just what a click there would take.
 
+### The saw line
+
+A block's boundary is a staircase, whose steps are an 80th of the repeat. A template's red line
+follows it in longer straight cuts, at any angle. Every dye has the same line, in its download, on its
+sheets and in the plan's picture, and a back's is its front's reversed. Draw, Print and the pictures
+on Blocks go by the boundary, and so do the sizes of the wood, the templates and the pack.
+
+- No part of either line is more than a step from the other. The saw line stays within the rectangle
+  round the boundary, never has more corners, and never crosses or touches itself.
+- Black runs right up to the saw line, and none lies beyond it.
+- One cut stands in for a run of steps wherever it can, the longest runs first. But the block's older
+  rules come before that, and each may keep a corner:
+  - **Sawn blocks still fit together.** An edge gets the same cuts as the edge that it lies against on
+    the cloth, and the points where three or four presses meet don't move. So a mirrored block's sides
+    stay straight and upright.
+  - **Joins still avoid the animal.** A cut goes through ink only in a cell that touches one of the
+    boundary's own pink cuts.
+  - **A guide line's notches stay half a repeat apart.**
+
 ### The carver's pack
 
 On Blocks, its button and the browser's own Print command both print the pack alone, for the design
