@@ -85,3 +85,11 @@ proof fn copies_share_a_number(repeat: Repeat, tile: Tile, from: Point, to: Poin
 }
 
 pub fn home_cell(index: Int) -> Point { Point { x: index % side - half, y: index / side - half } }
+
+// The cell that's on the right hand of a step from one corner to the next.
+pub fn cell_right_of(from: Point, to: Point) -> Point {
+  Point {
+    x: (from.x + to.x + from.y - to.y).floor_div(2),
+    y: (from.y + to.y + to.x - from.x).floor_div(2),
+  }
+}

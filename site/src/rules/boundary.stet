@@ -1,7 +1,7 @@
 // Chooses a block's boundary. Its sides are routed first, which parts the cloth into columns. Its
 // top is then routed from side to side, and its bottom is the same line one tile lower.
 import ./area { Area }
-import ./block { Block, grid, half, side }
+import ./block { Block, cell_right_of, grid, half, side }
 import ./enclosure { block_within, is_edged_by, is_one_piece }
 import ./ink { Ink }
 import ./seam { Center, Seam, Strip, Terrain, is_best_between, is_best_lap, reach }
@@ -66,7 +66,8 @@ pub fn Boundary.around(found: Ink) -> Boundary {
   sides = route_sides(terrain)
   top = route_top(terrain, sides)
   lines = [sides.left, sides.right, top.corners]
-  Boundary { block: block_within(lines, found.repeat, cell_under(top)), sides, top }
+  under_top = cell_right_of(top.corners[0], top.corners[1])
+  Boundary { block: block_within(lines, found.repeat, under_top), sides, top }
 }
 
 // The bands that the block's top, bottom, left and right edges lie in. A side's band has no ends,
@@ -141,13 +142,4 @@ fn route_top(terrain: Terrain, sides: Sides) -> Seam {
 fn cheapest(search: fn(Center) -> Seam) -> Seam {
   tried = offsets.map(offset => search(offset - half))
   tried.min_by(found => (found.cost.ink, found.cost.crowding)) else panic("there are no offsets")
-}
-
-// The cell that's on the right hand as a top sets out from the left side.
-fn cell_under(top: Seam) -> Point {
-  (from, to) = (top.corners[0], top.corners[1])
-  Point {
-    x: (from.x + to.x + from.y - to.y).floor_div(2),
-    y: (from.y + to.y + to.x - from.x).floor_div(2),
-  }
 }

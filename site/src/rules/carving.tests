@@ -1,8 +1,37 @@
+import random
 import ./marks { hooks, mark, patch, raised_trunk, scribbles }
 import ./stroke { Stroke }
 import ./tiling { Repeat }
 
 fn carve(repeat: Repeat, strokes: [Stroke]) -> Carving { Carving.of(Design { repeat, strokes }) }
+
+// Bare cloth's square, after its edges have traded cells at random. That leaves thinner fingers and
+// necks than drawings often do.
+pub fn ragged(repeat: Repeat, seed: Int) -> Carving {
+  var rng = random.new(seed), cells = List.filled_by(block.cell_count, block.home_cell)
+  for _ in 0..20_000 {
+    gained = Point { x: rng.between(-50, 49), y: rng.between(-50, 49) }
+    index = block.index_of(repeat, gained)
+    lost = copy cells[index]
+    if (gained.x - lost.x).abs() + (gained.y - lost.y).abs() < 5 { continue }
+    if repeat == :mirrored and gained.x != lost.x { continue }
+    if is_on_one_edge(gained, cells, repeat) and is_on_one_edge(lost, cells, repeat) {
+      cells[index] = gained
+    }
+  }
+
+  shape = Block(repeat, cells)
+  outline = loops_of(edges_of(shape).map(edge => edge.along))
+  Carving { ..carve(repeat, []), block: shape, outline }
+}
+
+// Gaining or losing such a cell leaves a block in one piece, with no hole.
+fn is_on_one_edge(cell: Point, cells: [Point], repeat: Repeat) -> Bool {
+  ring = [(0, -1), (1, -1), (1, 0), (1, 1), (0, 1), (-1, 1), (-1, 0), (-1, -1)]
+  has = ring.map(by => cells[block.index_of(repeat, step(cell, by))] == step(cell, by))
+  sides = [0, 2, 4, 6].count(i => has[i])
+  0 < sides < 4 and List.filled_by(8, i => has[i] != has[(i + 1) % 8]).count(it => it) == 2
+}
 
 test "bare cloth has a square block and no dyes" {
   carved = carve(each(Repeat.all), [])

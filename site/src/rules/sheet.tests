@@ -113,7 +113,7 @@ pub fn encloses(outline: [Spot], spot: Spot) -> Bool {
   winding != 0
 }
 
-fn distance_to(line: [Spot], spot: Spot) -> F64 {
+pub fn distance_to(line: [Spot], spot: Spot) -> F64 {
   var least = (line[0].x - spot.x).hypot(line[0].y - spot.y)
   for i in 1..line.size {
     (from, to) = (line[i - 1], line[i])

@@ -96,6 +96,12 @@ pub fn Tiling.unplace(self, tile: Tile, point: Point) -> Point {
   }
 }
 
+// The same for a corner, which has no width of its own to flip.
+pub fn Pose.corner_at(self, corner: Point) -> Point {
+  (x, y) = (corner.x - @shift.x, corner.y - @shift.y)
+  Point { x: if @flips_x { -x } else { x }, y: if @flips_y { -y } else { y } }
+}
+
 pub fn Tiling.tile_at(self, point: Point) -> Tile {
   column = (point.x + @half).floor_div(@side())
   Tile { column, row: (point.y - @drop(column) + @half).floor_div(@side()) }

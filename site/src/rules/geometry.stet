@@ -1,0 +1,29 @@
+// Exact questions about straight lines between the corners of cells.
+import ./stroke { Segment, squared_distance }
+import ./tiling { Point }
+
+// Whether some part of the line is within a step of the point, or within a step divided by `parts`.
+pub fn is_near(point: Point, line: Segment, parts: Int = 1) -> Bool {
+  (from, to) = (line.from, line.to)
+  (along, length) = (dot(line, point), squared_distance(from, to))
+  if along <= 0 { return parts * parts * squared_distance(point, from) <= 1 }
+  if along >= length { return parts * parts * squared_distance(point, to) <= 1 }
+  aside = parts * turn(line, point)
+  aside * aside <= length
+}
+
+// Each has its ends on opposite sides of the other, so lines that only touch don't cross.
+pub fn cross(a: Segment, b: Segment) -> Bool {
+  turn(a, b.from) * turn(a, b.to) < 0 and turn(b, a.from) * turn(b, a.to) < 0
+}
+
+// It's positive for a point on the line's right hand, and zero for one that's in line with it.
+pub fn turn(line: Segment, point: Point) -> Int {
+  (from, to) = (line.from, line.to)
+  (to.x - from.x) * (point.y - from.y) - (to.y - from.y) * (point.x - from.x)
+}
+
+fn dot(line: Segment, point: Point) -> Int {
+  (from, to) = (line.from, line.to)
+  (to.x - from.x) * (point.x - from.x) + (to.y - from.y) * (point.y - from.y)
+}

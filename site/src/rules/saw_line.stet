@@ -1,0 +1,122 @@
+// Where to saw a block out: its outline, with straight cuts in place of runs of steps. Positions
+// are the corners of cells.
+import ./block { Block, cell_right_of, grid }
+import ./carving { Carving }
+import ./geometry { cross, is_near, turn }
+import ./stroke { Segment }
+import ./tiling { Point, Tile }
+
+// Cuts that pass within a quarter of a step count as touching, since their red lines might on
+// paper.
+const touching_parts = 4
+
+// `steps` goes right round the outline, and ends where it began. The cuts join those that are
+// `kept`.
+pub type SawLine { steps: List<Point>, kept: List<Int> }
+
+// One cut for the steps between two places on the outline, and the same for the steps that lie
+// against those on the cloth. Whatever one takes from the block, the other gives back.
+data Shortcut { own: (Int, Int), twin: (Int, Int) }
+
+pub fn SawLine.of(carved: Carving) -> SawLine {
+  [outline] = carved.outline else panic("a block's outline is a single loop")
+  steps = from_a_meeting_point(outline, carved.block)
+  shortcuts = shortcuts_along(steps, carved.block)
+  var line = SawLine { steps, kept: List.filled_by(steps.size, i => i) }
+
+  // One cut can get out of another's way, so this goes on until a round changes nothing.
+  loop {
+    before = line.kept.size
+    for shortcut in shortcuts {
+      halfway = line.with_cut(shortcut.own) else continue
+      straighter = halfway.with_cut(shortcut.twin) else continue
+      if straighter.kept.size < line.kept.size
+          and straighter.corner_count() <= line.corner_count()
+          and straighter.is_clear_of(shortcut.own)
+          and straighter.is_clear_of(shortcut.twin) {
+        line = straighter
+      }
+    }
+
+    if line.kept.size == before { return line }
+  }
+}
+
+// They run clockwise, and each starts where the one before it ends.
+pub fn SawLine.cuts(self) -> List<Segment> {
+  List.filled_by(@kept.size - 1, i => Segment { from: @steps[@kept[i]], to: @steps[@kept[i + 1]] })
+}
+
+// It's none if an earlier cut has passed either end by, or if this one would stray.
+fn SawLine.with_cut(self, run: (Int, Int)) -> SawLine? {
+  (first, last) = (try @kept.find(run.0), try @kept.find(run.1))
+  if not stays_near(@steps, run.0, run.1) { return none }
+  SawLine { steps: @steps, kept: @kept[..=first] + @kept[last..] }
+}
+
+fn stays_near(steps: [Point], from: Int, to: Int) -> Bool {
+  cut = Segment { from: steps[from], to: steps[to] }
+  from < to and steps[from..=to].all(point => is_near(point, cut))
+}
+
+fn SawLine.corner_count(self) -> Int {
+  cuts = @cuts()
+  List.filled_by(cuts.size, i => turn(cuts[i], cuts[(i + 1) % cuts.size].to)).count(by => by != 0)
+}
+
+// Whether the rest of the line meets this cut only at its ends.
+fn SawLine.is_clear_of(self, run: (Int, Int)) -> Bool {
+  cut = Segment { from: @steps[run.0], to: @steps[run.1] }
+  @cuts().all(other => {
+    is_end = other.from == cut.from or other.from == cut.to
+    not cross(cut, other) and (is_end or not is_near(other.from, cut, parts: touching_parts))
+  })
+}
+
+// Goes round from a point where two neighbors meet. No cut passes one of those, so none wraps
+// round.
+fn from_a_meeting_point(outline: [Point], shape: Block) -> List<Point> {
+  beyond = neighbors_along(outline + [outline[0]], shape)
+  start = beyond.find_where(tile => tile != beyond[0]) else panic("a block has several neighbors")
+  outline[start..] + outline[..=start]
+}
+
+// For each step, the copy of the block that's across it.
+fn neighbors_along(steps: [Point], shape: Block) -> List<Tile> {
+  List.filled_by(steps.size - 1, i => shape.tile_over(cell_right_of(steps[i + 1], steps[i])))
+}
+
+// Every run from corner to corner that lies against a single neighbor, and that one cut could
+// follow. The longest come first.
+fn shortcuts_along(steps: [Point], shape: Block) -> List<Shortcut> {
+  beyond = neighbors_along(steps, shape)
+  ends = List.filled_by(steps.size, i => i).filter(i => {
+    i == 0
+      or i == beyond.size
+      or beyond[i - 1] != beyond[i]
+      or turn(Segment { from: steps[i - 1], to: steps[i] }, steps[i + 1]) != 0
+  })
+
+  var found = List<Shortcut>()
+  for i, from in ends {
+    for to in ends[i + 1..] {
+      if beyond[to - 1] != beyond[from] { break }
+      if not stays_near(steps, from, to) { continue }
+      (a, b) =
+        (twin_of(from, steps, shape, beyond[from]), twin_of(to - 1, steps, shape, beyond[from]))
+      found.push(Shortcut { own: (from, to), twin: (min(a, b), max(a, b) + 1) })
+    }
+  }
+
+  found.sorted_by(shortcut => shortcut.own.0 - shortcut.own.1)
+}
+
+// Which of the block's own steps a neighbor sets against this one.
+fn twin_of(step: Int, steps: [Point], shape: Block, neighbor: Tile) -> Int {
+  pose = grid(shape.repeat).pose(neighbor)
+  (from, to) = (pose.corner_at(steps[step]), pose.corner_at(steps[step + 1]))
+
+  // It runs the other way, unless that neighbor is a reflection.
+  start = if pose.flips_x == pose.flips_y { to } else { from }
+  steps.find(start) else panic("copies of a block fit together")
+}
