@@ -17,6 +17,7 @@ pub data Carving {
   outline: List<List<Point>>,  // There's a loop of corners for each piece of the block.
   cuts: List<Segment>,         // These are the edges of the block that have ink on both sides.
   dyes: List<Dye>,
+  ink: Ink,
 }
 
 // The block is on this step's right hand, and not on its left.
@@ -76,6 +77,7 @@ pub fn Carving.of(drawing: Design) -> Carving {
     outline: loops_of(edges.map(edge => edge.along)),
     cuts: cuts_among(edges, found),
     dyes: found.dyes_used(),
+    ink: found,
   }
 }
 

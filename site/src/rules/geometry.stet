@@ -17,6 +17,24 @@ pub fn cross(a: Segment, b: Segment) -> Bool {
   turn(a, b.from) * turn(a, b.to) < 0 and turn(b, a.from) * turn(b, a.to) < 0
 }
 
+// The cells on the two sides of each stretch of a line. Where it runs through a cell, and not
+// between two, they're both that cell.
+pub fn cells_beside(line: Segment) -> List<(Point, Point)> {
+  (run, rise) = (line.to.x - line.from.x, line.to.y - line.from.y)
+  (columns, rows) = (max(run.abs(), 1), max(rise.abs(), 1))
+
+  // In these parts of its length, it meets the grid only at even numbers. Look just past each.
+  parts = 2 * columns * rows
+  meetings = List.filled_by(columns, i => 2 * i * rows) + List.filled_by(rows, i => 2 * i * columns)
+  meetings.map(at => {
+    (x, y) = (line.from.x * parts + run * (at + 1), line.from.y * parts + rise * (at + 1))
+    (
+      Point { x: x.ceil_div(parts) - 1, y: y.ceil_div(parts) - 1 },
+      Point { x: x.floor_div(parts), y: y.floor_div(parts) },
+    )
+  })
+}
+
 // It's positive for a point on the line's right hand, and zero for one that's in line with it.
 pub fn turn(line: Segment, point: Point) -> Int {
   (from, to) = (line.from, line.to)

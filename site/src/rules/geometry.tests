@@ -19,3 +19,26 @@ test cross {
   line(0, 0, 4, 4), line(0, 4, 1, 3) => false
   line(0, 0, 1, 1), line(0, 4, 4, 0) => false
 }
+
+test "a line's cells are those that it runs through, and not those whose corners it brushes" {
+  cut = line(-2, 1, -2 + each(-6, -4, -1, 2, 3), 1 + each(-4, -3, 1, 6))
+  listed = cells_beside(cut)
+  expect listed.all(((a, b)) => a == b)
+  for i in 0..400 {
+    cell = Point { x: i % 20 - 10, y: i / 20 - 10 }
+    is_entered = List.filled_by(499, n => F64(n + 1) / 500.0).any(share => {
+      x = F64(cut.from.x - cell.x) + share * F64(cut.to.x - cut.from.x)
+      y = F64(cut.from.y - cell.y) + share * F64(cut.to.y - cut.from.y)
+      0.001 < x < 0.999 and 0.001 < y < 0.999
+    })
+
+    expect listed.has((cell, cell)) == is_entered
+  }
+}
+
+test "a line along the grid has a cell on each side" {
+  (level, upright) = (cells_beside(line(1, 0, -1, 0)), cells_beside(line(3, 0, 3, 1)))
+  expect Set.of(level.map(((a, b)) => (a.x, a.y, b.x, b.y)))
+    == Set.of([(0, -1, 0, 0), (-1, -1, -1, 0)])
+  expect Set.of(upright.map(((a, b)) => (a.x, a.y, b.x, b.y))) == Set.of([(2, 0, 3, 0)])
+}

@@ -2,7 +2,7 @@
 // are the corners of cells.
 import ./block { Block, cell_right_of, grid }
 import ./carving { Carving }
-import ./geometry { cross, is_near, turn }
+import ./geometry { cells_beside, cross, is_near, turn }
 import ./stroke { Segment }
 import ./tiling { Point, Tile }
 
@@ -21,7 +21,11 @@ data Shortcut { own: (Int, Int), twin: (Int, Int) }
 pub fn SawLine.of(carved: Carving) -> SawLine {
   [outline] = carved.outline else panic("a block's outline is a single loop")
   steps = from_a_meeting_point(outline, carved.block)
-  shortcuts = shortcuts_along(steps, carved.block)
+  shortcuts = shortcuts_along(steps, carved.block).filter(shortcut => {
+    spares_ink(cut_for(shortcut.own, steps), carved)
+      and spares_ink(cut_for(shortcut.twin, steps), carved)
+  })
+
   var line = SawLine { steps, kept: List.filled_by(steps.size, i => i) }
 
   // One cut can get out of another's way, so this goes on until a round changes nothing.
@@ -50,13 +54,29 @@ pub fn SawLine.cuts(self) -> List<Segment> {
 // It's none if an earlier cut has passed either end by, or if this one would stray.
 fn SawLine.with_cut(self, run: (Int, Int)) -> SawLine? {
   (first, last) = (try @kept.find(run.0), try @kept.find(run.1))
-  if not stays_near(@steps, run.0, run.1) { return none }
+  if not stays_near(run, @steps) { return none }
   SawLine { steps: @steps, kept: @kept[..=first] + @kept[last..] }
 }
 
-fn stays_near(steps: [Point], from: Int, to: Int) -> Bool {
-  cut = Segment { from: steps[from], to: steps[to] }
-  from < to and steps[from..=to].all(point => is_near(point, cut))
+fn cut_for(run: (Int, Int), steps: [Point]) -> Segment {
+  Segment { from: steps[run.0], to: steps[run.1] }
+}
+
+fn stays_near(run: (Int, Int), steps: [Point]) -> Bool {
+  cut = cut_for(run, steps)
+  run.0 < run.1 and steps[run.0..=run.1].all(point => is_near(point, cut))
+}
+
+// The boundary went round the ink wherever it could, so a cut may go through only where that did.
+fn spares_ink(cut: Segment, carved: Carving) -> Bool {
+  cells_beside(cut).all(((a, b)) => {
+    is_through_ink = carved.ink.is_at(a) and carved.ink.is_at(b)
+    not is_through_ink or carved.cuts.any(made => touches(made, a) or touches(made, b))
+  })
+}
+
+fn touches(edge: Segment, cell: Point) -> Bool {
+  [edge.from, edge.to].any(end => 0 <= end.x - cell.x <= 1 and 0 <= end.y - cell.y <= 1)
 }
 
 fn SawLine.corner_count(self) -> Int {
@@ -66,7 +86,7 @@ fn SawLine.corner_count(self) -> Int {
 
 // Whether the rest of the line meets this cut only at its ends.
 fn SawLine.is_clear_of(self, run: (Int, Int)) -> Bool {
-  cut = Segment { from: @steps[run.0], to: @steps[run.1] }
+  cut = cut_for(run, @steps)
   @cuts().all(other => {
     is_end = other.from == cut.from or other.from == cut.to
     not cross(cut, other) and (is_end or not is_near(other.from, cut, parts: touching_parts))
@@ -101,7 +121,7 @@ fn shortcuts_along(steps: [Point], shape: Block) -> List<Shortcut> {
   for i, from in ends {
     for to in ends[i + 1..] {
       if beyond[to - 1] != beyond[from] { break }
-      if not stays_near(steps, from, to) { continue }
+      if not stays_near((from, to), steps) { continue }
       (a, b) =
         (twin_of(from, steps, shape, beyond[from]), twin_of(to - 1, steps, shape, beyond[from]))
       found.push(Shortcut { own: (from, to), twin: (min(a, b), max(a, b) + 1) })

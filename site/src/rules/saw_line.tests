@@ -1,8 +1,10 @@
 import ./area { Area }
 import ./carving { ragged }
+import ./curve { whole }
 import ./design { Design }
 import ./elephant
-import ./marks { hooks, raised_trunk, scribbles }
+import ./ink { Ink }
+import ./marks { hooks, patch, raised_trunk, scribbles }
 import ./outlines { area_inside, closed, corners_of, furthest_apart, narrowest, spots_along }
 import ./sheet { Spot, encloses }
 import ./tiling { Repeat }
@@ -76,5 +78,68 @@ test "each side of a mirrored block is one upright cut" {
   for x in [-40, 40] {
     sides = cuts.filter(cut => cut.from.x == x and cut.to.x == x)
     expect sides.map(cut => (cut.to.y - cut.from.y).abs()) == [80]
+  }
+}
+
+// The spots where the line saws through dye, though it's far from any cut that Draw marks in pink.
+fn unmarked_cuts(carved: Carving) -> List<Spot> {
+  (line, size) = (sawn(carved), F64(carved.design.cell_size))
+  pink = carved.cuts.flat_map(cut => [cut.from, cut.to])
+  spots_along(line, 0.2).filter(spot => {
+    if pink.any(end => max((F64(end.x) - spot.x).abs(), (F64(end.y) - spot.y).abs()) <= 1.0) {
+      return false
+    }
+
+    [-0.01, 0.01].all(nudge => {
+      point = Point {
+        x: whole((spot.x * size + nudge).floor()),
+        y: whole((spot.y * size + nudge).floor()),
+      }
+
+      (carved.design.stroke_at(point, 0)?.dye else :bare) != :bare
+    })
+  })
+}
+
+test "the saw goes through dye only beside the cuts that the boundary already makes" {
+  set_time_limit(120s)
+  expect unmarked_cuts(winding_block(each(Repeat.all), each(0..4), each(0..4))) == []
+}
+
+test "a cut doesn't shave an elephant that the boundary only just gets past" {
+  (repeat, cell_size) = each((Repeat.half_drop, 7), (:rotated, 7))
+  expect unmarked_cuts(Carving.of(Design { ..elephant.sample(), repeat, cell_size })) == []
+}
+
+test "steps that already go through dye are straightened like any others" {
+  bare = ragged(each(Repeat.all), 1)
+  solid = Carving.of(Design { ..bare.design, strokes: [patch(-330, -330, 330, 330)] })
+  corners = bare.outline[0] + [bare.outline[0][0]]
+  edges = List.filled_by(corners.size - 1, i => Segment { from: corners[i], to: corners[i + 1] })
+  expect sawn(Carving { ..bare, ink: solid.ink, cuts: edges }) == sawn(bare)
+}
+
+fn is_meeting_point(corner: Point, shape: Block) -> Bool {
+  cells =
+    [(0, 0), (1, 0), (0, 1), (1, 1)].map(((x, y)) => Point { x: corner.x - x, y: corner.y - y })
+  Set.of(cells.map(cell => shape.tile_over(cell))).size > 2
+}
+
+// A rotated side is left out, since a cut past its turning point would have to be its own twin.
+test "with no ink in the way, every corner is a meeting point or keeps the line within a step" {
+  set_time_limit(120s)
+  repeat = each(Repeat.straight, :half_drop, :mirrored)
+  carved = Carving {
+    ..winding_block(repeat, each(0..2), each(0..4)),
+    ink: Ink.of(Design { repeat }),
+  }
+
+  (cuts, twice_round) = (SawLine.of(carved).cuts(), carved.outline[0] + carved.outline[0])
+  for i, cut in cuts {
+    if is_meeting_point(cut.to, carved.block) { continue }
+    instead = Segment { ..cut, to: cuts[(i + 1) % cuts.size].to }
+    onward = twice_round[twice_round.find(instead.from) else panic("it's on the outline")..]
+    run = onward[..onward.find(instead.to) else panic("it's on the outline")]
+    expect run.any(point => instead.distance_to(F64(point.x), F64(point.y)) > 1.0 + 1e-9)
   }
 }
