@@ -20,7 +20,11 @@ pub fn ragged(repeat: Repeat, seed: Int) -> Carving {
     }
   }
 
-  shape = Block(repeat, cells)
+  bare_block_of(repeat, cells)
+}
+
+pub fn bare_block_of(repeat: Repeat, cells: [Point]) -> Carving {
+  shape = Block(repeat, cells.sorted_by(cell => block.index_of(repeat, cell)))
   outline = loops_of(edges_of(shape).map(edge => edge.along))
   Carving { ..carve(repeat, []), block: shape, outline }
 }

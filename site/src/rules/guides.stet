@@ -69,11 +69,11 @@ fn middle_line(corners: [Point], is_upright: Bool, step: Int) -> Segment {
   panic("a block is at least half a tile across its middle")
 }
 
-fn across(corner: Point, is_upright: Bool) -> Int {
+pub fn across(corner: Point, is_upright: Bool) -> Int {
   if is_upright { corner.x } else { corner.y }
 }
 
-fn along(corner: Point, is_upright: Bool) -> Int {
+pub fn along(corner: Point, is_upright: Bool) -> Int {
   if is_upright { corner.y } else { corner.x }
 }
 

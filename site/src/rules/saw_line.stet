@@ -3,6 +3,8 @@
 import ./block { Block, cell_right_of, grid }
 import ./carving { Carving }
 import ./geometry { cells_beside, cross, is_near, turn }
+import ./guides { Guides }
+import ./notches { Notches }
 import ./stroke { Segment }
 import ./tiling { Point, Tile }
 
@@ -26,6 +28,7 @@ pub fn SawLine.of(carved: Carving) -> SawLine {
       and spares_ink(cut_for(shortcut.twin, steps), carved)
   })
 
+  guides = Guides.of(carved)
   var line = SawLine { steps, kept: List.filled_by(steps.size, i => i) }
 
   // One cut can get out of another's way, so this goes on until a round changes nothing.
@@ -37,7 +40,8 @@ pub fn SawLine.of(carved: Carving) -> SawLine {
       if straighter.kept.size < line.kept.size
           and straighter.corner_count() <= line.corner_count()
           and straighter.is_clear_of(shortcut.own)
-          and straighter.is_clear_of(shortcut.twin) {
+          and straighter.is_clear_of(shortcut.twin)
+          and Notches.of(guides, straighter.cuts()) is not none {
         line = straighter
       }
     }

@@ -1,5 +1,5 @@
 import ./area { Area }
-import ./carving { ragged }
+import ./carving { bare_block_of, ragged }
 import ./curve { whole }
 import ./design { Design }
 import ./elephant
@@ -142,4 +142,28 @@ test "with no ink in the way, every corner is a meeting point or keeps the line 
     run = onward[..onward.find(instead.to) else panic("it's on the outline")]
     expect run.any(point => instead.distance_to(F64(point.x), F64(point.y)) > 1.0 + 1e-9)
   }
+}
+
+// The left side of a half-drop block with a waist of 39 cells, and a bump there that makes it 40.
+fn waisted_side(y: Int) -> Int {
+  row = (y + 40).floor_mod(80) - 40
+  if -6 <= row < -4 { -20 } else if -20 <= row < 20 { -19 } else { -60 }
+}
+
+test "a bump is kept if the notches would be too close without it" {
+  cells = List.filled_by(80, row => row - 40).flat_map(y => {
+    (left, right) = (waisted_side(y), waisted_side(y - 40) + 80)
+    List.filled_by(right - left, i => Point { x: left + i, y })
+  })
+
+  // A tab on top lifts the block's middle to the bump, and off the points where presses meet.
+  tabbed = cells.map(cell => {
+    if 0 <= cell.x < 10 and cell.y >= 30 { Point { ..cell, y: cell.y - 80 } } else { cell }
+  })
+
+  carved = bare_block_of(:half_drop, tabbed)
+  (guides, cuts) = (Guides.of(carved), SawLine.of(carved).cuts())
+  expect (guides.level.from, guides.level.to) == (Point { x: -20, y: -5 }, Point { x: 20, y: -5 })
+  expect Notches.of(guides, cuts) is not none
+  expect cuts.size < corners_of(closed(carved.outline[0])).size
 }

@@ -1,0 +1,42 @@
+// Where a guide line first and last meets a saw line. That's seldom at the corner of a cell.
+import ./block { half }
+import ./guides { Guides, across, along }
+import ./stroke { Segment }
+
+// A place along a guide line, in cells.
+pub data Fraction { over: Int, under: Int } where under > 0
+
+pub data Notches { top: Fraction, bottom: Fraction, left: Fraction, right: Fraction }
+
+// It's none if a line's notches would be less than half a repeat apart.
+pub fn Notches.of(guides: Guides, cuts: [Segment]) -> Notches? {
+  (top, bottom) = try outermost(cuts, guides.crossing().x, true)
+  (left, right) = try outermost(cuts, guides.crossing().y, false)
+  if gap_is_under_half(top, bottom) or gap_is_under_half(left, right) { return none }
+  Notches { top, bottom, left, right }
+}
+
+fn gap_is_under_half(first: Fraction, last: Fraction) -> Bool {
+  last.over * first.under - first.over * last.under < half * first.under * last.under
+}
+
+fn outermost(cuts: [Segment], place: Int, is_upright: Bool) -> (Fraction, Fraction)? {
+  met = cuts.flat_map(cut => meetings(cut, place, is_upright))
+  first = try met.first_where(one => met.all(other => is_at_most(one, other)))
+  last = try met.first_where(one => met.all(other => is_at_most(other, one)))
+  (first, last)
+}
+
+// A cut that lies along the line meets it at both its ends, and everywhere in between.
+fn meetings(cut: Segment, place: Int, is_upright: Bool) -> List<Fraction> {
+  (start, end) = (across(cut.from, is_upright) - place, across(cut.to, is_upright) - place)
+  (from, to) = (along(cut.from, is_upright), along(cut.to, is_upright))
+  if min(start, end) > 0 or max(start, end) < 0 { return [] }
+  if start == end {
+    return [Fraction { over: from, under: 1 }, Fraction { over: to, under: 1 }]
+  }
+
+  [Fraction { over: from * end.abs() + to * start.abs(), under: start.abs() + end.abs() }]
+}
+
+fn is_at_most(a: Fraction, b: Fraction) -> Bool { a.over * b.under <= b.over * a.under }
