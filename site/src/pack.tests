@@ -2,6 +2,9 @@ import codec
 import sha256
 import test_tabs { BrowserTab, css, open_tab, wait }
 import ./helpers { drag, open_fresh_cloth }
+import ./rules/carving { Carving }
+import ./rules/elephant
+import ./rules/saw_line { SawLine }
 
 with test_tabs
 
@@ -163,9 +166,11 @@ test "printing the pack changes nothing, not even a downloaded template" {
   tab.set_printing(false)
   expect tab.screen() == screen and tab.bounding_boxes(css("canvas")) == boxes
 
-  // This is the file that the page gave before it had a pack.
+  // But for its saw line, this is the file that the page gave before it had a pack.
   tab.click("Indigo template")
-  expect codec.hex(sha256.sha256(tab.downloads()[0].text()))
+  carved = Carving.of(elephant.sample())
+  stepped = tab.downloads()[0].text().replace(SawLine.of(carved).as_svg(8), carved.outline_as_svg())
+  expect codec.hex(sha256.sha256(stepped))
     == "7ac937d192ee9ef1d8b9b207d78c93a8c2adc0e7c4ff133aa788734a1dc46431"
   tab.click("Draw")
   expect tab.is_disabled("Undo")

@@ -1,13 +1,12 @@
-// Where a block is notched, and how its notches set it down on a grid of chalk lines. Positions are
-// the corners of cells.
+// The lines that a block is notched on, and how they set it down on a grid of chalk lines. Positions
+// are the corners of cells.
 import ./area { Area }
 import ./block { Block, grid, half, side }
 import ./carving { Carving }
-import ./design { CellSize }
 import ./stroke { Segment }
 import ./tiling { Point, Repeat, Tile, carries, image }
 
-// Two lines through the block, each of which runs from one of its notches to the other.
+// Two lines through the block, each of which runs from one side of its outline to the other.
 pub type Guides {
   pub readonly repeat: Repeat,
   pub readonly upright: Segment,
@@ -21,12 +20,12 @@ pub type Guides {
   claim if @repeat.flips_y { @level.from.y.floor_mod(half) == 0 }
 
 pub fn Guides.of(carved: Carving) -> Guides {
-  spec saw_line = carved.outline.flat_map(piece => piece)
+  spec outline = carved.outline.flat_map(piece => piece)
   claim result.repeat == carved.design.repeat
 
-  // Each notch is where its line first meets the saw line, coming in from outside.
-  claim are_outermost(result.upright, saw_line, true)
-  claim are_outermost(result.level, saw_line, false)
+  // Each end is where its line first meets the outline, coming in from outside.
+  claim are_outermost(result.upright, outline, true)
+  claim are_outermost(result.level, outline, false)
 
   (repeat, corners) = (carved.design.repeat, carved.outline.flat_map(piece => piece))
   Guides {
@@ -36,8 +35,8 @@ pub fn Guides.of(carved: Carving) -> Guides {
   }
 }
 
-spec fn are_outermost(line: Segment, saw_line: [Point], is_upright: Bool) -> Bool {
-  saw_line.has(line.from) and saw_line.has(line.to) and every corner in saw_line {
+spec fn are_outermost(line: Segment, outline: [Point], is_upright: Bool) -> Bool {
+  outline.has(line.from) and outline.has(line.to) and every corner in outline {
     if is_upright {
       if corner.x == line.from.x { line.from.y <= corner.y <= line.to.y }
     } else {
@@ -46,7 +45,7 @@ spec fn are_outermost(line: Segment, saw_line: [Point], is_upright: Bool) -> Boo
   }
 }
 
-// Of the lines at multiples of `step` whose notches are far enough apart, this is the nearest to
+// Of the lines at multiples of `step` whose ends are far enough apart, this is the nearest to
 // the block's middle. There's always one, since the bands leave a square of half a tile uncut.
 fn middle_line(corners: [Point], is_upright: Bool, step: Int) -> Segment {
   require step > 0
@@ -75,23 +74,6 @@ pub fn across(corner: Point, is_upright: Bool) -> Int {
 
 pub fn along(corner: Point, is_upright: Bool) -> Int {
   if is_upright { corner.y } else { corner.x }
-}
-
-// The top, bottom, left and right notches, in units.
-pub fn Guides.notches(self, cell_size: CellSize) -> List<Point> {
-  ends = [@upright.from, @upright.to, @level.from, @level.to]
-  ends.map(end => Point { x: end.x * cell_size, y: end.y * cell_size })
-}
-
-// The four guide marks, in units. Each runs from the edge of the page to its notch.
-pub fn Guides.marks(self, page: Area, cell_size: CellSize) -> List<Segment> {
-  [top, bottom, left, right] = @notches(cell_size) else panic("there are four notches")
-  [
-    Segment { from: Point { ..top, y: page.top }, to: top },
-    Segment { from: Point { ..bottom, y: page.bottom + 1 }, to: bottom },
-    Segment { from: Point { ..left, x: page.left }, to: left },
-    Segment { from: Point { ..right, x: page.right + 1 }, to: right },
-  ]
 }
 
 // How far apart the upright chalk lines are, and then the level ones.

@@ -60,6 +60,17 @@ pub fn narrowest(line: [Spot]) -> F64 {
   gaps.min() else panic("a closed line has three pieces")
 }
 
+// Whether a level or upright mark ends on the line, and doesn't touch it any sooner.
+pub fn first_meets(line: [Spot], start: Spot, end: Spot) -> Bool {
+  short = Spot { x: end.x + (start.x - end.x) * 1e-6, y: end.y + (start.y - end.y) * 1e-6 }
+  distance_to(line, end) < 1e-9 and List.filled_by(line.size - 1, i => i).all(i => {
+    (a, b) = (line[i], line[i + 1])
+    is_crossed = side_of(a, b, start) * side_of(a, b, short) < 0.0
+      and side_of(start, short, a) * side_of(start, short, b) < 0.0
+    not is_crossed and distance_to([start, short], a) > 1e-9
+  })
+}
+
 pub fn area_inside(line: [Spot]) -> F64 {
   List.filled_by(line.size - 1, i => line[i].x * line[i + 1].y - line[i + 1].x * line[i].y)
     .sum() / 2.0

@@ -2,6 +2,7 @@
 // are the corners of cells.
 import ./block { Block, cell_right_of, grid }
 import ./carving { Carving }
+import ./design { CellSize }
 import ./geometry { cells_beside, cross, is_near, turn }
 import ./guides { Guides }
 import ./notches { Notches }
@@ -53,6 +54,16 @@ pub fn SawLine.of(carved: Carving) -> SawLine {
 // They run clockwise, and each starts where the one before it ends.
 pub fn SawLine.cuts(self) -> List<Segment> {
   List.filled_by(@kept.size - 1, i => Segment { from: @steps[@kept[i]], to: @steps[@kept[i + 1]] })
+}
+
+// The line in units, as the data of an SVG path.
+pub fn SawLine.as_svg(self, cell_size: CellSize) -> Text {
+  corners = @cuts().map(cut => "{cut.from.x * cell_size},{cut.from.y * cell_size}")
+  "M{corners.join(" ")}Z"
+}
+
+pub fn SawLine.notches(self, guides: Guides) -> Notches {
+  Notches.of(guides, @cuts()) else panic("no cut brings the notches too close")
 }
 
 // It's none if an earlier cut has passed either end by, or if this one would stray.

@@ -2,6 +2,7 @@
 // standing, and the red line is where to saw.
 import ./area { Area }
 import ./carving { Carving }
+import ./saw_line { SawLine }
 import ./stroke { Dye, Stroke, units_per_cm, units_per_mm }
 
 // The front is the reverse of what it prints. The back prints a mirrored repeat's other columns.
@@ -29,16 +30,17 @@ pub fn svg_for(carved: Carving, dye: Dye, face: Face) -> Text {
   box = page_of(carved, face)
   size = "width='{in_mm(box.width())}mm' height='{in_mm(box.height())}mm'"
   view_box = "{box.left} {box.top} {box.width()} {box.height()}"
+  outline = SawLine.of(carved).as_svg(carved.design.cell_size)
   marks = carved.marks().map(mark => element(mark, if mark.dye == dye { "black" } else { "white" }))
   """
     <svg xmlns='http://www.w3.org/2000/svg' {size} viewBox='{view_box}'>
     <title>{dye.label} block, {face.name}</title>
-    <clipPath id='block'><path d='{carved.outline_as_svg()}'/></clipPath>
+    <clipPath id='block'><path d='{outline}'/></clipPath>
     <g transform='scale({face.x_scale} 1)' stroke-linecap='round' stroke-linejoin='round'>
     <g clip-path='url(#block)'><g transform='translate(0.5 0.5)'>
     {marks.join("\n")}
     </g></g>
-    <path d='{carved.outline_as_svg()}' fill='none' stroke='red'/>
+    <path d='{outline}' fill='none' stroke='red'/>
     </g>
     </svg>
     """

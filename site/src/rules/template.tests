@@ -1,8 +1,10 @@
 import ./block
+import ./curve { whole }
 import ./design { Design }
 import ./marks { mark, patch, raised_trunk, scribbles }
+import ./outlines { furthest_apart, spots_along, staircase_of }
 import ./sheet { Sheet, Spot, encloses }
-import ./tiling { Point, Repeat }
+import ./tiling { Point, Repeat, Tiling }
 
 test "a template is at real size, with its own dye black and later ones white" {
   strokes = [
@@ -53,37 +55,38 @@ test "copies of what's sawn out along the red line cover every cell exactly once
   expect saw.fill == "none" and saw.pen_width == 1.0
   expect saw.spots.all(spot => left < spot.x < left + width and top < spot.y < top + height)
 
-  size = carved.design.cell_size
+  // A cut may share a cell out between two presses, so each is tried near all four of its corners.
+  // Those are points of a grid that's a thousand times finer, and any repeat flips one to another.
+  (size, fine) = (carved.design.cell_size, Tiling { repeat: carved.design.repeat, half: 40_000 })
   around = carved.bounds().in_cells(size).grown(2)
-  var covers = List.filled(block.cell_count, 0)
+  var covers = Map<Point, Int>()
   for y in around.top..=around.bottom {
     for x in around.left..=around.right {
-      // Opposite corners of a cell agree, so the line takes no part of one.
-      is_kept = [0, size - 1].map(inset => {
-        encloses(saw.spots, on_paper(Point { x: x * size + inset, y: y * size + inset }, face))
-      })
-
-      expect is_kept.all(it_is => it_is == carved.block.has(Point { x, y }))
-      if is_kept[0] {
-        covers[block.index_of(carved.design.repeat, Point { x, y })] += 1
+      for (right, down) in [(61, 83), (938, 83), (61, 916), (938, 916)] {
+        point = Point { x: 1000 * x + right, y: 1000 * y + down }
+        (spot, scale) = (on_paper(point, face), F64(size) / 1000.0)
+        if encloses(saw.spots, Spot { x: spot.x * scale, y: spot.y * scale }) {
+          covers.get_or_insert(fine.fold(point), 0) += 1
+        }
       }
     }
   }
 
-  expect covers.all(count => count == 1)
+  expect covers.size == 4 * block.cell_count and covers.all((_, count) => count == 1)
 }
 
 test "a template is black just where its dye shows on the cloth, and blank beyond the saw line" {
   set_time_limit(120s)
   (carved, face) = (awkward_carving(each(Repeat.all), each(true, false)), each(Face.all))
-  (around, size) = (carved.bounds().grown(20), carved.design.cell_size)
+  around = carved.bounds().grown(20)
   pages = carved.dyes.map(dye => (dye, Sheet.read(svg_for(carved, dye, face))))
+  saw = red_line_of(pages[0].1)
   var standing = 0, sawn_off = 0
   for y in around.top..=around.bottom by 17 {
     for x in around.left..=around.right by 17 {
       point = Point { x, y }
       showing = carved.design.stroke_at(point, 0)?.dye
-      is_on_block = carved.block.has(Point { x: x.floor_div(size), y: y.floor_div(size) })
+      is_on_block = encloses(saw, on_paper(point, face))
       for (dye, page) in pages {
         color = page.color_at(on_paper(point, face))
         if color == "red" { continue }
@@ -95,4 +98,44 @@ test "a template is black just where its dye shows on the cloth, and blank beyon
   }
 
   expect standing > 100 and sawn_off > 20
+}
+
+pub fn red_line_of(page: Sheet) -> List<Spot> {
+  (page.figures.first_where(figure => figure.pen == "red") else panic("it has a saw line")).spots
+}
+
+test "black runs right up to the saw line, even where that's outside the boundary" {
+  set_time_limit(120s)
+  (carved, face) = (Carving.of(scribbles(each(Repeat.all), 3, count: 90)), each(Face.all))
+  pages = carved.dyes.map(dye => (dye, Sheet.read(svg_for(carved, dye, face))))
+  (saw, stairs) = (red_line_of(pages[0].1), staircase_of(carved, face.x_scale))
+  var gained = 0, lost = 0
+  for spot in spots_along(saw, 3.0) {
+    for point in (Point { x: face.x_scale * whole(spot.x), y: whole(spot.y) }).neighbors() {
+      (at, showing) = (on_paper(point, face), carved.design.stroke_at(point, 0)?.dye)
+      is_on_block = encloses(saw, at)
+      for (dye, page) in pages {
+        color = page.color_at(at)
+        if color == "red" { continue }
+        expect if is_on_block { (color == "black") == (showing == dye) } else { color is none }
+        if showing == dye and is_on_block != encloses(stairs, at) {
+          if is_on_block { gained += 1 } else { lost += 1 }
+        }
+      }
+    }
+  }
+
+  expect gained > 0 and lost > 0
+}
+
+test "every dye has the same saw line, within a step of the boundary, and a back's is reversed" {
+  carved = awkward_carving(each(Repeat.all), true)
+  front = red_line_of(Sheet.read(svg_for(carved, :indigo, :front)))
+  expect furthest_apart(front, staircase_of(carved, -1), 2.0) <= F64(carved.design.cell_size) + 1e-9
+  expect carved.dyes.size > 1
+  for dye in carved.dyes {
+    expect red_line_of(Sheet.read(svg_for(carved, dye, :front))) == front
+    expect red_line_of(Sheet.read(svg_for(carved, dye, :back)))
+      == front.map(spot => Spot { ..spot, x: -spot.x })
+  }
 }

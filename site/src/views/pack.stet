@@ -3,6 +3,7 @@ import ../rules/carving { Carving }
 import ../rules/guides { Guides }
 import ../rules/paper { long_side, short_side }
 import ../rules/pieces { Piece, pieces_of, sheet_count }
+import ../rules/saw_line { SawLine }
 import ../rules/stroke { Stroke, units_per_cm, units_per_mm }
 import ../rules/template { page_of }
 import ./plan { Plan }
@@ -10,23 +11,16 @@ import ./plan { Plan }
 const tick_length = 3 * units_per_mm
 
 pub view Pack(carved: Carving) {
-  (marks, outline, total) = (carved.marks(), carved.outline_as_svg(), sheet_count(carved))
-  guides = Guides.of(carved)
-  guide_marks = guides.marks(page_of(carved, :back), carved.design.cell_size)
+  (guides, saw, size) = (Guides.of(carved), SawLine.of(carved), carved.design.cell_size)
+  (marks, outline, total) = (carved.marks(), saw.as_svg(size), sheet_count(carved))
+  guide_marks = saw.notches(guides).marks(page_of(carved, :back), size)
 
   <div class="pack">
-    <section class="sheet"><Plan carved={carved} guides={guides} total={total}/></section>
+    <section class="sheet"><Plan carved={carved} guides={guides} saw={saw} total={total}/></section>
     for piece in pieces_of(carved) {
       <TemplateSheet piece={piece} total={total}>
-        for i, mark in guide_marks key i {
-          <line
-            x1={mark.from.x}
-            y1={mark.from.y}
-            x2={mark.to.x}
-            y2={mark.to.y}
-            stroke="blue"
-            stroke-width="2"
-          />
+        for i, (edge, notch) in guide_marks key i {
+          <line x1={edge.x} y1={edge.y} x2={notch.x} y2={notch.y} stroke="blue" stroke-width="2"/>
         }
         <Template piece={piece} marks={marks} outline={outline}/>
       </TemplateSheet>

@@ -4,9 +4,10 @@ import ../rules/curve { whole }
 import ../rules/design { Design }
 import ../rules/elephant
 import ../rules/marks { hooks, mark, raised_trunk, scribbles }
-import ../rules/sheet { Figure, Sheet, Spot, encloses }
+import ../rules/outlines { first_meets }
+import ../rules/sheet { Figure, Sheet, Spot, distance_to, encloses }
 import ../rules/stroke { Dye }
-import ../rules/template { Face, svg_for }
+import ../rules/template { Face, red_line_of, svg_for }
 import ../rules/tiling { Point, Repeat }
 
 pub fn sample_in(repeat: Repeat, size_in_cm: Int) -> Carving {
@@ -221,16 +222,17 @@ test "the elephant faces left on a front, and right on a back" {
   }
 }
 
-fn saw_line_of(laid: [Sheet]) -> List<Spot> {
-  (laid[0].figures.first_where(figure => figure.pen == "red") else panic("it has a saw line")).spots
-}
-
 // The inner ends of the top, bottom, left and right guide marks, on sheets that are upright.
 fn notches_of(laid: [Sheet]) -> List<Spot> {
   blue = laid[0].figures.filter(figure => figure.pen == "blue")
   upright = blue.filter(mark => mark.spots[0].x == mark.spots[1].x).map(mark => mark.spots[1])
   level = blue.filter(mark => mark.spots[0].y == mark.spots[1].y).map(mark => mark.spots[1])
   upright.sorted_by(notch => notch.y) + level.sorted_by(notch => notch.x)
+}
+
+// A notch is seldom at a whole unit, so moving its sheet rounds its last digit.
+fn are_alike(a: [Spot], b: [Spot]) -> Bool {
+  a.size == b.size and List.filled_by(a.size, i => distance_to([a[i]], b[i])).all(gap => gap < 1e-9)
 }
 
 test "guide marks run from the edge to the saw line, in the same places on every dye and face" {
@@ -259,24 +261,13 @@ test "guide marks run from the edge to the saw line, in the same places on every
         (Spot { ..right, x: x + width }, right),
       ]
 
-      saw = saw_line_of(laid)
+      saw = red_line_of(laid[0])
       for page in laid {
         blue = page.figures.filter(figure => figure.pen == "blue")
         expect blue.size == 4
         for (edge, notch) in expected {
-          found =
-            blue.first_where(mark => mark.spots == [edge, notch]) else panic("a mark is amiss")
-
-          // No other corner of the saw line is as near as the width of its pen.
-          around = extent_of(found.spots)
-          wider = Extent {
-            left: around.left - found.pen_width,
-            top: around.top - found.pen_width,
-            right: around.right + found.pen_width,
-            bottom: around.bottom + found.pen_width,
-          }
-
-          expect saw[1..].filter(corner => wider.has(corner)) == [notch]
+          expect blue.any(mark => are_alike(mark.spots, [edge, notch]))
+            and first_meets(saw, edge, notch)
         }
       }
 
@@ -291,13 +282,13 @@ test "guide marks run from the edge to the saw line, in the same places on every
     }
   }
 
-  expect places.size > 0 and places.all(notches => notches == places[0])
+  expect places.size > 0 and places.all(notches => are_alike(notches, places[0]))
 }
 
 test "a mirrored block's upright guide marks are midway between its straight sides" {
   laid =
     joined(sheets_of(sample_in(:mirrored, 18)), :indigo, each(Face.all), Spot { x: 0.0, y: 0.0 })
-  (saw, top) = (extent_of(saw_line_of(laid)), notches_of(laid)[0])
+  (saw, top) = (extent_of(red_line_of(laid[0])), notches_of(laid)[0])
   expect (top.x - saw.left, saw.right - top.x) == (4.0 * 90.0, 4.0 * 90.0)
 }
 
@@ -307,7 +298,7 @@ data Stamp { laid: List<Sheet>, saw: List<Spot>, crossing: Spot }
 fn stamp_of(carved: Carving, pages: [Sheet], dye: Dye, face: Face) -> Stamp {
   (_, laid) = file_and_sheets(carved, pages, dye, face)
   notches = notches_of(laid)
-  Stamp { saw: saw_line_of(laid), crossing: Spot { x: notches[0].x, y: notches[2].y }, laid }
+  Stamp { saw: red_line_of(laid[0]), crossing: Spot { x: notches[0].x, y: notches[2].y }, laid }
 }
 
 // Its color this far from its crossing when it's face down, or none if it's not there.

@@ -2,6 +2,7 @@
 import ../rules/area { Area }
 import ../rules/carving { Carving }
 import ../rules/guides { Guides, chalk_spacing }
+import ../rules/saw_line { SawLine }
 import ../rules/stroke { Dye, units_per_cm }
 import ../rules/template { blocks_to_cut }
 import ../rules/tiling { Repeat }
@@ -21,7 +22,7 @@ table other_column(repeat: Repeat) -> Str? {
   :rotated   => "give the block a half turn, so that the arrow points down"
 }
 
-pub view Plan(carved: Carving, guides: Guides, total: Int) {
+pub view Plan(carved: Carving, guides: Guides, saw: SawLine, total: Int) {
   design = carved.design
   (across, down) = chalk_spacing(design.repeat)
 
@@ -63,19 +64,20 @@ pub view Plan(carved: Carving, guides: Guides, total: Int) {
       <li>"Finish one dye before the next, and set each block down just as you did the first."</li>
     }
   </ul>
-  <Presses carved={carved} guides={guides}/>
+  <Presses carved={carved} guides={guides} saw={saw}/>
 }
 
 // Three columns and two rows of presses, in units.
-view Presses(carved: Carving, guides: Guides) {
+view Presses(carved: Carving, guides: Guides, saw: SawLine) {
   (grid, size, marks) = (carved.design.tiling(), carved.design.cell_size, carved.marks())
   tiles = List.filled_by(6, i => guides.tile_pressed(i / 2, i % 2))
   corners = tiles.flat_map(tile => carved.bounds().placed(grid, tile).corners())
   box = Area.around(corners).grown(4 * size)
   (across, down) = chalk_spacing(carved.design.repeat)
-  (start, outline) = (guides.crossing(), carved.outline_as_svg())
+  (start, outline, notches) =
+    (guides.crossing(), saw.as_svg(size), saw.notches(guides).places(size))
 
-  // An arrow goes just inside the top notch, beside the chalk.
+  // An arrow goes just inside the block's top, beside the chalk.
   (arrow_x, arrow_y) = ((start.x - 6) * size, (guides.upright.from.y + 12) * size)
   zoom = F64(size) / 4.0
 
@@ -103,7 +105,7 @@ view Presses(carved: Carving, guides: Guides) {
         </g>
         <path class="edge" d={outline} fill="none" stroke-width={zoom}/>
         <g class="notch" fill="blue">
-          for at, notch in guides.notches(size) key at {
+          for at, notch in notches key at {
             <circle cx={notch.x} cy={notch.y} r={size}/>
           }
         </g>

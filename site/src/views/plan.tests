@@ -3,11 +3,13 @@ import ../rules/curve { whole }
 import ../rules/design { Design }
 import ../rules/marks { scribbles }
 import ../rules/printing
-import ../rules/sheet { Sheet, Spot, encloses }
+import ../rules/sheet { Sheet, Spot, distance_to, encloses }
 import ../rules/tiling { Point }
 import ./pack { extent_of, heading_of, sample_in }
 
-fn plan_of(carved: Carving) -> Text { Plan.html(carved, Guides.of(carved), 6).text() }
+fn plan_of(carved: Carving) -> Text {
+  Plan.html(carved, Guides.of(carved), SawLine.of(carved), 6).text()
+}
 
 test "the plan gives its own repeat's grid and way of stamping, and no other's" {
   (repeat, size, level, told) = each(
@@ -68,7 +70,7 @@ test "the picture has six presses as they print, on their chalk lines, each with
   notches = picture.of_class("notch").map(dot => dot.spots[0])
   expect edges.size == 6 and notches.size == 24
   for i, own in notches.chunks(4) {
-    expect own.all(notch => edges[i].has(notch))
+    expect own.all(notch => distance_to(edges[i], notch) < 1e-9)
     expect own[0].x == xs[i / 2]
       and own[1].x == xs[i / 2]
       and ys.has(own[2].y)
