@@ -4,7 +4,10 @@ import test_tabs { BrowserTab, css, open_tab, wait }
 import ./helpers { drag, open_fresh_cloth }
 import ./rules/carving { Carving }
 import ./rules/elephant
+import ./rules/outlines { corners_of }
 import ./rules/saw_line { SawLine }
+import ./rules/sheet { Sheet }
+import ./rules/template { red_line_of }
 
 with test_tabs
 
@@ -174,4 +177,24 @@ test "printing the pack changes nothing, not even a downloaded template" {
     == "7ac937d192ee9ef1d8b9b207d78c93a8c2adc0e7c4ff133aa788734a1dc46431"
   tab.click("Draw")
   expect tab.is_disabled("Undo")
+}
+
+test "a downloaded template has few corners, and Blocks asks for the wood and paper that it did" {
+  (is_sample, dye, most, size, wood, sheets) = each(
+    (true, "Indigo", 40, [184.0, 184.0], "5 blocks of 17.4 × 17.4 cm", "6 sheets"),
+    (false, "Madder red", 30, [198.0, 170.0], "1 block of 18.8 × 16.0 cm", "2 sheets"),
+  )
+
+  tab = if is_sample { open_tab("/") } else { open_fresh_cloth() }
+  if not is_sample {
+    tab.click(dye)
+    tab.type("Width", "12")
+    drag(tab, [(-50, 0), (50, 15)])
+  }
+
+  go_to_blocks(tab)
+  expect tab.is_visible(wood) and tab.is_visible(sheets)
+  tab.click("{dye} template")
+  file = Sheet.read(tab.downloads()[0].text())
+  expect file.size_in_mm == size and corners_of(red_line_of(file)).size <= most
 }

@@ -4,7 +4,7 @@ import ../rules/curve { whole }
 import ../rules/design { Design }
 import ../rules/elephant
 import ../rules/marks { hooks, mark, raised_trunk, scribbles }
-import ../rules/outlines { first_meets }
+import ../rules/outlines { corners_of, first_meets, furthest_apart, staircase_of }
 import ../rules/sheet { Figure, Sheet, Spot, distance_to, encloses }
 import ../rules/stroke { Dye }
 import ../rules/template { Face, red_line_of, svg_for }
@@ -360,4 +360,47 @@ test "stamped by their guide marks on the chalk grid, the blocks print the cloth
   }
 
   expect inked > 5
+}
+
+test "the sample's saw lines have far fewer corners than its boundaries, on the same paper" {
+  (repeat, size, steps, most, width, height, sheets) = each(
+    (Repeat.half_drop, 16, 104, 40, 184.0, 184.0, 6),
+    (:straight, 16, 122, 45, 192.0, 184.0, 6),
+    (:rotated, 16, 152, 45, 196.0, 178.0, 6),
+    (:half_drop, 28, 84, 30, 321.5, 297.0, 21),
+    (:mirrored, 18, 36, 18, 190.0, 203.5, 11),
+  )
+
+  carved = sample_in(repeat, size)
+  pages = sheets_of(carved)
+  (file, _) = file_and_sheets(carved, pages, :indigo, :front)
+  (saw, stairs) = (red_line_of(file), staircase_of(carved, -1))
+  expect corners_of(stairs).size == steps and corners_of(saw).size <= most
+  expect furthest_apart(saw, stairs, 1.0) / 4.0 <= 10.0 * F64(size) / 80.0 + 1e-9
+  expect file.size_in_mm == [width, height] and pages.size + 1 == sheets
+  for dye in carved.dyes {
+    for face in faces_in(repeat) {
+      (own, laid) = file_and_sheets(carved, pages, dye, face)
+      expected = if face == :front { copy saw } else { saw.map(at => Spot { ..at, x: -at.x }) }
+      expect (laid + [own]).all(page => red_line_of(page) == expected)
+    }
+  }
+}
+
+test "the sample's guide marks are on the lines that they were on when the saw line had steps" {
+  carved = sample_in(:half_drop, 16)
+  (file, laid) = file_and_sheets(carved, sheets_of(carved), :indigo, :front)
+  [top, bottom, left, right] = notches_of(laid) else panic("there are four guide marks")
+  expect [top.x, bottom.x, left.y, right.y] == [0.0, 0.0, -88.0, -88.0]
+  expect [top, bottom, left, right].all(notch => distance_to(red_line_of(file), notch) < 1e-9)
+}
+
+test "a mirrored template's sides are single upright cuts, a repeat apart" {
+  saw = red_line_of(Sheet.read(svg_for(sample_in(:mirrored, 18), :indigo, each(Face.all))))
+  around = extent_of(saw)
+  expect around.right - around.left == 4.0 * 180.0
+  for x in [around.left, around.right] {
+    [one, other] = saw[1..].filter(corner => corner.x == x) else panic("a side has two ends")
+    expect (one.y - other.y).abs() == 4.0 * 180.0
+  }
 }

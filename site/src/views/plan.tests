@@ -4,6 +4,7 @@ import ../rules/design { Design }
 import ../rules/marks { scribbles }
 import ../rules/printing
 import ../rules/sheet { Sheet, Spot, distance_to, encloses }
+import ../rules/template { red_line_of, svg_for }
 import ../rules/tiling { Point }
 import ./pack { extent_of, heading_of, sample_in }
 
@@ -69,7 +70,20 @@ test "the picture has six presses as they print, on their chalk lines, each with
   edges = picture.of_class("edge").map(edge => edge.spots)
   notches = picture.of_class("notch").map(dot => dot.spots[0])
   expect edges.size == 6 and notches.size == 24
+  saw = red_line_of(Sheet.read(svg_for(carved, :indigo, :back)))
   for i, own in notches.chunks(4) {
+    // Each press has the template's saw line, moved and perhaps flipped.
+    (x_way, y_way) = match if i / 2 == 1 { repeat } else { :straight } {
+      :straight | :half_drop => (1.0, 1.0)
+      :mirrored => (-1.0, 1.0)
+      :rotated => (-1.0, -1.0)
+    }
+
+    expect edges[i] == saw.map(at => Spot {
+      x: edges[i][0].x + x_way * (at.x - saw[0].x),
+      y: edges[i][0].y + y_way * (at.y - saw[0].y),
+    })
+
     expect own.all(notch => distance_to(edges[i], notch) < 1e-9)
     expect own[0].x == xs[i / 2]
       and own[1].x == xs[i / 2]
