@@ -21,14 +21,18 @@ pub type SawLine { steps: List<Point>, kept: List<Int> }
 // against those on the cloth. Whatever one takes from the block, the other gives back.
 data Shortcut { own: (Int, Int), twin: (Int, Int) }
 
+fn Shortcut.length(self) -> Int { @own.1 - @own.0 }
+
 pub fn SawLine.of(carved: Carving) -> SawLine {
   [outline] = carved.outline else panic("a block's outline is a single loop")
   steps = from_a_meeting_point(outline, carved.block)
-  shortcuts = shortcuts_along(steps, carved.block).filter(shortcut => {
-    spares_ink(cut_for(shortcut.own, steps), carved)
-      and spares_ink(cut_for(shortcut.twin, steps), carved)
+  possible = shortcuts_along(steps, carved.block).filter(shortcut => {
+    [shortcut.own, shortcut.twin].all(run => spares_ink(cut_for(run, steps), carved))
   })
 
+  // Where one of the fewest can't be used, the longest of the rest fill in.
+  shortcuts =
+    fewest_among(possible, steps.size) + possible.sorted_by(shortcut => -shortcut.length())
   guides = Guides.of(carved)
   var line = SawLine { steps, kept: List.filled_by(steps.size, i => i) }
 
@@ -122,7 +126,7 @@ fn neighbors_along(steps: [Point], shape: Block) -> List<Tile> {
 }
 
 // Every run from corner to corner that lies against a single neighbor, and that one cut could
-// follow. The longest come first.
+// follow. They're in the order that they start.
 fn shortcuts_along(steps: [Point], shape: Block) -> List<Shortcut> {
   beyond = neighbors_along(steps, shape)
   ends = List.filled_by(steps.size, i => i).filter(i => {
@@ -139,11 +143,43 @@ fn shortcuts_along(steps: [Point], shape: Block) -> List<Shortcut> {
       if not stays_near((from, to), steps) { continue }
       (a, b) =
         (twin_of(from, steps, shape, beyond[from]), twin_of(to - 1, steps, shape, beyond[from]))
-      found.push(Shortcut { own: (from, to), twin: (min(a, b), max(a, b) + 1) })
+      twin = (min(a, b), max(a, b) + 1)
+
+      // A cut past a point that the pattern turns about has to be its own twin.
+      if twin == (from, to) or twin.1 <= from or to <= twin.0 {
+        found.push(Shortcut { own: (from, to), twin })
+      }
     }
   }
 
-  found.sorted_by(shortcut => shortcut.own.0 - shortcut.own.1)
+  found
+}
+
+// The best way to a place on the outline. Of two with as many cuts, the more even is better.
+data Way { count: Int, squared_lengths: Int, last: Shortcut? }
+
+// The fewest shortcuts that go right round, in order.
+fn fewest_among(shortcuts: [Shortcut], places: Int) -> List<Shortcut> {
+  var ways = List<Way?>.filled(places, none)
+  ways[0] = Way { count: 0, squared_lengths: 0, last: none }
+  for shortcut in shortcuts {
+    before = ways[shortcut.own.0] else panic("a straight run of steps is always a shortcut")
+    (count, squared_lengths) = (before.count + 1, before.squared_lengths + shortcut.length().pow(2))
+    if ways[shortcut.own.1] is some(best)
+        and (best.count, best.squared_lengths) <= (count, squared_lengths) {
+      continue
+    }
+
+    ways[shortcut.own.1] = Way { count, squared_lengths, last: shortcut }
+  }
+
+  var chosen = List<Shortcut>(), place = places - 1
+  while ways[place]?.last is some(shortcut) {
+    chosen.push(shortcut)
+    place = shortcut.own.0
+  }
+
+  chosen.reversed()
 }
 
 // Which of the block's own steps a neighbor sets against this one.

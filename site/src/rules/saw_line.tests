@@ -7,6 +7,7 @@ import ./ink { Ink }
 import ./marks { hooks, patch, raised_trunk, scribbles }
 import ./outlines { area_inside, closed, corners_of, furthest_apart, narrowest, spots_along }
 import ./sheet { Spot, encloses }
+import ./stroke { squared_distance }
 import ./tiling { Repeat }
 
 fn sawn(carved: Carving) -> List<Spot> { closed(SawLine.of(carved).cuts().map(cut => cut.from)) }
@@ -166,4 +167,10 @@ test "a bump is kept if the notches would be too close without it" {
   expect (guides.level.from, guides.level.to) == (Point { x: -20, y: -5 }, Point { x: 20, y: -5 })
   expect Notches.of(guides, cuts) is not none
   expect cuts.size < corners_of(closed(carved.outline[0])).size
+}
+
+test "no lone step is left between two of the sample's long cuts" {
+  (repeat, cell_size) = each((Repeat.half_drop, 8), (:rotated, 8), (:half_drop, 14), (:mirrored, 9))
+  cuts = SawLine.of(Carving.of(Design { ..elephant.sample(), repeat, cell_size })).cuts()
+  expect cuts.all(cut => squared_distance(cut.from, cut.to) > 4)
 }
