@@ -12,6 +12,16 @@ pub fn is_near(point: Point, line: Segment, parts: Int = 1) -> Bool {
   aside * aside <= length
 }
 
+// A run is two places in `steps`.
+pub fn cut_for(run: (Int, Int), steps: [Point]) -> Segment {
+  Segment { from: steps[run.0], to: steps[run.1] }
+}
+
+pub fn stays_near(run: (Int, Int), steps: [Point]) -> Bool {
+  cut = cut_for(run, steps)
+  run.0 < run.1 and steps[run.0..=run.1].all(point => is_near(point, cut))
+}
+
 // Each has its ends on opposite sides of the other, so lines that only touch don't cross.
 pub fn cross(a: Segment, b: Segment) -> Bool {
   turn(a, b.from) * turn(a, b.to) < 0 and turn(b, a.from) * turn(b, a.to) < 0

@@ -1,4 +1,5 @@
 import ./area { Area }
+import ./block { Block }
 import ./carving { bare_block_of, ragged }
 import ./curve { whole }
 import ./design { Design }
