@@ -1,5 +1,5 @@
-// The lines that a block is notched on, and how they set it down on a grid of chalk lines. Positions
-// are the corners of cells.
+// The lines that a block is notched on, and how they set it down on a grid of chalk lines.
+// Positions are the corners of cells.
 import ./area { Area }
 import ./block { Block, grid, half, side }
 import ./carving { Carving }

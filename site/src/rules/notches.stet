@@ -2,17 +2,88 @@
 import ./area { Area }
 import ./block { half }
 import ./design { CellSize }
+import ./geometry { Share, is_share, scaling_keeps_order }
 import ./guides { Guides, across, along }
 import ./stroke { Segment }
 import ./tiling { Point }
 
+part lemmas/notches
+
 // A place along a guide line, in cells.
 pub data Fraction { over: Int, under: Int } where under > 0
 
-pub data Notches { crossing: Point, top: Fraction, bottom: Fraction, left: Fraction, right: Fraction }
+pub data Notches {
+  crossing: Point,
+  top: Fraction,
+  bottom: Fraction,
+  left: Fraction,
+  right: Fraction,
+}
+
+// This point of the cut is on the guide line.
+spec fn is_on_guide(cut: Segment, share: Share, place: Int, is_upright: Bool) -> Bool {
+  (from, to) = if is_upright { (cut.from.x, cut.to.x) } else { (cut.from.y, cut.to.y) }
+  is_share(share) and share.from * (from - place) + share.to * (to - place) == 0
+}
+
+// How far along the guide line it is, as a fraction.
+spec fn how_far(cut: Segment, share: Share, is_upright: Bool) -> (Int, Int) {
+  (from, to) = if is_upright { (cut.from.y, cut.to.y) } else { (cut.from.x, cut.to.x) }
+  (share.from * from + share.to * to, share.from + share.to)
+}
+
+spec fn is_met_at(cut: Segment, at: Fraction, place: Int, is_upright: Bool) -> Bool {
+  opaque
+  any share: Share {
+    is_on_guide(cut, share, place, is_upright) and how_far(cut, share, is_upright) == exact(at)
+  }
+}
+
+// The guide line meets the cuts at both of these, and nowhere further out.
+spec fn are_outermost(
+  first: Fraction,
+  last: Fraction,
+  cuts: [Segment],
+  place: Int,
+  is_upright: Bool,
+) -> Bool {
+  (any cut in cuts { is_met_at(cut, first, place, is_upright) })
+    and (any cut in cuts { is_met_at(cut, last, place, is_upright) })
+    and every cut in cuts { is_met_only_between(cut, first, last, place, is_upright) }
+}
+
+spec fn is_met_only_between(
+  cut: Segment,
+  first: Fraction,
+  last: Fraction,
+  place: Int,
+  is_upright: Bool,
+) -> Bool {
+  every share: Share {
+    if is_on_guide(cut, share, place, is_upright) {
+      is_no_later(exact(first), how_far(cut, share, is_upright))
+        and is_no_later(how_far(cut, share, is_upright), exact(last))
+    }
+  }
+}
+
+// Each notch is where its guide line first meets the cuts, coming in from outside.
+pub spec fn are_notches_of(found: Notches, guides: Guides, cuts: [Segment]) -> Bool {
+  (x, y) = (guides.upright.from.x, guides.level.from.y)
+  (found.crossing.x, found.crossing.y) == (x, y)
+    and are_outermost(found.top, found.bottom, cuts, x, true)
+    and are_outermost(found.left, found.right, cuts, y, false)
+    and is_no_later((found.top.over + half * found.top.under, found.top.under), exact(found.bottom))
+    and is_no_later(
+      (found.left.over + half * found.left.under, found.left.under),
+      exact(found.right),
+    )
+}
 
 // It's none if a line's notches would be less than half a repeat apart.
 pub fn Notches.of(guides: Guides, cuts: [Segment]) -> Notches? {
+  claim if result is some(found) { are_notches_of(found, guides, cuts) }
+
   crossing = guides.crossing()
   (top, bottom) = try outermost(cuts, crossing.x, true)
   (left, right) = try outermost(cuts, crossing.y, false)
@@ -52,22 +123,57 @@ fn gap_is_under_half(first: Fraction, last: Fraction) -> Bool {
 }
 
 fn outermost(cuts: [Segment], place: Int, is_upright: Bool) -> (Fraction, Fraction)? {
-  met = cuts.flat_map(cut => meetings(cut, place, is_upright))
-  first = try met.first_where(one => met.all(other => is_at_most(one, other)))
-  last = try met.first_where(one => met.all(other => is_at_most(other, one)))
+  claim if result is some((first, last)) { are_outermost(first, last, cuts, place, is_upright) }
+
+  met = cuts.filter_map(cut => meetings(cut, place, is_upright))
+  (first, _) = try met.first_where(one => met.all(other => is_at_most(one.0, other.0)))
+  (_, last) = try met.first_where(one => met.all(other => is_at_most(other.1, one.1)))
+  prove every own in met {
+    (any cut in cuts { is_met_at(cut, own.0, place, is_upright) })
+      and any cut in cuts { is_met_at(cut, own.1, place, is_upright) }
+  }
+
+  prove every cut in cuts { is_met_only_between(cut, first, last, place, is_upright) } by {
+    if meetings(cut, place, is_upright) is some(own) {
+      prove met.has(own)
+      wider_bounds_hold_too(cut, own, (first, last), place, is_upright)
+    }
+  }
+
   (first, last)
 }
 
-// A cut that lies along the line meets it at both its ends, and everywhere in between.
-fn meetings(cut: Segment, place: Int, is_upright: Bool) -> List<Fraction> {
-  (start, end) = (across(cut.from, is_upright) - place, across(cut.to, is_upright) - place)
-  (from, to) = (along(cut.from, is_upright), along(cut.to, is_upright))
-  if min(start, end) > 0 or max(start, end) < 0 { return [] }
-  if start == end {
-    return [Fraction { over: from, under: 1 }, Fraction { over: to, under: 1 }]
+// The first and last places where one cut meets the line. They differ only if it lies along it.
+fn meetings(cut: Segment, place: Int, is_upright: Bool) -> (Fraction, Fraction)? {
+  claim if result is some((first, last)) {
+    is_met_at(cut, first, place, is_upright)
+      and is_met_at(cut, last, place, is_upright)
+      and is_met_only_between(cut, first, last, place, is_upright)
+  } else {
+    every share: Share { not is_on_guide(cut, share, place, is_upright) }
   }
 
-  [Fraction { over: from * end.abs() + to * start.abs(), under: start.abs() + end.abs() }]
+  (start, end) = (across(cut.from, is_upright) - place, across(cut.to, is_upright) - place)
+  (from, to) = (along(cut.from, is_upright), along(cut.to, is_upright))
+  if min(start, end) > 0 or max(start, end) < 0 { return none }
+  if start == end {
+    prove is_on_guide(cut, Share { from: 1, to: 0 }, place, is_upright)
+    prove is_on_guide(cut, Share { from: 0, to: 1 }, place, is_upright)
+    return (Fraction { over: min(from, to), under: 1 }, Fraction { over: max(from, to), under: 1 })
+  }
+
+  prove is_on_guide(cut, Share { from: end.abs(), to: start.abs() }, place, is_upright)
+  only = Fraction { over: from * end.abs() + to * start.abs(), under: start.abs() + end.abs() }
+  prove every share: Share {
+    if is_on_guide(cut, share, place, is_upright) {
+      is_no_later(exact(only), how_far(cut, share, is_upright))
+        and is_no_later(how_far(cut, share, is_upright), exact(only))
+    }
+  } by {
+    like_shares_agree(share, Share { from: end.abs(), to: start.abs() }, from, to)
+  }
+
+  (only, only)
 }
 
 fn is_at_most(a: Fraction, b: Fraction) -> Bool { a.over * b.under <= b.over * a.under }

@@ -17,7 +17,8 @@ pub fn staircase_of(carved: Carving, x_scale: Int) -> List<Spot> {
 // Where the line changes direction.
 pub fn corners_of(line: [Spot]) -> List<Spot> {
   count = line.size - 1
-  List.filled_by(count, i => i)
+  List
+    .filled_by(count, i => i)
     .filter(i => side_of(line[(i + count - 1) % count], line[i], line[i + 1]) != 0.0)
     .map(i => line[i])
 }
@@ -72,8 +73,8 @@ pub fn first_meets(line: [Spot], start: Spot, end: Spot) -> Bool {
 }
 
 pub fn area_inside(line: [Spot]) -> F64 {
-  List.filled_by(line.size - 1, i => line[i].x * line[i + 1].y - line[i + 1].x * line[i].y)
-    .sum() / 2.0
+  List.filled_by(line.size - 1, i => line[i].x * line[i + 1].y - line[i + 1].x * line[i].y).sum()
+    / 2.0
 }
 
 fn side_of(from: Spot, to: Spot, spot: Spot) -> F64 {
