@@ -2,7 +2,7 @@
 import ./area { Area }
 import ./block { half }
 import ./design { CellSize }
-import ./geometry { Share, is_share, scaling_keeps_order }
+import ./geometry { Share, is_share }
 import ./guides { Guides, across, along }
 import ./stroke { Segment }
 import ./tiling { Point }
@@ -162,6 +162,7 @@ fn meetings(cut: Segment, place: Int, is_upright: Bool) -> (Fraction, Fraction)?
     return (Fraction { over: min(from, to), under: 1 }, Fraction { over: max(from, to), under: 1 })
   }
 
+  // The nearer end counts for more.
   prove is_on_guide(cut, Share { from: end.abs(), to: start.abs() }, place, is_upright)
   only = Fraction { over: from * end.abs() + to * start.abs(), under: start.abs() + end.abs() }
   prove every share: Share {

@@ -32,7 +32,7 @@ pub spec fn is_by_its_foot(point: Point, line: Segment) -> Bool {
   squared(way_to(point, line)) <= scale_of(line) * scale_of(line)
 }
 
-pub proof fn scaling_keeps_order(small: Int, large: Int, by: Int) {
+proof fn scaling_keeps_order(small: Int, large: Int, by: Int) {
   require by >= 0
   claim if small <= large { by * small <= by * large }
   claim if by > 0 and by * small <= by * large { small <= large }
@@ -41,10 +41,6 @@ pub proof fn scaling_keeps_order(small: Int, large: Int, by: Int) {
 proof fn a_square_turn(way: (Int, Int), run: Int, rise: Int, by: Int, scale: Int) {
   require way == (-rise * by, run * by) and scale == run * run + rise * rise
   claim if by * by <= scale { squared(way) <= scale * scale }
-
-  prove squared(way) == (run * run + rise * rise) * (by * by)
-
-  scaling_keeps_order(by * by, scale, scale)
 }
 
 // This is the test that `is_near` makes.
@@ -86,6 +82,8 @@ pub proof fn a_step_follows_itself(steps: [Point], i: Int) {
   claim is_followed((i - 1, i), steps)
 
   step = Segment { from: steps[i - 1], to: steps[i] }
+
+  // Both its ends are on it.
   what_is_near_is_by_its_foot(step.from, step)
   what_is_near_is_by_its_foot(step.to, step)
 }
@@ -102,10 +100,6 @@ proof fn a_blend_is_no_longer(a: (Int, Int), b: (Int, Int), limit: Int, by: Shar
   (parts, apart) = (by.from + by.to, squared((a.0 - b.0, a.1 - b.1)))
   prove squared(blend(a, b, by)) + by.from * by.to * apart
     == parts * (by.from * squared(a) + by.to * squared(b))
-  scaling_keeps_order(0, apart, by.from * by.to)
-  scaling_keeps_order(squared(a), limit, by.from)
-  scaling_keeps_order(squared(b), limit, by.to)
-  scaling_keeps_order(by.from * squared(a) + by.to * squared(b), parts * limit, parts)
 }
 
 proof fn a_shorter_way_in_proportion(
@@ -119,11 +113,7 @@ proof fn a_shorter_way_in_proportion(
   require squared(known) <= parts * parts * (scale * scale)
   claim squared(way) <= (parts * by) * (parts * by)
 
-  prove squared((scale * way.0, scale * way.1)) == squared((by * known.0, by * known.1))
-  prove scale * scale * squared(way) == by * by * squared(known)
-
   scaling_keeps_order(squared(known), parts * parts * (scale * scale), by * by)
-  scaling_keeps_order(squared(way), (parts * by) * (parts * by), scale * scale)
 }
 
 // A point of a step is near the point of the cut that's as far between the feet of the step's ends.
@@ -141,9 +131,6 @@ proof fn blended_feet_are_near(step: Segment, on_step: Share, cut: Segment, on_c
   (first, second, scale) = (way_to(step.from, cut), way_to(step.to, cut), scale_of(cut))
   a_blend_is_no_longer(first, second, scale * scale, on_step)
   (way, known) = (way_between(step, on_step, cut, on_cut), blend(first, second, on_step))
-  slack = foot * cut_parts - on_cut.to * step_parts * scale
-  prove scale * way.0 == cut_parts * known.0 + slack * (cut.to.x - cut.from.x)
-  prove scale * way.1 == cut_parts * known.1 + slack * (cut.to.y - cut.from.y)
   a_shorter_way_in_proportion(way, known, scale, step_parts, cut_parts)
 }
 
@@ -155,8 +142,6 @@ pub proof fn a_step_is_near_its_cut(step: Segment, on_step: Share, cut: Segment)
 
   (first, second, scale) = (foot_of(step.from, cut), foot_of(step.to, cut), scale_of(cut))
   (foot, parts) = (on_step.from * first + on_step.to * second, (on_step.from + on_step.to) * scale)
-  scaling_keeps_order(first, scale, on_step.from)
-  scaling_keeps_order(second, scale, on_step.to)
   blended_feet_are_near(step, on_step, cut, Share { from: parts - foot, to: foot })
 }
 
@@ -176,9 +161,7 @@ pub proof fn a_cut_is_near_its_steps(run: (Int, Int), steps: [Point], on_cut: Sh
   (before, after) = (foot_of(step.from, cut) * parts, foot_of(step.to, cut) * parts)
   if at == run.0 and (cut.from == cut.to or on_cut.to == 0) {
     prove way_between(step, Share { from: 1, to: 0 }, cut, on_cut) == (0, 0)
-    prove are_a_step_apart_at_most(step, Share { from: 1, to: 0 }, cut, on_cut)
   } else if goal <= after {
-    prove before < goal
     blended_feet_are_near(step, Share { from: after - goal, to: goal - before }, cut, on_cut)
   } else {
     scaling_keeps_order(on_cut.to, parts, scale_of(cut))

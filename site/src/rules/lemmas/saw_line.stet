@@ -7,7 +7,6 @@ proof fn a_later_cut_is_near(line: SawLine, step: Int, on_step: Share, i: Int) {
   claim is_near_a_cut(line, step, on_step)
 
   if step < line.kept[i + 1] {
-    prove is_followed((line.kept[i], line.kept[i + 1]), line.steps)
     geometry.a_step_is_near_its_cut(between(line, step, step + 1), on_step, cut_at(line, i))
   } else {
     a_later_cut_is_near(line, step, on_step, i + 1)
