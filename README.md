@@ -50,13 +50,13 @@ on Blocks go by the boundary, and so do the sizes of the wood, the templates and
 - No part of either line is more than a step from the other. The saw line stays within the rectangle
   round the boundary, never has more corners, and never crosses or touches itself.
 - Black runs right up to the saw line, and none lies beyond it.
-- One cut stands in for a run of steps wherever it can, the longest runs first. But the block's older
-  rules come before that, and each may keep a corner:
+- One cut stands in for a run of steps wherever it can. But the block's older rules come before that,
+  and each may keep a corner:
   - **Sawn blocks still fit together.** An edge gets the same cuts as the edge that it lies against on
     the cloth, and the points where three or four presses meet don't move. So a mirrored block's sides
     stay straight and upright.
-  - **Joins still avoid the animal.** A cut goes through ink only in a cell that touches one of the
-    boundary's own pink cuts.
+  - **Joins still avoid the animal.** A cut goes through ink only in a cell that touches a place where
+    the boundary does, which Draw marks in pink. So a very tight gap may keep some of its steps.
   - **A guide line's notches stay half a repeat apart.**
 
 ### The carver's pack
@@ -88,10 +88,10 @@ named here are in site/src/rules.
 - Checked on every call: that the routes enclose just one copy of each cell. If they didn't, carving
   would panic, and not give a wrong block. That they always do is only tested.
 - Only tested: that the outline is a single loop, and that a print presses each copy once for each
-  dye. The outline on screen is smoothed, and a template's is exact.
+  dye. The outline on screen is smoothed, and a template's is straightened.
 - Only tested: the templates. The tests read each SVG with a small viewer of their own. Copies of
-  what's inside its red line cover every cell once, it's black just where its dye shows, and nothing
-  is drawn beyond the line.
+  what's inside its red line cover the cloth once, even right beside a slanting cut. It's black just
+  where its dye shows, and nothing is drawn beyond the line.
 
 **The boundary follows the route that crosses the least ink within its allowed band.**
 - Proved: every edge of the block lies on the route of a side or of the top, or on a copy of one.
@@ -107,6 +107,18 @@ named here are in site/src/rules.
   with what a separate, plain search of those bands finds.
 - Only tested: which cells hold ink, and which dyes get a block. The proofs take those as given. The
   tests compare them with a plain model that paints generated layers of strokes.
+- Only tested: that the saw line goes through no ink away from the boundary's own cuts.
+
+**The saw line never strays more than one step from the boundary.**
+- Proved: every point of every cut is within a step of the boundary, and every point of the boundary
+  is within a step of a cut. The line is closed, and all its corners are on the boundary
+  (`saw_line.stet`).
+- Only tested: that it has no more corners, keeps none that it doesn't need, and stays clear of itself.
+  So are a mirrored block's upright sides.
+
+**Every dye's block has the same saw line, and a back's is its front's reversed.**
+- Only tested, by reading the line back from each download, each sheet and the plan. It's worked out
+  by one function, which isn't told the dye or the face.
 
 **Erasing any copy of a stroke erases all of them.**
 - Proved: at one spot, the eraser chooses by the three rules above, so a line or dot that shows there
@@ -126,8 +138,9 @@ each copy whose rectangle does is listed once, and that no other is (`area.stet`
 **Stamped with their notches on the chalk lines, the blocks print just the cloth that was drawn.**
 - Proved, in all four repeats: with the block's two lines on the chalk grid, and every other column
   dropped, turned over or given a half turn, each cell of the cloth is covered by just one press, and
-  by the block's copy of that very cell (`guides.stet`).
-- Proved: a line's notches are its first and last meetings with the saw line (`guides.stet`).
+  by the block's copy of that very cell (`guides.stet`). That's for a block of whole cells. That the
+  saw line gives each neighbor just what it takes from the block is only tested.
+- Proved: a line's notches are its first and last meetings with the saw line (`notches.stet`).
 - Checked on every call: that they're at least half a repeat apart. If no line would do, the pack
   would panic, and not give a poor one. That one always does is only tested.
 - Only tested: that the blue marks end at those notches on every dye and face, and the plan's words,
@@ -175,6 +188,9 @@ All that's painted, and every other gesture and control, is only tested.
 - A guide line is as near the block's middle as it can be. A mirrored or rotated block's upright one
   is midway between the lines or points that it's flipped about, and a rotated block's level one goes
   through two turning points. Notches don't avoid ink, so cut shallow ones where black meets the edge.
+- The saw line turns only at the boundary's corners, and where presses meet. It takes the fewest such
+  cuts that it finds, and of those the most even in length. Parts of it that would pass within a
+  quarter of a step count as touching, since their red lines might on paper.
 - A turned window has the block's top on the left. Every window gets a sheet, even if it shows only
   an empty corner. The plan rounds a block's size to the millimeter, as Blocks does.
 - A touch that the system interrupts leaves no mark.
@@ -184,7 +200,8 @@ All that's painted, and every other gesture and control, is only tested.
 
 In site/src, `rules/` has the pure rules and their claims, `state/` the vars and gestures, `paint/`
 the canvas code, and `views/` the markup. The page tests are beside app.stet. A template is drawn
-twice, as a file by `rules/template.stet` and as markup by `views/pack.stet`, so change both.
+twice, as a file by `rules/template.stet` and as markup by `views/pack.stet`, so change both. For the
+saw line, `rules/shortcuts.stet` proposes cuts and `rules/saw_line.stet` accepts them.
 
 It uses Stet's look, icons, tabs, dialog, toasts, tooltips, shortcuts, extra/undo and
 extra/gestures. It leaves extra/zoomable, which is for a picture that has edges.
