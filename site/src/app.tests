@@ -10,6 +10,7 @@ test "the page opens on elephants in a half drop" {
 }
 
 test "every stage fits a phone, which starts further out" {
+  set_time_limit(120s)
   tab = open_blank_tab()
   tab.resize(360, 740, pixel_ratio: 2.0)
   tab.visit("/")

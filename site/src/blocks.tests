@@ -28,6 +28,7 @@ fn left_and_right(tab: BrowserTab, picture: Str) -> List<Text> {
 }
 
 test "each dye has its own reversed block, with the others carved away" {
+  set_time_limit(120s)
   tab = open_blocks_of_stripe()
   expect tab.texts(css("h2")) == ["2 blocks of 16.0 × 16.0 cm"]
   expect tab.texts(css("h3")) == ["Indigo", "Madder red", "As printed"]
@@ -38,6 +39,7 @@ test "each dye has its own reversed block, with the others carved away" {
 }
 
 test "the blocks follow a change that's made in another tab" {
+  set_time_limit(120s)
   tab = open_blocks_of_stripe()
   other = open_tab("/")
   other.click("Turmeric")

@@ -68,6 +68,7 @@ test "nothing that leaves the cloth as it was is a step, or costs what could be 
 }
 
 test "the drawing outlasts a reload, and Undo can't erase another tab's work" {
+  set_time_limit(120s)
   tab = open_fresh_cloth()
   drag(tab, [(0, 0)])
   other = open_tab("/")

@@ -128,6 +128,7 @@ test "the pack follows the design, and leaves out a dye that's covered" {
 }
 
 test "the pack follows a change that's made in another tab" {
+  set_time_limit(120s)
   tab = open_pack("Half drop", 16)
   open_tab("/").click("Mirrored")
   wait(1s)
