@@ -113,8 +113,8 @@ named here are in site/src/rules.
 - Proved: every point of every cut is within a step of the boundary, and every point of the boundary
   is within a step of a cut. The line is closed, and all its corners are on the boundary
   (`saw_line.stet`).
-- Only tested: that it has no more corners, keeps none that it doesn't need, and stays clear of itself.
-  So are a mirrored block's upright sides.
+- Only tested: that it has no more corners, stays clear of itself, and keeps a mirrored block's sides
+  upright. That no corner could be dropped is tested without ink, and not in a rotated repeat.
 
 **Every dye's block has the same saw line, and a back's is its front's reversed.**
 - Only tested, by reading the line back from each download, each sheet and the plan. It's worked out
