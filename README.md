@@ -78,20 +78,21 @@ as it is now. With nothing to carve there's no pack.
 
 ## The rules that it keeps
 
-The proofs cover calls that return, and so leave out coordinates large enough to overflow. The files
-named here are in site/src/rules.
+The proofs are about what the page works out. That the screen, the downloads and the pack show it
+faithfully, at the right size, is only tested. No proof says that an answer comes quickly, or covers
+coordinates large enough to overflow. The files named here are in site/src/rules.
 
 **Copies of the block cover every cell of the cloth exactly once.**
-- Proved for every block in all four repeats (`block.stet`).
+- Proved for the block of whole cells that's inside the boundary, in all four repeats (`block.stet`).
 - Proved: a design's block is in one piece, and its outline runs along all of its edge and nowhere
   else (`carving.stet`).
 - Checked on every call: that the routes enclose just one copy of each cell. If they didn't, carving
   would panic, and not give a wrong block. That they always do is only tested.
 - Only tested: that the outline is a single loop, and that a print presses each copy once for each
   dye. The outline on screen is smoothed, and a template's is straightened.
-- Only tested: the templates. The tests read each SVG with a small viewer of their own. Copies of
-  what's inside its red line cover the cloth once, even right beside a slanting cut. It's black just
-  where its dye shows, and nothing is drawn beyond the line.
+- Only tested: that blocks sawn along a template's red line cover the cloth once too, even right
+  beside a slanting cut. So is that a template is black just where its dye shows, with nothing beyond
+  the line. The tests read each SVG with a small viewer of their own.
 
 **The boundary follows the route that crosses the least ink within its allowed band.**
 - Proved: every edge of the block lies on the route of a side or of the top, or on a copy of one.
@@ -99,9 +100,12 @@ named here are in site/src/rules.
   place crosses less ink, however far it doubles back (`carving.stet`, `boundary.stet`, `seam.stet`).
   A straight or half-drop side has to meet its own next copy, a rotated side has to join the points
   that it turns about, and a top has to join the two sides. A mirrored block's sides have no choice.
-- Proved: the edges that are reported as cuts are just those with ink on both sides (`carving.stet`).
-- Proved: of the routes that tie, the search takes the least crowded (`route.stet`). How crowded each
-  step is, is only tested.
+- That's the least for each route by itself. It doesn't say that no other block would cut less, or
+  that a mirrored or rotated repeat flips the drawing about lines that miss the animal.
+- Proved: the edges that are picked to be marked in pink are just those with ink on both sides
+  (`carving.stet`).
+- Proved: of a band's routes that tie, the search takes the least crowded by ink (`route.stet`).
+  Measuring the crowding is only tested.
 - Only tested: that the search ends, a band's width and place, and that the shaded bands are the
   ones that were searched. The tests also count the ink that finished blocks split, and compare it
   with what a separate, plain search of those bands finds.
@@ -110,30 +114,31 @@ named here are in site/src/rules.
 - Only tested: that the saw line goes through no ink away from the boundary's own cuts.
 
 **The saw line never strays more than one step from the boundary.**
-- Proved: every point of every cut is within a step of the boundary, and every point of the boundary
-  is within a step of a cut. The line is closed, and all its corners are on the boundary
-  (`saw_line.stet`).
-- Only tested: that it has no more corners, stays clear of itself, and keeps a mirrored block's sides
-  upright. That no corner could be dropped is tested without ink, and not in a rotated repeat.
+- Proved: every point of the saw line is within a step of the boundary, and the other way round. The
+  line is closed, and all its corners are on the boundary (`saw_line.stet`).
+- Only tested: that it takes any steps out, never has more corners than the boundary, stays clear of
+  itself, and keeps a mirrored block's sides upright. That no corner could be dropped is tested
+  without ink, and not in a rotated repeat.
 
 **Every dye's block has the same saw line, and a back's is its front's reversed.**
 - Only tested, by reading the line back from each download, each sheet and the plan. It's worked out
   by one function, which isn't told the dye or the face.
 
 **Erasing any copy of a stroke erases all of them.**
-- Proved: at one spot, the eraser chooses by the three rules above, so a line or dot that shows there
-  is the one that it takes. It takes only a stroke that's under the spot or in reach, and takes
-  nothing only if none is in reach (`design.stet`).
+- Proved: at one spot, the eraser chooses as "What the eraser takes" says, given which strokes are
+  under the spot or in reach. It takes only one of those, and takes nothing only if none is in reach
+  (`design.stet`).
 - Proved: it chooses the same stroke on every copy, erasing removes just the chosen strokes and their
   exact duplicates, and one that's gone can't be found anywhere on the cloth (`design.stet`).
-- Proved: a stroke counts as in reach whenever the round dab at one of its points is (`stroke.stet`).
-- Only tested: the rest of what's under a spot or in reach, which is the line between those points, a
-  shape's inside and nothing further off. So is that the reach is five pixels at every zoom.
+- Proved: a stroke counts as in reach whenever the brush's round mark is, at any of the points that
+  the stroke is kept as (`stroke.stet`).
+- Only tested: that the line between those points and a shape's inside count too, that nothing
+  further off does, and that the reach is five pixels at every zoom.
 - Only tested: that a hover, a click and a swipe make that choice at each of their spots, and that
   every copy vanishes from the picture.
 
-All three rest on finding the copies of a stroke or a block that reach a window. It's proved that
-each copy whose rectangle does is listed once, and that no other is (`area.stet`).
+The rules above rest on finding the copies of a stroke or a block that reach a part of the cloth. It's
+proved that each copy whose rectangle does is listed once, and that no other is (`area.stet`).
 
 **Stamped with their notches on the chalk lines, the blocks print just the cloth that was drawn.**
 - Proved, in all four repeats: with the block's two lines on the chalk grid, and every other column
@@ -156,13 +161,15 @@ each copy whose rectangle does is listed once, and that no other is (`area.stet`
   papers, counts the pages, and measures the template sheets' windows, bars and margins.
 
 **A drawing isn't lost by accident.**
-- Proved: the page starts over only after a yes, or after finding that the drawing isn't the person's
-  own (site/src/app.stet). Telling whether it's their own is only tested.
-- Proved: a touch counts as stray once a pen is down or a finger is well into a stroke, and a pen
-  takes over from a palm (`presses.stet`). Measuring the stroke and acting on that answer are only
-  tested, and not with a pen. The tests check that stray touches change nothing that a gesture saves.
+- Proved: Fresh cloth and Sample elephant replace a drawing only after a yes, or after finding that it
+  isn't the person's own (site/src/app.stet). Telling whether it's their own is only tested.
+- Proved: the page decides to ignore a new touch while a pen is down, or once a finger has drawn for
+  over 0.3 seconds and 20 pixels. It decides that a pen takes over from any touch, such as a palm
+  (`presses.stet`). Measuring the stroke and acting on those decisions are only tested, and not with
+  a pen.
 - Only tested: that the design is saved in the storage that outlasts a crash, and that a drawing
-  stays as it was drawn when the repeat changes.
+  stays as it was drawn when the repeat changes. If the browser's storage is full, the page says so,
+  and what it couldn't save is lost when the page is left.
 
 All that's painted, and every other gesture and control, is only tested.
 
