@@ -1,6 +1,8 @@
 // Steps and questions that the page tests share. A position on the cloth is in pixels from the
 // canvas's middle. At first a tile is 320 pixels wide, and the home tile is centered there.
-import test_tabs { BrowserTab, TestColor, css, open_tab }
+import math { tau }
+import test_tabs { BrowserTab, TestColor, css, open_blank_tab, open_tab }
+import ./rules/curve { whole }
 
 with test_tabs
 
@@ -35,6 +37,14 @@ pub fn open_fresh_cloth() -> BrowserTab {
   tab
 }
 
+// There's room here for the next copy on every side.
+pub fn open_wide_window(pixel_ratio: F64 = 1.0) -> BrowserTab {
+  tab = open_blank_tab()
+  tab.resize(1440, 900, pixel_ratio: pixel_ratio)
+  tab.visit("/")
+  tab
+}
+
 // At 100%, its lines are 4 pixels thick.
 pub fn open_with_2_mm_brush(repeat: Str = "Half drop") -> BrowserTab {
   tab = open_fresh_cloth()
@@ -58,6 +68,21 @@ pub fn begin_drag(tab: BrowserTab, trail: [(Int, Int)]) {
 pub fn drag(tab: BrowserTab, trail: [(Int, Int)]) {
   begin_drag(tab, trail)
   tab.pointer_up()
+}
+
+// Leaves the madder brush in hand.
+pub fn fill(tab: BrowserTab, dye: Str, outline: [(Int, Int)]) {
+  for control in ["Shape", dye] { tab.click(control) }
+  drag(tab, outline)
+  for control in ["Brush", "Madder red"] { tab.click(control) }
+}
+
+// It's round the canvas's middle, and ends where it began.
+pub fn oval(half_width: F64, half_height: F64) -> List<(Int, Int)> {
+  List.filled_by(13, i => {
+    angle = tau * F64(i) / 12.0
+    (whole(half_width * angle.cos()), whole(half_height * angle.sin()))
+  })
 }
 
 pub fn land_finger(tab: BrowserTab, finger: Int, x: Int, y: Int) {

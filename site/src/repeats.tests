@@ -1,5 +1,5 @@
 import test_tabs
-import ./helpers { drag, dyes_at, open_fresh_cloth }
+import ./helpers { drag, dyes_at, fill, open_fresh_cloth, open_wide_window, oval }
 
 with test_tabs
 
@@ -47,4 +47,51 @@ test "choosing the repeat that's already chosen doesn't lose a stroke that was u
   tab.click("Undo")
   tab.click("Mirrored")
   expect tab.is_enabled("Redo")
+}
+
+test "a tail that's brushed from the next elephant's rump, or up to it, stays on every rump" {
+  set_time_limit(120s)
+  tail: List<(Int, Int)> = [(210, -160), (145, -160)]
+
+  // Each step leads from that elephant to the one in the column before.
+  (trail, is_resized, step) =
+    each((tail, true, (-560, 280)), (tail, false, (-320, 0)), (tail.reversed(), true, (-560, 280)))
+  tab = open_wide_window()
+  drag(tab, trail)
+  tab.click("Joins")
+  if is_resized { tab.type("Size", "14") } else { tab.click("Straight") }
+  for (x, y) in [(0, 0), step] {
+    expect dyes_at(tab, [(x + 230, y - 160), (x + 208, y - 160), (x + 147, y - 160)])
+      == ["indigo", "madder", "madder"]
+  }
+
+  // Nothing floats beside the lotus.
+  if is_resized { expect dyes_at(tab, [(320 + 180, -160 - 160)]) == ["cotton"] }
+}
+
+test "on a dyed ground, a dot in the middle of the next circle stays in the middle of every one" {
+  set_time_limit(120s)
+  tab = open_wide_window()
+  tab.click("Fresh cloth")
+  tab.click("Joins")
+  fill(tab, "Indigo", [(-400, -300), (400, -300), (400, 300), (-400, 300)])
+  fill(tab, "Turmeric", oval(80.0, 80.0))
+  drag(tab, [(320, 160)])
+  is_resized = each(true, false)
+  if is_resized { tab.type("Size", "10") } else { tab.click("Straight") }
+  for (x, y) in [(320, 160), if is_resized { (-80, -40) } else { (0, 160) }] {
+    expect dyes_at(tab, [(x, y), (x - 70, y), (x + 70, y), (x, y - 70), (x, y + 70)])
+      == ["madder", "turmeric", "turmeric", "turmeric", "turmeric"]
+  }
+}
+
+test "a line from one circle to the next stays with the circle that was drawn on last" {
+  set_time_limit(120s)
+  tab = open_wide_window()
+  for control in ["Fresh cloth", "Straight", "Joins"] { tab.click(control) }
+  fill(tab, "Indigo", oval(80.0, 80.0))
+  drag(tab, each([(60, 0), (260, 0)], [(260, 0), (60, 0)]))
+  tab.type("Size", "14")
+  expect dyes_at(tab, [(0, 0), (-70, 0), (60, 0), (260, 0), (-150, 0)])
+    == ["indigo", "indigo", "madder", "madder", "cotton"]
 }
