@@ -1,5 +1,5 @@
 import random
-import ./marks { mark, patch, scribbles }
+import ./marks { copies_covering, mark, patch, scribbles }
 import ./stroke { Dye, Kind }
 
 // The dye at a point that's measured from the cloth's own origin.
@@ -83,6 +83,52 @@ test "a detail stays on what it was painted on, whatever the drawing and the cop
   design.cell_size = after.1
   design.strokes.retain(drawn => drawn.dye != :bare)
   expect design.stroke_at(detail.points[0], 0) is not none
+}
+
+// The layer and the copy of the dye that shows at a point, if it's one copy's alone.
+fn host_at(design: Design, point: Point) -> (Int, Tile)? {
+  for layer, drawn in reverse design.strokes {
+    tiles = copies_covering(drawn, point, design.tiling())
+    if tiles.is_empty() { continue }
+    return if drawn.dye == :bare or tiles.size > 1 { none } else { some((layer, tiles[0])) }
+  }
+
+  none
+}
+
+test "an end that's drawn on one copy's visible dye keeps its place on that dye" (
+  repeat: Repeat,
+  seed: u16,
+  has_ground: Bool,
+) {
+  set_time_limit(120s)
+  var rng = random.new(seed), design = scribbles(repeat, seed)
+  if has_ground { design.strokes.insert(0, patch(-800, -600, 800, 600)) }
+  for _ in 0..6 {
+    // Each end is on some copy of a stroke, or a little way off it.
+    ends = List.filled_by(rng.between(1, 2), _ => {
+      aim = design.strokes[rng.below(design.strokes.size)].points[0]
+      tile = Tile { column: rng.between(-1, 1), row: rng.between(-1, 1) }
+      design.tiling().place(tile, Point { ..aim, x: aim.x + rng.below(2) * rng.between(-90, 90) })
+    })
+
+    before = copy design
+    design.add(Stroke { kind: Kind.all[rng.below(3)], dye: :madder, width: 12, points: ends })
+    hosts = ends.map(end => host_at(before, end))
+    if Set.of(hosts.filter_map(host => host?.1)).size > 1 { continue }
+
+    // A repeat or a size only chooses where whole copies of these strokes go.
+    for i, host in hosts {
+      (layer, tile) = host else continue
+      as_drawn = before.tiling().unplace(tile, ends[i])
+      as_kept = design.strokes[design.strokes.size - 1].points[i]
+      expect way_from(design.strokes[layer], as_kept) == way_from(before.strokes[layer], as_drawn)
+    }
+  }
+}
+
+fn way_from(drawn: Stroke, point: Point) -> (Int, Int) {
+  (point.x - drawn.points[0].x, point.y - drawn.points[0].y)
 }
 
 test "a trunk that runs from one elephant onto the next belongs to the one that's being drawn" {

@@ -1,6 +1,6 @@
 import random
 import ./area { Area }
-import ./marks { mark, patch, scribbles }
+import ./marks { covers, mark, patch, scribbles }
 import ./stroke { Stroke }
 
 fn ink_of(strokes: [Stroke]) -> Ink { Ink.of(Design { repeat: :half_drop, strokes }) }
@@ -61,24 +61,6 @@ test "a cell holds ink if a stroke touches any point of it, and not if it's a ce
       }
     }
   }
-}
-
-// Whether a stroke covers a point. It's worked out in whole numbers.
-fn covers(drawn: Stroke, point: Point) -> Bool {
-  var winding = 0
-  for i, from in drawn.points {
-    (x, y) = (point.x - from.x, point.y - from.y)
-    if 4 * (x * x + y * y) <= drawn.width.pow(2) { return true }
-    if drawn.kind == :dots or (drawn.kind == :line and i == drawn.points.size - 1) { continue }
-    to = drawn.points[(i + 1) % drawn.points.size]
-    (run, rise) = (to.x - from.x, to.y - from.y)
-    (along, aside, squared) = (x * run + y * rise, x * rise - y * run, run * run + rise * rise)
-    if 0 < along < squared and 4 * aside * aside <= drawn.width.pow(2) * squared { return true }
-    if 0 <= y < rise and aside > 0 { winding += 1 }
-    if rise <= y < 0 and aside < 0 { winding -= 1 }
-  }
-
-  drawn.kind == :shape and winding != 0
 }
 
 // Strokes in one small spot. Some are gone over again in another dye, and then part of the spot is
