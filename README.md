@@ -27,6 +27,17 @@ zooms the cloth, but doesn't draw or erase.
 The browser keeps one drawing, and starting another replaces it. Undo holds 100 steps, until the page
 is left or another tab draws.
 
+### Which copy a stroke goes with
+
+A stroke belongs to one copy of the drawing, and moves with it when the repeat or the size changes.
+
+- Where an end of the stroke lies on dye that shows, and that dye is one copy's alone, the stroke goes
+  with that copy. Covered dye doesn't count, and nor does a ground where it overlaps its own copies.
+- If the two ends disagree, or neither settles it, the page has to guess, and favors the copy that was
+  drawn on last. So a line from one elephant to the next stays on just one of them. And once a drawing
+  outgrows its tile, an eye in the next elephant's empty outline may go with the wrong one. So may a
+  stroke that only crosses its dye, with both ends on bare cloth.
+
 ### What the eraser takes
 
 Bare cotton counts like any dye, and a single click with any drawing tool counts as a dot.
@@ -160,6 +171,10 @@ proved that each copy whose rectangle does is listed once, and that no other is 
   the sheets by their ticks, and compare them with the downloaded file. A script prints to PDF on both
   papers, counts the pages, and measures the template sheets' windows, bars and margins.
 
+**A detail that's drawn on one copy's visible dye stays on it, in every repeat and size.**
+- Only tested, on generated drawings, with a plain model of whose dye shows under each end. "Which
+  copy a stroke goes with" gives the limits.
+
 **A drawing isn't lost by accident.**
 - Proved: Fresh cloth and Sample elephant replace a drawing only after a yes, or after finding that it
   isn't the person's own (site/src/app.stet). Telling whether it's their own is only tested.
@@ -187,9 +202,6 @@ All that's painted, and every other gesture and control, is only tested.
 - A mirrored block's sides are straight, since one that crossed a mirror line would overlap its
   reflection. Its back is carved too, to print the mirrored columns. A rotated repeat gives every
   other column a half turn, and its sides have to pass through the points that it turns about.
-- A stroke belongs to the copy whose ink it's drawn on, and moves with that one when the repeat
-  changes. On bare cloth the page has to guess, and favors the copy that was drawn on last. So once a
-  drawing outgrows its tile, an eye in the next elephant's empty outline may go with the wrong one.
 - The eraser's spots and its reach are measured in those quarter millimeters, so its five pixels may
   be out by one of them. That's half a pixel at 100%, and two at 400%.
 - A guide line is as near the block's middle as it can be. A mirrored or rotated block's upright one

@@ -61,7 +61,7 @@ test "a tail that's brushed from the next elephant's rump, or up to it, stays on
   tab.click("Joins")
   if is_resized { tab.type("Size", "14") } else { tab.click("Straight") }
   for (x, y) in [(0, 0), step] {
-    expect dyes_at(tab, [(x + 230, y - 160), (x + 208, y - 160), (x + 147, y - 160)])
+    expect dyes_at(tab, [(x + 217, y - 160), (x + 208, y - 160), (x + 147, y - 160)])
       == ["indigo", "madder", "madder"]
   }
 

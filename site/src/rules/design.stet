@@ -43,7 +43,7 @@ pub fn Design.add(edit self, drawn: Stroke) {
     @drawn_on = tiling.home
     @slide_home_tile(grid.pose(grid.tile_at(drawn.bounds().middle())).shift)
   } else {
-    tile = @copy_under(drawn) else @copy_meant_by(drawn.bounds())
+    tile = @copy_settled_by(drawn) else @copy_under(drawn) else @copy_meant_by(drawn.bounds())
     @strokes.push(drawn.moved(point => grid.unplace(tile, point)))
     @drawn_on = tile
   }
@@ -199,7 +199,23 @@ fn Design.bounds(self) -> Area {
   Area.around(@strokes.flat_map(drawn => drawn.bounds().corners()))
 }
 
-// The copy whose ink a stroke starts and ends on. One end is enough for the copy that's in hand.
+// The copy whose dye shows under an end of the stroke, unless the other end is on another's.
+fn Design.copy_settled_by(self, drawn: Stroke) -> Tile? {
+  start = @copy_showing_at(drawn.points[0])
+  end = @copy_showing_at(drawn.points[drawn.points.size - 1])
+  if start is none { return end }
+  if end is none or end == start { start } else { none }
+}
+
+// It's none where no dye shows, and where copies of the top stroke overlap, as a dyed ground's do.
+fn Design.copy_showing_at(self, point: Point) -> Tile? {
+  top = try @stroke_at(point, 0)
+  [only] = top.copies_over(point, @tiling()) else return none
+  if top.dye == :bare { none } else { only }
+}
+
+// Failing that, it's a guess: a copy that has ink under both ends, even if that ink is covered. One
+// end is enough for the copy that's in hand.
 fn Design.copy_under(self, drawn: Stroke) -> Tile? {
   start = @copies_inked_at(drawn.points[0])
   end = @copies_inked_at(drawn.points[drawn.points.size - 1])
