@@ -1,5 +1,5 @@
 import test_tabs { BrowserTab, css, open_tab, role, wait }
-import ./helpers { begin_drag, drag, dyes_at, open_fresh_cloth }
+import ./helpers { begin_drag, drag, dyes_at, open_fresh_cloth, open_wide_window, stroke_count }
 
 with test_tabs
 
@@ -71,4 +71,34 @@ test "a line that's been scrubbed out with bare cotton isn't cut" {
   tab.click("Bare cotton")
   for y in [-4, 0, 4] { drag(tab, [(120, y), (190, y)]) }
   expect verdict(tab) == ["There's no ink for the joins to avoid yet."]
+}
+
+test "a stray line that's been erased doesn't spoil the mirrored or rotated elephants" {
+  set_time_limit(120s)
+  tab = open_wide_window()
+  tab.type("Size", "9")
+  drag(tab, [(140, 60), (400, 60)])
+  tab.click("Eraser")
+  drag(tab, [(160, 60)])
+  expect stroke_count(tab) == 47
+
+  // These are on a front leg, and on the same leg in the next column.
+  for (repeat, leg) in [("Mirrored", (336, 60)), ("Rotated", (336, -140))] {
+    tab.click(repeat)
+    expect verdict(tab) == ["Every join misses your drawing."]
+    expect dyes_at(tab, [(24, 60), leg]) == ["indigo", "indigo"]
+  }
+}
+
+test "nor does one that's been scrubbed out with bare cotton" {
+  set_time_limit(120s)
+  tab = open_wide_window()
+  tab.type("Size", "14")
+  drag(tab, [(140, 88), (500, 88)])
+  tab.click("Bare cotton")
+  tab.type("Width", "24")
+  drag(tab, [(140, 88), (500, 88)])
+  tab.click("Mirrored")
+  expect verdict(tab) == ["Every join misses your drawing."]
+  expect dyes_at(tab, [(24, 60), (536, 60), (200, 88)]) == ["indigo", "indigo", "cotton"]
 }

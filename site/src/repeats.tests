@@ -1,5 +1,5 @@
 import test_tabs
-import ./helpers { drag, dyes_at, fill, open_fresh_cloth, open_wide_window, oval }
+import ./helpers { drag, dyes_at, fill, open_fresh_cloth, open_wide_window, oval, stroke_count }
 
 with test_tabs
 
@@ -94,4 +94,26 @@ test "a line from one circle to the next stays with the circle that was drawn on
   tab.type("Size", "14")
   expect dyes_at(tab, [(0, 0), (-70, 0), (60, 0), (260, 0), (-150, 0)])
     == ["indigo", "indigo", "madder", "madder", "cotton"]
+}
+
+test "a butterfly stays whole through a look at Straight, and drawing and erasing in Mirrored" {
+  set_time_limit(120s)
+  tab = open_wide_window()
+  for control in ["Fresh cloth", "Mirrored", "Joins"] { tab.click(control) }
+  fill(tab, "Indigo", [(60, -60), (160, -60), (160, 60), (60, 60)])
+  wings = [(100, 30), (155, 30), (165, 30), (220, 30)]
+  expect dyes_at(tab, wings).all(dye => dye == "indigo")
+  for control in ["Straight", "Mirrored"] { tab.click(control) }
+  expect dyes_at(tab, wings).all(dye => dye == "indigo")
+  for (control, count) in [("Turmeric", 2), ("Eraser", 1)] {
+    tab.click(control)
+    drag(tab, [(110, 0)])
+    expect stroke_count(tab) == count and dyes_at(tab, wings).all(dye => dye == "indigo")
+  }
+
+  // An eraser that takes nothing is only another look.
+  tab.click("Straight")
+  drag(tab, [(-60, 100)])
+  tab.click("Mirrored")
+  expect dyes_at(tab, wings).all(dye => dye == "indigo")
 }
