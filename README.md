@@ -38,6 +38,17 @@ A stroke belongs to one copy of the drawing, and moves with it when the repeat o
   outgrows its tile, an eye in the next elephant's empty outline may go with the wrong one. So may a
   stroke that only crosses its dye, with both ends on bare cloth.
 
+### Where a drawing is mirrored or turned
+
+- Drawing or erasing in Straight or Half drop centers the mirror lines and turning points on the
+  rectangle round the dye that shows, to the nearest cell. Bare cotton has no say, and nor has dye that's
+  erased or covered. With no dye showing, they go back to where they were when the page was new.
+- That may part a wing from the mirror line that it was drawn against. To keep a butterfly whole, draw
+  and erase only in Mirrored, or use Undo.
+- Drawing or erasing in Mirrored or Rotated doesn't move them, and nor does looking at another repeat,
+  or opening a saved drawing.
+- A stroke of Bare cotton is still part of the drawing, and carves whatever it comes to lie on.
+
 ### What the eraser takes
 
 Bare cotton counts like any dye, and a single click with any drawing tool counts as a dot.
@@ -174,6 +185,12 @@ proved that each copy whose rectangle does is listed once, and that no other is 
 **A detail that's drawn on one copy's visible dye stays on it, in every repeat and size.**
 - Only tested, on generated drawings, with a plain model of whose dye shows under each end. "Which
   copy a stroke goes with" gives the limits.
+
+**After drawing or erasing in Straight or Half drop, a stroke that's been erased or wholly covered has
+no say in where the drawing is mirrored or turned.**
+- Proved: erasing leaves the other strokes where they were on the cloth. It doesn't move the lines in
+  Mirrored or Rotated, or when it takes nothing (`design.stet`).
+- Only tested: where the lines go, against a plain model of the dye that shows.
 
 **A drawing isn't lost by accident.**
 - Proved: Fresh cloth and Sample elephant replace a drawing only after a yes, or after finding that it

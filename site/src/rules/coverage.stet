@@ -1,6 +1,8 @@
 // The points that a stroke covers, a row at a time.
+import ./area { Area }
 import ./curve { whole }
-import ./stroke { Segment, Stroke, crossings }
+import ./stroke { Crossing, Segment, Stroke }
+import ./tiling { Point, Tiling }
 
 // Both ends are included. It's empty if `right` is less than `left`.
 pub data Run { y: Int, left: Int, right: Int }
@@ -13,6 +15,53 @@ pub fn runs_under(drawn: Stroke) -> List<Run> {
   var runs = if drawn.kind == :shape { runs_inside(drawn) } else { List<Run>() }
   for segment in drawn.segments() { add_sweep(edit runs, segment, drawn.width) }
   runs
+}
+
+// Folds a run onto the home tile, whose points are numbered row by row. There's a piece for each
+// tile that it crosses, and `visit` gets the piece's left end, and its first and last numbers.
+pub fn Run.fold(self, grid: Tiling, visit: fn(Int, Int, Int)) {
+  var x = @left
+  while x <= @right {
+    tile = grid.tile_at(Point { x, y: @y })
+    end = min(@right, tile.column * grid.side() + grid.half - 1)
+    a = grid.unplace(tile, Point { x, y: @y })
+    b = grid.unplace(tile, Point { x: end, y: @y })
+    middle = (a.y + grid.half) * grid.side() + grid.half
+    visit(x, middle + min(a.x, b.x), middle + max(a.x, b.x))
+    x = end + 1
+  }
+}
+
+// The rectangle round all of the home copy's dye that no copy of a later stroke covers. It works
+// down from the top. Few strokes stick out of what's been found, so only those are looked at, and a
+// later one isn't laid down until it may lie over one of them.
+pub fn around_visible_dye(strokes: [Stroke], grid: Tiling) -> Area? {
+  require not grid.repeat.flips_x
+
+  boxes = strokes.map(drawn => drawn.bounds())
+  var covered = List.filled(grid.side() * grid.side(), u8(0)), is_laid = strokes.map(_ => false)
+  var found: Area? = none
+  for layer, drawn in reverse strokes {
+    if drawn.dye == :bare or (found is some(so_far) and so_far.holds(boxes[layer])) { continue }
+    for later in layer + 1..strokes.size {
+      if is_laid[later] or boxes[later].copies_in(boxes[layer], grid).is_empty() { continue }
+      is_laid[later] = true
+      for run in runs_under(strokes[later]) {
+        run.fold(grid, (_, first, last) => covered[first..=last].fill(1))
+      }
+    }
+
+    for run in runs_under(drawn) {
+      run.fold(grid, (left, first, last) => {
+        piece = covered[first..=last]
+        (some(from), some(to)) = (piece.find(0), piece.find_last(0)) else return
+        showing = Area { left: left + from, top: run.y, right: left + to, bottom: run.y }
+        found = showing.joined(found else showing)
+      })
+    }
+  }
+
+  found
 }
 
 // The brush leaves a round dab at each end of a segment, and two straight sides join the dabs. A
@@ -45,10 +94,16 @@ fn add_sweep(edit runs: List<Run>, segment: Segment, width: Int) {
 }
 
 fn runs_inside(shape: Stroke) -> List<Run> {
-  (outline, around) = (shape.segments(), shape.bounds())
-  var runs = List<Run>()
+  around = shape.bounds()
+  var rows = List.filled(around.height(), List<Crossing>()), runs = List<Run>()
+  for segment in shape.segments() {
+    for y in min(segment.from.y, segment.to.y)..=max(segment.from.y, segment.to.y) {
+      if segment.crossing(y) is some(edge) { rows[y - around.top].push(edge) }
+    }
+  }
+
   for y in around.top..=around.bottom {
-    edges = crossings(outline, F64(y)).sorted_by(edge => edge.x)
+    edges = rows[y - around.top].sorted_by(edge => edge.x)
     var winding = 0
     for i, edge in edges {
       winding += edge.winding

@@ -2,6 +2,7 @@
 import json { Json }
 import ./area { Area }
 import ./block
+import ./coverage { around_visible_dye }
 import ./curve { between }
 import ./stroke { Stroke, distance, is_by_a_dab, shows_near, squared_distance, units_per_cm }
 import ./tiling { Point, Repeat, Tile, Tiling, carries, is_copy }
@@ -48,7 +49,16 @@ pub fn Design.add(edit self, drawn: Stroke) {
     @drawn_on = tile
   }
 
-  if not @repeat.flips_x { @center_on_drawing() }
+  if not @repeat.flips_x {
+    @make_home_of_drawn_on()
+    @center_on_visible_dye()
+  }
+}
+
+pub fn Design.plus(self, extra: Stroke?) -> Design {
+  var changed = copy self
+  if extra is some(drawn) { changed.add(drawn) }
+  changed
 }
 
 spec fn is_topmost(design: Design, point: Point, reach: Int, found: Stroke?) -> Bool {
@@ -147,11 +157,30 @@ pub fn Design.strokes_rubbed(self, from: Point, to: Point, reach: Size) -> List<
   found
 }
 
-pub fn Design.erase(edit self, doomed: [Stroke]) {
-  claim @strokes == (old @strokes).filter(kept => not doomed.has(kept))
-  claim identical(self, Design { ..old self, strokes: @strokes })
+// Measured from their own origins, they're the same strokes in the same places on the cloth.
+spec fn lie_alike(these: [Stroke], here: Point, those: [Stroke], there: Point) -> Bool {
+  these.size == those.size and every layer, this in these {
+    that = those[layer]
+    (this.kind, this.dye, this.width) == (that.kind, that.dye, that.width)
+      and this.points.size == that.points.size
+      and every i, point in this.points {
+        (here.x + point.x, here.y + point.y)
+          == (there.x + that.points[i].x, there.y + that.points[i].y)
+      }
+  }
+}
 
+pub fn Design.erase(edit self, doomed: [Stroke]) {
+  spec left = (old @strokes).filter(kept => not doomed.has(kept))
+  claim lie_alike(@strokes, @origin, left, old @origin)
+  claim identical(self, Design { ..old self, strokes: @strokes, origin: @origin })
+
+  // The mirror lines don't move while they're in use, or when nothing is taken.
+  claim if @repeat.flips_x or left == old @strokes { @origin == old @origin }
+
+  count = @strokes.size
   @strokes.retain(kept => not doomed.has(kept))
+  if @strokes.size < count and not @repeat.flips_x { @center_on_visible_dye() }
 }
 
 // The eraser finds the same stroke, whichever copy it's pointed at.
@@ -251,16 +280,24 @@ fn Design.copy_meant_by(self, drawn: Area) -> Tile {
     else panic("there's a copy within a tile of every point")
 }
 
-// Slides the home tile under the copy that's being drawn on, which changes nothing on the cloth
-// while no copy is flipped. If it's mirrored or rotated later, the axes then fall beside the
-// animal.
-fn Design.center_on_drawing(edit self) {
-  middle = @bounds().middle()
-  (x, y) = (middle.x / @cell_size * @cell_size, middle.y / @cell_size * @cell_size)
+// Neither of these changes anything on the cloth while no copy is flipped.
+fn Design.make_home_of_drawn_on(edit self) {
   shift = @tiling().pose(@drawn_on).shift
   @origin = Point { x: @origin.x + shift.x, y: @origin.y + shift.y }
   @drawn_on = tiling.home
-  @slide_home_tile(Point { x, y })
+}
+
+// If the drawing is mirrored or rotated later, the axes then fall beside the animal. With no dye
+// showing, they go back to where they began. The origin stays on the cloth's own grid of cells, so
+// that where it was before doesn't matter, and the cells hold still under the brush.
+fn Design.center_on_visible_dye(edit self) {
+  var cell = Point { x: 0, y: 0 }
+  if around_visible_dye(@strokes, @tiling())?.middle() is some(middle) {
+    cell.x = (@origin.x + middle.x + @cell_size / 2).floor_div(@cell_size)
+    cell.y = (@origin.y + middle.y + @cell_size / 2).floor_div(@cell_size)
+  }
+
+  @slide_home_tile(@from_cloth(Point { x: cell.x * @cell_size, y: cell.y * @cell_size }))
 }
 
 // The home copy of the drawing stays where it is on the cloth.

@@ -88,17 +88,7 @@ fn dyes_showing(design: Design) -> List<u8> {
   var showing = List.filled(grid.side() * grid.side(), u8(0))
   for drawn in design.strokes {
     for run in runs_under(drawn) {
-      // It's folded in pieces, one for each tile that it crosses.
-      var x = run.left
-      while x <= run.right {
-        tile = grid.tile_at(Point { x, y: run.y })
-        end = min(run.right, tile.column * grid.side() + grid.half - 1)
-        a = grid.unplace(tile, Point { x, y: run.y })
-        b = grid.unplace(tile, Point { x: end, y: run.y })
-        middle = (a.y + grid.half) * grid.side() + grid.half
-        showing[middle + min(a.x, b.x)..=middle + max(a.x, b.x)].fill(bit_of(drawn.dye))
-        x = end + 1
-      }
+      run.fold(grid, (_, first, last) => showing[first..=last].fill(bit_of(drawn.dye)))
     }
   }
 

@@ -3,7 +3,7 @@
 import random
 import ./area { Area }
 import ./design { CellSize, Design }
-import ./marks { covers, mark }
+import ./marks { covers, mark, patch }
 import ./stroke { Dye, Kind, Stroke }
 import ./tiling { Point, Repeat, Tile, home }
 
@@ -102,4 +102,15 @@ test "a stroke that's erased or scrubbed out leaves the drawing as if it had nev
   }
 
   expect spoiled.strokes.filter(drawn => drawn.dye == :indigo) == clean.strokes
+}
+
+test "bare cotton doesn't move the lines, but carves what it lies on once it's mirrored" {
+  var design = Design { repeat: :straight }
+  design.add(patch(-100, -100, 100, 100))
+  design.add(mark(:line, [(0, 200), (600, 200), (600, 50), (400, 50)], dye: :bare))
+  expect design.origin == Point { x: 0, y: 0 }
+  expect design.stroke_at(Point { x: 39, y: 80 }, 0)?.dye == :indigo
+  design.repeat = :mirrored
+  expect design.stroke_at(Point { x: 39, y: 80 }, 0)?.dye == :bare
+  expect design.stroke_at(Point { x: -40, y: 80 }, 0)?.dye == :indigo
 }

@@ -120,7 +120,8 @@ fn Stroke.is_near(self, point: Point, reach: Int) -> Bool {
     return true
   }
 
-  to_the_left = crossings(segments, F64(point.y)).filter(crossing => crossing.x < F64(point.x))
+  crossings = segments.filter_map(segment => segment.crossing(point.y))
+  to_the_left = crossings.filter(crossing => crossing.x < F64(point.x))
   @kind == :shape and to_the_left.sum(crossing => crossing.winding) != 0
 }
 
@@ -135,17 +136,14 @@ pub fn Segment.distance_to(self, x: F64, y: F64) -> F64 {
 // A point is inside a shape if the windings to its left don't cancel out, as on a canvas.
 pub data Crossing { x: F64, winding: Int }
 
-// Where an outline crosses a level line, in no particular order.
-pub fn crossings(outline: [Segment], y: F64) -> List<Crossing> {
-  outline.filter_map(segment => {
-    (from, to) = (segment.from, segment.to)
-    if (F64(from.y) <= y) == (F64(to.y) <= y) { return none }
-    share = (y - F64(from.y)) / F64(to.y - from.y)
-    some(Crossing {
-      x: F64(from.x) + share * F64(to.x - from.x),
-      winding: if from.y < to.y { 1 } else { -1 },
-    })
-  })
+// Where a segment of an outline crosses a level line.
+pub fn Segment.crossing(self, y: Int) -> Crossing? {
+  if (@from.y <= y) == (@to.y <= y) { return none }
+  share = F64(y - @from.y) / F64(@to.y - @from.y)
+  Crossing {
+    x: F64(@from.x) + share * F64(@to.x - @from.x),
+    winding: if @from.y < @to.y { 1 } else { -1 },
+  }
 }
 
 pub fn squared_distance(a: Point, b: Point) -> Int {

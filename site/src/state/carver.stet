@@ -20,7 +20,10 @@ task carve {
   loop {
     await until @is_behind
     @wet_when_carved = easel.wet
-    drawing = studio.current_with(easel.wet)
-    @latest = await worker.run(() => Carving.of(drawing)) else Carving.of(drawing)
+
+    // Adding a stroke to a crowded drawing takes longer than a frame, so the worker does that too.
+    (drawing, wet) = (studio.current, easel.wet)
+    @latest =
+      await worker.run(() => Carving.of(drawing.plus(wet))) else Carving.of(drawing.plus(wet))
   }
 }

@@ -30,13 +30,7 @@ fn commit(take changed: Design) {
   @saved.set(changed)
 }
 
-pub fn current_with(extra: Stroke?) -> Design {
-  var changed = copy @current
-  if extra is some(drawn) { changed.add(drawn) }
-  changed
-}
-
-pub fn draw(take drawn: Stroke) { commit(current_with(drawn)) }
+pub fn draw(take drawn: Stroke) { commit(@current.plus(drawn)) }
 
 pub fn has_own_drawing() -> Bool {
   not @current.strokes.is_empty() and @current.strokes != elephant.sample().strokes
