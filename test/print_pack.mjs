@@ -2,71 +2,17 @@
 // Prints the built page to PDF in Chromium, and measures the pages. A test's tab has print styles,
 // but isn't split into sheets of paper, and can't tell that a print window opened.
 import assert from "node:assert/strict";
-import { spawn } from "node:child_process";
-import { once } from "node:events";
-import fs from "node:fs";
-import http from "node:http";
-import os from "node:os";
-import path from "node:path";
-import { setTimeout as sleep } from "node:timers/promises";
 import { inflateSync } from "node:zlib";
+import { click, openPage, quit, send, slide, until } from "./support/chromium.mjs";
 
-const { SITE, CHROME, CHROME_PATH, STET_NO_BROWSER_SANDBOX } = process.env;
 const mm = 25.4 / 72;  // A PDF measures in points.
 const papers = { A4: [210, 297], Letter: [215.9, 279.4] };
 const cases = [["Half drop", 16, 6], ["Half drop", 28, 21], ["Mirrored", 18, 11], ["Rotated", 16, 6]];
 
-const server = http.createServer((request, response) => {
-  const file = path.join(SITE, request.url === "/" ? "index.html" : request.url);
-  if (!fs.existsSync(file)) return response.writeHead(404).end();
-  response.setHeader("content-type", file.endsWith(".js") ? "text/javascript" : "text/html");
-  response.end(fs.readFileSync(file));
-});
-await once(server.listen(0, "127.0.0.1"), "listening");
-
-const profile = fs.mkdtempSync(path.join(os.tmpdir(), "pack-"));
-const flags = ["--headless", "--remote-debugging-pipe", `--user-data-dir=${profile}`];
-const chromium = spawn(
-  CHROME ?? CHROME_PATH ?? "chromium",
-  STET_NO_BROWSER_SANDBOX === "1" ? [...flags, "--no-sandbox"] : flags,
-  { stdio: ["ignore", "ignore", "ignore", "pipe", "pipe"], timeout: 300_000 },
-);
-const exited = once(chromium, "exit");
-
-let sessionId, unread = "";
-const waiting = [];
-chromium.stdio[4].setEncoding("utf8").on("data", (chunk) => {
-  const messages = (unread + chunk).split("\0");
-  unread = messages.pop();
-  for (const message of messages.map((text) => JSON.parse(text))) waiting[message.id]?.(message);
-});
-
-async function send(method, params) {
-  chromium.stdio[3].write(JSON.stringify({ id: waiting.length, method, params, sessionId }) + "\0");
-  const reply = await Promise.race([new Promise((resolve) => waiting.push(resolve)), exited]);
-  assert(reply.result, `${method} gave ${JSON.stringify(reply)}`);
-  return reply.result;
-}
-
-// Runs code in the page until it gives something.
-async function until(expression) {
-  for (;; await sleep(50)) {
-    const { result } = await send("Runtime.evaluate", { expression, returnByValue: true });
-    if (result.value) return result.value;
-  }
-}
-
-const click = (label) => until(`[...document.querySelectorAll("button")]
-  .filter((button) => button.textContent === "${label}").map((button) => button.click()).length`);
-
 async function showBlocks(repeat, size) {
   await click("Draw");
   await click(repeat);
-  await until(`{
-    const slider = document.querySelector("[aria-label=Size]");
-    slider.value = ${size / 2};
-    slider.dispatchEvent(new Event("input", { bubbles: true }));
-  }`);
+  await slide("Size", size / 2);
   await click("Blocks");
   await until(`document.querySelector("#sheet-count") !== null`);
 }
@@ -109,9 +55,7 @@ const isNear = (size, wanted, slack) =>
   wanted.every((length, i) => Math.abs(Math.abs(size[i]) - length) < slack);
 
 try {
-  const url = `http://127.0.0.1:${server.address().port}/`;
-  const { targetId } = await send("Target.createTarget", { url });
-  ({ sessionId } = await send("Target.attachToTarget", { targetId, flatten: true }));
+  await openPage();
   for (const [repeat, size, count] of cases) {
     await showBlocks(repeat, size);
     for (const [name, paper] of Object.entries(papers)) {
@@ -142,8 +86,5 @@ try {
   await click("Carver's pack");
   assert.deepEqual(await until("window.printed"), [6]);
 } finally {
-  chromium.stdio[3].write(JSON.stringify({ id: waiting.length, method: "Browser.close" }) + "\0");
-  await exited;
-  server.close().closeAllConnections();
-  fs.rmSync(profile, { recursive: true, force: true, maxRetries: 10 });
+  await quit();
 }
