@@ -1,0 +1,66 @@
+#!/usr/bin/env node
+// Times the eraser on the built page, painting included. A test's tab has no real clock.
+import assert from "node:assert/strict";
+import { click, openPage, quit, send, until } from "./support/chromium.mjs";
+
+const limit = 5000;  // It's in milliseconds.
+const times = (count, make) => Array.from({ length: count }, (_, i) => make(i));
+
+// Positions are in pixels from the canvas's middle.
+const zigzag = [[-500, -380], [500, -300], [-500, -100], [500, 100], [-500, 300], [500, 380]];
+const oval = times(41, (i) => [500 * Math.cos(i * Math.PI / 20), 380 * Math.sin(i * Math.PI / 20)]
+  .map(Math.round));
+const swipe = times(21, (i) => [15 * i - 150, i]);
+
+// Reading a pixel back waits for all the painting.
+const painted = () => send("Runtime.evaluate", {
+  awaitPromise: true,
+  expression: `(async () => {
+    for (const _ of [1, 2]) await new Promise(requestAnimationFrame);
+    document.querySelector("#cloth").getContext("2d").getImageData(0, 0, 1, 1);
+  })()`,
+});
+
+async function drag(trail) {
+  const box = await until(`document.querySelector("#cloth").getBoundingClientRect().toJSON()`);
+  const mouse = (type, [x, y], buttons) => send("Input.dispatchMouseEvent", {
+    type,
+    x: box.x + box.width / 2 + x,
+    y: box.y + box.height / 2 + y,
+    button: "left",
+    buttons,
+    clickCount: 1,
+  });
+
+  await mouse("mousePressed", trail[0], 1);
+  for (const spot of trail.slice(1)) await mouse("mouseMoved", spot, 1);
+  await mouse("mouseReleased", trail.at(-1), 0);
+  await painted();
+}
+
+// It draws on the sample, swipes, and then undoes both. It gives how many strokes the swipe left.
+async function timeSwipe(name, tool, trail) {
+  await click(tool);
+  await drag(trail);
+  await click("Eraser");
+  const start = performance.now();
+  await drag(swipe);
+  const took = Math.round(performance.now() - start);
+  console.log(`${name}: ${took} ms`);
+  assert(took < limit, `after ${name}, a swipe took ${took} ms`);
+  const label = await until(`document.querySelector("#cloth").ariaLabel`);
+  for (const _ of [1, 2]) await click("Undo");
+  return Number(label.match(/\d+/)[0]);
+}
+
+try {
+  await openPage();
+  const size = { width: 1440, height: 900, deviceScaleFactor: 1, mobile: false };
+  await send("Emulation.setDeviceMetricsOverride", size);
+  await until(`document.querySelector(".verdict") !== null`);
+  for (let step = 0; step < 7; step++) await click("Zoom out");
+  assert.equal(await timeSwipe("a zigzag", "Brush", zigzag), 45);
+  assert.equal(await timeSwipe("an oval", "Brush", oval), 41);
+} finally {
+  await quit();
+}
