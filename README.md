@@ -6,7 +6,7 @@ Chromium.
 
     stet run --watch    # serves it at http://127.0.0.1:8080
     stet test           # needs Node 22.15 or later, and Chromium
-    stet test --scripts # also prints the carver's pack to PDF, and measures it
+    stet test --scripts # also measures the carver's pack as a PDF, and times the eraser
     stet prove
     stet release        # writes the site to site/dist
 
@@ -149,15 +149,19 @@ coordinates large enough to overflow. The files named here are in site/src/rules
 **Erasing any copy of a stroke erases all of them.**
 - Proved: at one spot, the eraser chooses as "What the eraser takes" says, given which strokes are
   under the spot or in reach. It takes only one of those, and takes nothing only if none is in reach
-  (`design.stet`).
+  (`layers.stet`).
 - Proved: it chooses the same stroke on every copy, erasing removes just the chosen strokes and their
-  exact duplicates, and one that's gone can't be found anywhere on the cloth (`design.stet`).
+  exact duplicates, and one that's gone can't be found anywhere on the cloth (`layers.stet`,
+  `design.stet`).
 - Proved: a stroke counts as in reach whenever the brush's round mark is, at any of the points that
-  the stroke is kept as (`stroke.stet`).
+  the stroke is kept as (`footprint.stet`).
 - Only tested: that the line between those points and a shape's inside count too, that nothing
   further off does, and that the reach is five pixels at every zoom.
 - Only tested: that a hover, a click and a swipe make that choice at each of their spots, and that
   every copy vanishes from the picture.
+- Only tested: that a long stroke doesn't hold the eraser up. A script allows five seconds for a swipe
+  at 25%, after scribbles of up to 32 meters with each tool. One line that's retraced exactly, 40 times
+  across the whole window at 10 cm, takes it longer.
 
 The rules above rest on finding the copies of a stroke or a block that reach a part of the cloth. It's
 proved that each copy whose rectangle does is listed once, and that no other is (`area.stet`).
@@ -237,7 +241,8 @@ All that's painted, and every other gesture and control, is only tested.
 In site/src, `rules/` has the pure rules and their claims, `state/` the vars and gestures, `paint/`
 the canvas code, and `views/` the markup. The page tests are beside app.stet. A template is drawn
 twice, as a file by `rules/template.stet` and as markup by `views/pack.stet`, so change both. For the
-saw line, `rules/shortcuts.stet` proposes cuts and `rules/saw_line.stet` accepts them.
+saw line, `rules/shortcuts.stet` proposes cuts and `rules/saw_line.stet` accepts them. A stroke may be
+meters long, so ask its `Footprint` about a place, and don't go through its points for each copy.
 
 It uses Stet's look, icons, tabs, dialog, toasts, tooltips, shortcuts, extra/undo and
 extra/gestures. It leaves extra/zoomable, which is for a picture that has edges.

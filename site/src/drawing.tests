@@ -134,3 +134,21 @@ test "a saved design that breaks its limits gives way to the sample" {
   tab.reload()
   expect dyes_at(tab, [(24, 60)]) == ["indigo"]
 }
+
+test "a line that crosses many tiles shows whole in every repeat" {
+  set_time_limit(120s)
+  (repeat, x, y) = each(("Half drop", 200, 100), ("Mirrored", 200, 0), ("Rotated", 200, 0))
+  tab = open_fresh_cloth()
+  for control in [repeat, "Joins"] { tab.click(control) }
+  tab.type("Size", "5")
+  drag(tab, [(-400, -40), (400, 40)])
+
+  // Its middle is at (0, 0), and (x, y) is the middle of a copy in the next column.
+  slope = if repeat == "Mirrored" { -1 } else { 1 }
+  for along in [-390, -150, 30, 240] {
+    expect dyes_at(tab, [(along, along / 10), (x + along, y + slope * along / 10)])
+      == ["madder", "madder"]
+  }
+
+  expect dyes_at(tab, [(0, 10), (0, 50)]) == ["cotton", "cotton"]
+}

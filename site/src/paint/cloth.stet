@@ -5,6 +5,7 @@ import ../rules/area { Area }
 import ../rules/camera { Camera }
 import ../rules/carving { Carving }
 import ../rules/design { Design }
+import ../rules/footprint { Footprint }
 import ../rules/stroke { Dye, Stroke }
 import ../rules/tiling { Tiling }
 import ./boundary { paint_bands, paint_highlight, paint_joins }
@@ -57,9 +58,20 @@ pub fn paint(
 }
 
 fn paint_copies(pen: Pen, drawn: Stroke, grid: Tiling, showing: Area) {
-  path = path_of(drawn)
-  for tile in drawn.bounds().copies_in(showing, grid) {
-    on_copy(pen, grid, tile, () => paint_path(pen, path, drawn))
+  box = drawn.bounds()
+  tiles = box.copies_in(showing, grid)
+  if max(box.width(), box.height()) <= 2 * grid.side() {
+    path = path_of(drawn)
+    for tile in tiles { on_copy(pen, grid, tile, () => paint_path(pen, path, drawn)) }
+    return
+  }
+
+  // A stroke that sprawls may have hundreds of copies in view, and little of each one shows.
+  print = Footprint.of(drawn)
+  for tile in tiles {
+    part =
+      print.trimmed_to(Area.around(showing.corners().map(corner => grid.unplace(tile, corner))))
+    on_copy(pen, grid, tile, () => paint_path(pen, path_of(part), part))
   }
 }
 

@@ -3,17 +3,15 @@ import json { Json }
 import ./area { Area }
 import ./block
 import ./coverage { around_visible_dye }
-import ./curve { between }
-import ./stroke { Stroke, distance, is_by_a_dab, shows_near, squared_distance, units_per_cm }
-import ./tiling { Point, Repeat, Tile, Tiling, carries, is_copy }
+import ./footprint { Footprint }
+import ./layers { Layers }
+import ./stroke { Stroke, distance, squared_distance, units_per_cm }
+import ./tiling { Point, Repeat, Tile, Tiling }
 
 // The side of one of a block's cells, in units. These make repeats of 10 to 28 cm.
 pub const smallest_cell = 5
 pub const largest_cell = 14
 pub type CellSize = Int where smallest_cell <= it <= largest_cell
-
-// To keep up with the hand, a swipe sets distant strokes aside for this many points at a time.
-const stretch_length = 32
 
 pub data Design {
   repeat: Repeat = :half_drop,
@@ -61,100 +59,11 @@ pub fn Design.plus(self, extra: Stroke?) -> Design {
   changed
 }
 
-spec fn is_topmost(design: Design, point: Point, reach: Int, found: Stroke?) -> Bool {
-  (strokes, grid) = (design.strokes, design.tiling())
-  top = found else return every drawn in strokes { not shows_near(drawn, point, reach, grid) }
-  shows_near(top, point, reach, grid) and any i in 0..strokes.size {
-    strokes[i] == top
-      and every later in i + 1..strokes.size { not shows_near(strokes[later], point, reach, grid) }
-  }
-}
-
-spec fn is_by_any_dab(design: Design, point: Point, reach: Int) -> Bool {
-  any drawn in design.strokes {
-    any source: Point {
-      is_copy(design.tiling(), source, point) and is_by_a_dab(drawn, source, reach)
-    }
-  }
-}
+pub fn Design.layers(self) -> Layers { Layers.of(@strokes, @tiling()) }
 
 // The topmost stroke that has a copy within `reach` of the point.
 pub fn Design.stroke_at(self, point: Point, reach: Int) -> Stroke? {
-  claim is_topmost(self, point, reach, result)
-  claim if is_by_any_dab(self, point, reach) { result is not none }
-
-  folded = @tiling().fold(point)
-  prove every source: Point {
-    is_copy(@tiling(), source, folded) == is_copy(@tiling(), source, point)
-  } by {
-    tiling.copies_show_the_same(@tiling(), folded, point, source)
-  }
-
-  @stroke_in_home_tile(folded, reach)
-}
-
-// A single click leaves a dot, whatever the tool.
-spec fn is_line_or_dots(drawn: Stroke) -> Bool { drawn.kind != :shape or drawn.points.size == 1 }
-
-// A copy of this layer's stroke covers the point, and no later stroke hides it there.
-spec fn is_seen_at(design: Design, layer: Int, point: Point) -> Bool {
-  (strokes, grid) = (design.strokes, design.tiling())
-  shows_near(strokes[layer], point, 0, grid)
-    and every later in layer + 1..strokes.size { not shows_near(strokes[later], point, 0, grid) }
-}
-
-// What the eraser takes at one spot.
-pub fn Design.stroke_to_erase(self, point: Point, reach: Size) -> Stroke? {
-  spec under = @stroke_at(point, 0)
-  spec nearby = @stroke_at(point, reach)
-
-  // A click on a line or a dot that can be seen takes that stroke, whatever lies beside it.
-  claim every layer, drawn in @strokes {
-    if is_line_or_dots(drawn) and is_seen_at(self, layer, point) { result == drawn }
-  }
-
-  // A filled shape gives way only to a line or dots that's the topmost stroke in reach.
-  claim if under is some(shape) and not is_line_or_dots(shape) {
-    result == if nearby is some(top) and is_line_or_dots(top) { top } else { shape }
-  }
-
-  // Where no stroke is under the point, it takes the topmost in reach.
-  claim if under is none { is_topmost(self, point, reach, result) }
-
-  // What it takes is under the point or in reach, and it takes nothing only if nothing is in reach.
-  claim if result is some(taken) {
-    @strokes.has(taken)
-      and (shows_near(taken, point, 0, @tiling()) or shows_near(taken, point, reach, @tiling()))
-  } else {
-    every drawn in @strokes { not shows_near(drawn, point, reach, @tiling()) }
-  }
-
-  // It always finds something within its reach of a dab of the brush, on any copy.
-  claim if is_by_any_dab(self, point, reach) { result is not none }
-
-  pointed_at = @stroke_at(point, 0) else return @stroke_at(point, reach)
-  if pointed_at.is_filled() and @stroke_at(point, reach) is some(top) and not top.is_filled() {
-    return top
-  }
-
-  pointed_at
-}
-
-// What the eraser takes on its way. It tries every point, since a stroke may show at only one.
-pub fn Design.strokes_rubbed(self, from: Point, to: Point, reach: Size) -> List<Stroke> {
-  steps = max(1, max((to.x - from.x).abs(), (to.y - from.y).abs()))
-  way = List.filled_by(steps + 1, step => between(from, to, F64(step) / F64(steps)))
-  var found = List<Stroke>()
-  for stretch in way.chunks(stretch_length) {
-    nearby = @cropped_to(stretch[stretch.size / 2], reach + stretch.size)
-    for spot in stretch {
-      if nearby.strokes.all(drawn => found.has(drawn)) { break }
-      taken = nearby.stroke_to_erase(spot, reach) else continue
-      if not found.has(taken) { found.push(taken) }
-    }
-  }
-
-  found
+  @strokes[try @layers().top_at(point, reach)]
 }
 
 // Measured from their own origins, they're the same strokes in the same places on the cloth.
@@ -183,20 +92,6 @@ pub fn Design.erase(edit self, doomed: [Stroke]) {
   if @strokes.size < count and not @repeat.flips_x { @center_on_visible_dye() }
 }
 
-// The eraser finds the same stroke, whichever copy it's pointed at.
-pub proof fn any_copy_finds_the_same_stroke(
-  design: Design,
-  tile: Tile,
-  here: Point,
-  there: Point,
-  reach: Size,
-) {
-  require carries(design.tiling(), tile, here, there)
-  claim design.stroke_to_erase(there, reach) == design.stroke_to_erase(here, reach)
-
-  tiling.copies_fold_alike(design.tiling(), tile, here, there)
-}
-
 // Once a stroke has been erased, no copy of it can be found anywhere on the cloth.
 pub proof fn no_copy_outlives_its_stroke(
   design: Design,
@@ -205,22 +100,8 @@ pub proof fn no_copy_outlives_its_stroke(
   reach: Size,
 ) {
   require not design.strokes.has(erased)
-  claim design.stroke_to_erase(anywhere, reach) != erased
-}
-
-fn Design.stroke_in_home_tile(self, point: Point, reach: Int) -> Stroke? {
-  claim if result is some(found) { @strokes.has(found) }
-  claim if is_by_any_dab(self, point, reach) { result is not none }
-  claim is_topmost(self, point, reach, result)
-
-  @strokes.last_where(drawn => drawn.has_copy_near(point, reach, @tiling()))
-}
-
-// Leaves out the strokes that have no copy within `radius` of the point.
-fn Design.cropped_to(self, point: Point, radius: Int) -> Design {
-  Design {
-    ..self,
-    strokes: @strokes.filter(drawn => drawn.has_copy_near(point, radius, @tiling())),
+  claim if design.layers().to_erase(anywhere, reach) is some(layer) {
+    design.strokes[layer] != erased
   }
 }
 
@@ -239,7 +120,7 @@ fn Design.copy_settled_by(self, drawn: Stroke) -> Tile? {
 // It's none where no dye shows, and where copies of the top stroke overlap, as a dyed ground's do.
 fn Design.copy_showing_at(self, point: Point) -> Tile? {
   top = try @stroke_at(point, 0)
-  [only] = top.copies_over(point, @tiling()) else return none
+  [only] = Footprint.of(top).copies_over(point, @tiling()) else return none
   if top.dye == :bare { none } else { only }
 }
 
@@ -256,7 +137,9 @@ fn Design.copy_under(self, drawn: Stroke) -> Tile? {
 fn Design.copies_inked_at(self, point: Point) -> List<Tile> {
   var tiles = List<Tile>()
   for drawn in @strokes {
-    if drawn.dye != :bare { tiles.append(drawn.copies_over(point, @tiling())) }
+    if drawn.dye != :bare {
+      tiles.append(Footprint.of(drawn).copies_over(point, @tiling()))
+    }
   }
 
   tiles

@@ -1,4 +1,6 @@
 import random
+import ./curve { between, stroke_through }
+import ./elephant
 import ./marks { copies_covering, mark, patch, scribbles }
 import ./stroke { Dye, Kind }
 
@@ -231,8 +233,22 @@ test "a swipe takes just what clicks at all the points on its way would, on any 
   to = each(from, design.tiling().place(copy_at, Point { x: end.0, y: end.1 }))
   length = max((to.x - from.x).abs(), (to.y - from.y).abs())
   way = List.filled_by(length, i => between(from, to, F64(i) / F64(length))) + [to]
-  clicked = way.filter_map(spot => design.stroke_to_erase(spot, reach))
-  rubbed = design.strokes_rubbed(from, to, reach)
+  layers = design.layers()
+  clicked = way.filter_map(spot => layers.to_erase(spot, reach)).map(layer => design.strokes[layer])
+  rubbed = layers.rubbed(from, to, reach)
   expect design.strokes.map(drawn => rubbed.has(drawn))
     == design.strokes.map(drawn => clicked.has(drawn))
+}
+
+test "after a long zigzag, a swipe takes it and the two strokes that show in its gaps" {
+  var design = elephant.sample()
+  corners = [(-500, -380), (500, -300), (-500, -100), (500, 100), (-500, 300), (500, 380)]
+  design.add(
+    stroke_through(corners.map(((x, y)) => Point { x: 8 * x, y: 8 * y }), :line, :madder, 12)
+  )
+  way = List.filled_by(21, i => design.from_cloth(Point { x: 120 * i - 1200, y: 8 * i }))
+  layers = design.layers()
+  rubbed = List.filled_by(20, i => i).flat_map(i => layers.rubbed(way[i], way[i + 1], 40))
+  expect List.filled_by(48, layer => layer).filter(layer => rubbed.has(design.strokes[layer]))
+    == [5, 33, 47]
 }

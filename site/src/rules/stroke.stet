@@ -1,7 +1,7 @@
 // One mark on the cloth. Its points are on a grid of quarter millimeters, which are called units.
 import json { Json }
 import ./area { Area }
-import ./tiling { Point, Tile, Tiling, is_copy }
+import ./tiling { Point }
 
 pub const units_per_mm = 4
 pub const units_per_cm = 10 * units_per_mm
@@ -52,77 +52,6 @@ pub fn Stroke.segments(self) -> List<Segment> {
 
     Segment { from: @points[i], to: @points[next] }
   })
-}
-
-// Whether any copy of the stroke has ink within `reach` of the point.
-pub spec fn shows_near(drawn: Stroke, point: Point, reach: Int, tiling: Tiling) -> Bool {
-  any source: Point {
-    is_copy(tiling, source, point) and is_touched(drawn, source, reach)
-  }
-}
-
-spec fn is_touched(drawn: Stroke, point: Point, reach: Int) -> Bool {
-  drawn.bounds().grown(reach).has(point) and drawn.is_near(point, reach)
-}
-
-// The point is within `reach` of the round dab that the brush left at one of the stroke's points.
-pub spec fn is_by_a_dab(drawn: Stroke, point: Point, reach: Int) -> Bool {
-  reach >= 0 and any dab in drawn.points { is_in_circle(point, dab, drawn.width + 2 * reach) }
-}
-
-spec fn is_in_circle(point: Point, center: Point, diameter: Int) -> Bool {
-  (across, down) = (2 * (point.x - center.x), 2 * (point.y - center.y))
-  across * across + down * down <= diameter * diameter
-}
-
-proof fn a_circle_fits_its_square(point: Point, center: Point, diameter: Int) {
-  require diameter >= 0 and is_in_circle(point, center, diameter)
-  claim 2 * (point.x - center.x).abs() <= diameter and 2 * (point.y - center.y).abs() <= diameter
-}
-
-pub fn Stroke.has_copy_near(self, point: Point, reach: Int, tiling: Tiling) -> Bool {
-  claim result == shows_near(self, point, reach, tiling)
-  claim every source: Point {
-    if is_copy(tiling, source, point) and is_by_a_dab(self, source, reach) { result }
-  }
-
-  around = @bounds().grown(reach)
-  prove every source: Point {
-    every dab in @points {
-      if reach >= 0 and is_in_circle(source, dab, @width + 2 * reach) { around.has(source) }
-    }
-  } by {
-    a_circle_fits_its_square(source, dab, @width + 2 * reach)
-  }
-
-  around.copies_in(Area.around([point]), tiling).any(tile => {
-    source = tiling.unplace(tile, point)
-    around.has(source) and @is_near(source, reach)
-  })
-}
-
-// The copies of the stroke that cover a point.
-pub fn Stroke.copies_over(self, point: Point, tiling: Tiling) -> List<Tile> {
-  nearby = @bounds().copies_in(Area.around([point]), tiling)
-  nearby.filter(tile => @is_near(tiling.unplace(tile, point), 0))
-}
-
-fn Stroke.is_near(self, point: Point, reach: Int) -> Bool {
-  claim if is_by_a_dab(self, point, reach) { result }
-
-  // Most hits are on a dab, which takes only whole numbers to find.
-  diameter = @width + 2 * reach
-  if @points.any(dab => 4 * squared_distance(point, dab) <= diameter * diameter) { return true }
-  segments = @segments()
-  if segments.any(
-    segment => segment.distance_to(F64(point.x), F64(point.y)) <= @radius() + F64(reach)
-  ) {
-    return true
-  }
-
-  crossings = segments.filter_map(segment => segment.crossing(point.y))
-  to_the_left = crossings.filter(crossing => crossing.x < F64(point.x))
-  @kind == :shape and to_the_left.sum(crossing => crossing.winding) != 0
 }
 
 pub fn Segment.distance_to(self, x: F64, y: F64) -> F64 {

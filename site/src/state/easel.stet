@@ -34,6 +34,9 @@ var hover: PointerEvent? = none
 
 pub live is_idle = @gesture is :idle
 
+// These take as long to work out as the strokes are long, so they're kept from move to move.
+live layers = studio.current.layers()
+
 // The strokes that the eraser is about to take.
 pub live doomed: List<Stroke> = match (@gesture, @hover) {
   (:erasing(_, rubbed), _) => rubbed
@@ -143,5 +146,5 @@ fn point_of(event: PointerEvent) -> Point { viewport.lens.point_under(event.x, e
 fn strokes_along(from: Point, to: Point) -> List<Stroke> {
   reach = eraser_reach / viewport.lens.zoom
   drawing = studio.current
-  drawing.strokes_rubbed(drawing.from_cloth(from), drawing.from_cloth(to), whole(reach))
+  @layers.rubbed(drawing.from_cloth(from), drawing.from_cloth(to), whole(reach))
 }
