@@ -1,5 +1,5 @@
 import test_tabs { css, open_blank_tab, open_tab, wait }
-import ./helpers { dyes_at }
+import ./helpers { begin_drag, dyes_at, open_wide_window }
 
 with test_tabs
 
@@ -38,4 +38,15 @@ test "random use doesn't break the page" {
   tab = open_tab("/")
   tab.set_frame_rate(2)
   tab.run_random_steps(40)
+}
+
+test "the cloth keeps its place and scale under the next stroke when the pixel density changes" {
+  set_time_limit(120s)
+  (before, after) = each((1.0, 2.0), (2.0, 1.0))
+  tab = open_wide_window(pixel_ratio: before)
+  spots = [(-100, 20), (220, 180), (220, -140), (-420, 180)]
+  expect dyes_at(tab, spots).all(dye => dye == "indigo")
+  tab.resize(1440, 900, pixel_ratio: after)
+  begin_drag(tab, [(0, 0), (100, 100)])
+  expect dyes_at(tab, spots) == ["indigo", "indigo", "indigo", "indigo"]
 }
