@@ -1,5 +1,5 @@
 import test_tabs { css, open_blank_tab, open_tab, wait }
-import ./helpers { begin_drag, dyes_at, open_wide_window }
+import ./helpers { begin_drag, dyes_at, open_wide_window, point_to }
 
 with test_tabs
 
@@ -49,4 +49,26 @@ test "the cloth keeps its place and scale under the next stroke when the pixel d
   tab.resize(1440, 900, pixel_ratio: after)
   begin_drag(tab, [(0, 0), (100, 100)])
   expect dyes_at(tab, spots) == ["indigo", "indigo", "indigo", "indigo"]
+}
+
+test "whatever is painted after any change of density is in its place, and as sharp as the screen" {
+  set_time_limit(120s)
+  tab = open_wide_window()
+  width = tab.bounding_box(css("#cloth")).width
+  spots = [(-100, 20), (220, 180), (-420, 180), (-16, 80), (-336, -80)]
+
+  // Between them, these paint nothing, the overlay alone, the wet stroke, and the dry ones.
+  for step, density in [1.5, 3.0, 1.25, 2.0, 1.0] {
+    tab.resize(1440, 900, pixel_ratio: density)
+    match step {
+      0 => wait(100ms)
+      1 => tab.click("Joins")
+      2 => begin_drag(tab, [(0, 0), (30, 30)])
+      3 => point_to(tab, 60, 30)
+      else => tab.pointer_up()
+    }
+
+    expect (step, dyes_at(tab, spots).join(" ")) == (step, "indigo indigo indigo cotton cotton")
+    expect tab.attribute(css("#cloth"), "width") == "{(width * density).to_fixed(0)}"
+  }
 }
