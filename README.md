@@ -233,6 +233,8 @@ All that's painted, and every other gesture and control, is only tested.
   quarter of a step count as touching, since their red lines might on paper.
 - A turned window has the block's top on the left. Every window gets a sheet, even if it shows only
   an empty corner. The plan rounds a block's size to the millimeter, as Blocks does.
+- When the screen's pixel density changes, the cloth keeps its place and scale, and is painted at the
+  new density as soon as anything on it changes. That's only been tried by Chromium's emulation.
 - A touch that the system interrupts leaves no mark.
 - Colors don't overprint. A later stroke is carved out of the other dyes' blocks.
 

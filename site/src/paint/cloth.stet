@@ -106,7 +106,7 @@ fn repeat_across(pen: Pen, drawing: Design, lens: Camera, draw: fn(Pen, Area)) {
   if showing.width() * showing.height() < 3 * side * side {
     draw(pen, showing)
   } else {
-    pen.fill_style = two_tiles(side, lens.zoom * window.device_pixel_ratio, draw)
+    pen.fill_style = two_tiles(side, lens.zoom * lens.density, draw)
     pen.fill_rect(showing.left, showing.top, showing.width(), showing.height())
   }
 
@@ -124,9 +124,8 @@ fn two_tiles(side: Int, pixels_per_unit: F64, draw: fn(Pen, Area)) -> CanvasPatt
 }
 
 fn pen_for_cloth(canvas: HTMLCanvasElement, lens: Camera) -> Pen {
-  density = window.device_pixel_ratio
-  pen = fresh_pen(canvas, lens.width * density, lens.height * density)
-  pen.scale(density, density)
+  pen = fresh_pen(canvas, lens.width * lens.density, lens.height * lens.density)
+  pen.scale(lens.density, lens.density)
   pen.translate(lens.width / 2.0, lens.height / 2.0)
   pen.scale(lens.zoom, lens.zoom)
   pen.translate(-lens.x, -lens.y)

@@ -14,6 +14,7 @@ pub data Camera {
   zoom: F64 = usual_zoom,
   width: F64 = 0.0,
   height: F64 = 0.0,
+  density: F64 = 1.0,  // This many of the screen's own pixels are across each of those.
 }
 
 pub fn Camera.point_under(self, x: F64, y: F64) -> Point {

@@ -19,6 +19,8 @@ pub fn resize(width: F64, height: F64) {
   if is_first { @lens.zoom = opening_zoom() }
 }
 
+pub fn set_density(density: F64) { @lens.density = density }
+
 // A narrow screen starts further out, so that it shows more than one repeat.
 fn opening_zoom() -> F64 {
   camera.usual_zoom * if @lens.width < narrow_screen { 0.6 } else { 1.0 }

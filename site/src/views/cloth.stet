@@ -14,6 +14,7 @@ fn follow_size(canvas: HTMLCanvasElement) {
   ResizeObserver(_ => {
     box = canvas.get_bounding_client_rect()
     viewport.resize(box.width, box.height)
+    viewport.set_density(window.device_pixel_ratio)
   }).observe(canvas)
 }
 
@@ -45,6 +46,9 @@ pub view Cloth() {
     await next_draw()
     behind = @backdrop else return
     paint(document.element("canvas#cloth"), behind, studio.current, viewport.lens, @overlay)
+
+    // No event is sure to tell of a new density. If there is one, this paints it all again.
+    viewport.set_density(window.device_pixel_ratio)
   }
 
   <div class="cloth">
