@@ -199,3 +199,20 @@ test "a downloaded template has few corners, and Blocks asks for the wood and pa
   file = Sheet.read(tab.downloads()[0].text())
   expect file.size_in_mm == size and corners_of(red_line_of(file)).size <= most
 }
+
+test "Blocks and the plan round the wood up to the millimeter, and the template stays as it was" {
+  set_time_limit(120s)
+  (size, wood, page, sheets) = each(
+    ("14", "5 blocks of 31.2 × 28.7 cm", [321.5, 297.0], "21 sheets"),
+    ("5", "5 blocks of 11.7 × 15.0 cm", [126.25, 160.0], "6 sheets"),
+  )
+
+  tab = open_tab("/")
+  tab.type("Size", size)
+  go_to_blocks(tab)
+  expect tab.texts(css("h2")) == [wood] and tab.is_visible(sheets)
+  tab.click("Indigo template")
+  expect Sheet.read(tab.downloads()[0].text()).size_in_mm == page
+  tab.set_printing(true)
+  expect tab.texts(on_sheet(1, "li"))[0] == "Cut {wood}."
+}
