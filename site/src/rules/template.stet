@@ -3,7 +3,7 @@
 import ./area { Area }
 import ./carving { Carving }
 import ./saw_line { SawLine }
-import ./stroke { Dye, Stroke, units_per_cm, units_per_mm }
+import ./stroke { Dye, Stroke, units_per_mm }
 
 // The front is the reverse of what it prints. The back prints a mirrored repeat's other columns.
 pub table Face | x_scale: Int {
@@ -59,9 +59,28 @@ fn element(mark: Stroke, color: Str) -> Text {
 }
 
 pub fn blocks_to_cut(carved: Carving) -> Text {
-  (count, box) = (carved.dyes.size.with_noun("block", "blocks"), carved.bounds())
-  "{count} of {in_cm(box.width())} × {in_cm(box.height())} cm"
+  (count, (width, height)) = (carved.dyes.size.with_noun("block", "blocks"), wood_for(carved))
+  "{count} of {in_cm(width)} × {in_cm(height)} cm"
 }
 
-fn in_cm(units: Int) -> Text { (F64(units) / F64(units_per_cm)).to_fixed(1) }
+// Its width and height, in millimeters.
+fn wood_for(carved: Carving) -> (Int, Int) {
+  // The wood is never smaller than the block: no two corners of the outline are further apart.
+  spec corners = carved.outline.flat_map(piece => piece)
+  claim every a in corners {
+    every b in corners {
+      (a.x - b.x) * carved.design.cell_size <= result.0 * units_per_mm
+        and (a.y - b.y) * carved.design.cell_size <= result.1 * units_per_mm
+    }
+  }
+
+  // It's less than a millimeter larger than the block's rectangle.
+  claim (result.0 - 1) * units_per_mm < carved.bounds().width()
+  claim (result.1 - 1) * units_per_mm < carved.bounds().height()
+
+  box = carved.bounds()
+  ((box.width() + 1) / units_per_mm, (box.height() + 1) / units_per_mm)
+}
+
+fn in_cm(mm: Int) -> Text { "{mm / 10}.{mm % 10}" }
 fn in_mm(units: Int) -> Text { (F64(units) / F64(units_per_mm)).to_fixed(2) }

@@ -139,3 +139,19 @@ test "every dye has the same saw line, within a step of the boundary, and a back
       == front.map(spot => Spot { ..spot, x: -spot.x })
   }
 }
+
+test "the wood that's asked for holds the saw line, and is within a millimeter of its template's" {
+  set_time_limit(120s)
+  (repeat, size) = (each(Repeat.all), each(5, 7, 9, 14))
+  carved = Carving.of(Design { ..scribbles(repeat, size, count: 10), cell_size: size })
+  [_, width, height] = blocks_to_cut(carved).words().list().filter_map(word => word.to_float())
+    else panic("it gives a count and two lengths")
+  wood = [width, height].map(cm => (10.0 * cm).round())
+  page = Sheet.read(svg_for(carved, :indigo, :front))
+  for a in red_line_of(page) {
+    expect red_line_of(page).all(b => a.x - b.x <= 4.0 * wood[0] and a.y - b.y <= 4.0 * wood[1])
+  }
+
+  // A template has 5 mm to spare all round.
+  expect wood == page.size_in_mm.map(mm => (mm - 10.0).ceil())
+}
