@@ -196,6 +196,11 @@ no say in where the drawing is mirrored or turned.**
   Mirrored or Rotated, or when it takes nothing (`design.stet`).
 - Only tested: where the lines go, against a plain model of the dye that shows.
 
+**The wood that you're told to cut is never smaller than the block.**
+- Proved: the wood is as wide and as tall as the block's boundary, and less than a millimeter more than
+  the rectangle round it (`template.stet`). So each side is rounded up to a whole millimeter.
+- Only tested: that Blocks and the plan say those sizes, and that a template's saw line fits them.
+
 **A drawing isn't lost by accident.**
 - Proved: Fresh cloth and Sample elephant replace a drawing only after a yes, or after finding that it
   isn't the person's own (site/src/app.stet). Telling whether it's their own is only tested.
@@ -232,7 +237,7 @@ All that's painted, and every other gesture and control, is only tested.
   cuts that it finds, and of those the most even in length. Parts of it that would pass within a
   quarter of a step count as touching, since their red lines might on paper.
 - A turned window has the block's top on the left. Every window gets a sheet, even if it shows only
-  an empty corner. The plan rounds a block's size to the millimeter, as Blocks does.
+  an empty corner.
 - When the screen's pixel density changes, the cloth keeps its place and scale, and is painted at the
   new density as soon as anything on it changes. That's only been tried by Chromium's emulation.
 - A touch that the system interrupts leaves no mark.

@@ -79,7 +79,7 @@ fn wood_for(carved: Carving) -> (Int, Int) {
   claim (result.1 - 1) * units_per_mm < carved.bounds().height()
 
   box = carved.bounds()
-  ((box.width() + 1) / units_per_mm, (box.height() + 1) / units_per_mm)
+  (box.width().ceil_div(units_per_mm), box.height().ceil_div(units_per_mm))
 }
 
 fn in_cm(mm: Int) -> Text { "{mm / 10}.{mm % 10}" }
