@@ -161,7 +161,7 @@ coordinates large enough to overflow. The files named here are in site/src/rules
   every copy vanishes from the picture.
 - Only tested: that a long stroke doesn't hold the eraser up. A script allows five seconds for a swipe
   at 25%, after scribbles of up to 32 meters with each tool. One line that's retraced exactly, 40 times
-  across the whole window at 10 cm, takes it longer.
+  across the whole window at 10 cm, takes longer: about 7 seconds, or 18 if it's a shape.
 
 The rules above rest on finding the copies of a stroke or a block that reach a part of the cloth. It's
 proved that each copy whose rectangle does is listed once, and that no other is (`area.stet`).
@@ -194,7 +194,9 @@ proved that each copy whose rectangle does is listed once, and that no other is 
 no say in where the drawing is mirrored or turned.**
 - Proved: erasing leaves the other strokes where they were on the cloth. It doesn't move the lines in
   Mirrored or Rotated, or when it takes nothing (`design.stet`).
-- Only tested: where the lines go, against a plain model of the dye that shows.
+- Only tested: where the lines go, against a plain model of the dye that shows. They're rounded to the
+  cloth's cells, so if a stroke on another copy changed which one stays put while the size changed,
+  they may round the other way.
 
 **The wood that you're told to cut is never smaller than the block.**
 - Proved: the wood is as wide and as tall as the block's boundary, and less than a millimeter more than

@@ -47,6 +47,7 @@ pub fn Design.add(edit self, drawn: Stroke) {
     @drawn_on = tile
   }
 
+  // While no copy is flipped, moving the home tile changes nothing on the cloth.
   if not @repeat.flips_x {
     @make_home_of_drawn_on()
     @center_on_visible_dye()
@@ -163,7 +164,6 @@ fn Design.copy_meant_by(self, drawn: Area) -> Tile {
     else panic("there's a copy within a tile of every point")
 }
 
-// Neither of these changes anything on the cloth while no copy is flipped.
 fn Design.make_home_of_drawn_on(edit self) {
   shift = @tiling().pose(@drawn_on).shift
   @origin = Point { x: @origin.x + shift.x, y: @origin.y + shift.y }
