@@ -2,7 +2,8 @@
 // Times the eraser on the built page, painting included. A test's tab has no real clock.
 import assert from "node:assert/strict";
 import { setTimeout as sleep } from "node:timers/promises";
-import { click, openPage, quit, send, slide, until } from "./support/chromium.mjs";
+import { click, quit, slide } from "./support/chromium.mjs";
+import { drag, openWideWindow, strokeCount } from "./support/cloth.mjs";
 
 const limit = 5000;  // It's in milliseconds.
 const times = (count, make) => Array.from({ length: count }, (_, i) => make(i));
@@ -19,32 +20,6 @@ const scribble = (legs, seed) => times(legs + 1, (i) => {
   return [i % 2 === 0 ? -500 : 500, seed % 760 - 380];
 });
 
-// Reading a pixel back waits for all the painting.
-const painted = () => send("Runtime.evaluate", {
-  awaitPromise: true,
-  expression: `(async () => {
-    for (const _ of [1, 2]) await new Promise(requestAnimationFrame);
-    document.querySelector("#cloth").getContext("2d").getImageData(0, 0, 1, 1);
-  })()`,
-});
-
-async function drag(trail) {
-  const box = await until(`document.querySelector("#cloth").getBoundingClientRect().toJSON()`);
-  const mouse = (type, [x, y], buttons) => send("Input.dispatchMouseEvent", {
-    type,
-    x: box.x + box.width / 2 + x,
-    y: box.y + box.height / 2 + y,
-    button: "left",
-    buttons,
-    clickCount: 1,
-  });
-
-  await mouse("mousePressed", trail[0], 1);
-  for (const spot of trail.slice(1)) await mouse("mouseMoved", spot, 1);
-  await mouse("mouseReleased", trail.at(-1), 0);
-  await painted();
-}
-
 // It draws on the sample, swipes, and then undoes both. It gives how many strokes the swipe left.
 async function timeSwipe(name, tool, trail) {
   await click(tool);
@@ -55,16 +30,13 @@ async function timeSwipe(name, tool, trail) {
   const took = Math.round(performance.now() - start);
   console.log(`${name}: ${took} ms`);
   assert(took < limit, `after ${name}, a swipe took ${took} ms`);
-  const label = await until(`document.querySelector("#cloth").ariaLabel`);
+  const left = await strokeCount();
   for (const _ of [1, 2]) await click("Undo");
-  return Number(label.match(/\d+/)[0]);
+  return left;
 }
 
 try {
-  await openPage();
-  const size = { width: 1440, height: 900, deviceScaleFactor: 1, mobile: false };
-  await send("Emulation.setDeviceMetricsOverride", size);
-  await until(`document.querySelector(".verdict") !== null`);
+  await openWideWindow();
   for (let step = 0; step < 7; step++) await click("Zoom out");
   assert.equal(await timeSwipe("a zigzag", "Brush", zigzag), 45);
   assert.equal(await timeSwipe("an oval", "Brush", oval), 41);

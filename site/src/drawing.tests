@@ -1,5 +1,8 @@
-import test_tabs { open_blank_tab, open_tab, role, wait }
-import ./helpers { begin_drag, drag, dyes_at, open_fresh_cloth, stroke_count }
+import test_tabs { css, open_blank_tab, open_tab, role, wait }
+import ./helpers {
+  begin_drag, drag, dyes_at, open_fresh_cloth, open_wide_fresh_cloth, open_wide_window,
+  stroke_count,
+}
 
 with test_tabs
 
@@ -47,6 +50,15 @@ test "a stroke and a fresh cloth can each be undone and redone" {
   expect dyes_at(tab, [(4, 80), (30, 60)]) == ["madder", "cotton"] and tab.is_disabled("Redo")
 }
 
+test "Undo holds 100 steps" {
+  set_time_limit(240s)
+  tab = open_wide_fresh_cloth()
+  for i in 0..101 { drag(tab, [(i % 11 * 12 - 60, i / 11 * 12 - 60)]) }
+  expect stroke_count(tab) == 101
+  for _ in 0..100 { tab.click("Undo") }
+  expect tab.is_disabled("Undo") and stroke_count(tab) == 1
+}
+
 test "nothing that leaves the cloth as it was is a step, or costs what could be redone" {
   set_time_limit(120s)
   repeat = each("Straight", "Half drop", "Mirrored", "Rotated")
@@ -77,6 +89,21 @@ test "the drawing outlasts a reload, and Undo can't erase another tab's work" {
   expect stroke_count(tab) == 2 and tab.is_disabled("Undo")
   tab.reload()
   expect dyes_at(tab, [(0, 0), (60, 60), (30, 30)]) == ["madder", "madder", "cotton"]
+}
+
+test "Fresh cloth keeps the repeat, the size and the zoom, and Sample elephant puts them back" {
+  tab = open_wide_window()
+  chosen_repeat = css("[aria-pressed=true]:has(.diagram)")
+  tab.click("Rotated")
+  tab.type("Size", "11")
+  tab.click("Zoom in")
+  tab.click("Fresh cloth")
+  expect stroke_count(tab) == 0 and tab.texts(chosen_repeat) == ["Rotated"]
+  expect tab.is_visible("22 cm") and tab.is_visible("125%")
+  tab.click("Sample elephant")
+  expect stroke_count(tab) == 47 and tab.texts(chosen_repeat) == ["Half drop"]
+  expect tab.is_visible("16 cm") and tab.is_visible("100%")
+  expect dyes_at(tab, [(24, 60)]) == ["indigo"]
 }
 
 test "one click on the sample doesn't cost someone their drawing" {

@@ -45,6 +45,12 @@ pub fn open_wide_window(pixel_ratio: F64 = 1.0) -> BrowserTab {
   tab
 }
 
+pub fn open_wide_fresh_cloth(repeat: Str = "Half drop") -> BrowserTab {
+  tab = open_wide_window()
+  for control in ["Fresh cloth", repeat] { tab.click(control) }
+  tab
+}
+
 // At 100%, its lines are 4 pixels thick.
 pub fn open_with_2_mm_brush(repeat: Str = "Half drop") -> BrowserTab {
   tab = open_fresh_cloth()

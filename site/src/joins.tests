@@ -1,5 +1,8 @@
 import test_tabs { BrowserTab, css, open_tab, role, wait }
-import ./helpers { begin_drag, drag, dyes_at, open_fresh_cloth, open_wide_window, stroke_count }
+import ./helpers {
+  begin_drag, drag, dyes_at, open_fresh_cloth, open_wide_fresh_cloth, open_wide_window,
+  stroke_count,
+}
 
 with test_tabs
 
@@ -38,6 +41,20 @@ test "a cut that can't be avoided is measured and marked, and a larger size cure
   expect dyes_at(tab, [(160, 320)]) == ["madder"]
   tab.type("Size", "10")
   expect verdict(tab) == ["Every join misses your drawing."]
+}
+
+test "the largest size has no advice to try a larger, and only Mirrored says why its sides are cut" {
+  tab = open_wide_fresh_cloth(repeat: "Mirrored")
+  tab.type("Size", "13")
+  tab.type("Width", "40")
+  drag(tab, [(100, 0), (300, 0)])
+  expect verdict(tab) == ["13 mm of the block's edge cuts through ink. Try a larger size."]
+  tab.type("Size", "14")
+  expect verdict(tab) == ["14 mm of the block's edge cuts through ink."]
+  reason = "The sides have to lie on the mirror lines, so only the top and bottom can wind."
+  expect tab.texts(css(".verdict + small")) == [reason]
+  tab.click("Rotated")
+  expect verdict(tab).size == 1 and not tab.is_visible(reason)
 }
 
 test "a band reaches a quarter of a tile to each side of its center" {

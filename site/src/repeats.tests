@@ -1,5 +1,8 @@
-import test_tabs
-import ./helpers { drag, dyes_at, fill, open_fresh_cloth, open_wide_window, oval, stroke_count }
+import test_tabs { css }
+import ./helpers {
+  drag, dyes_at, fill, open_fresh_cloth, open_wide_fresh_cloth, open_wide_window, oval,
+  stroke_count,
+}
 
 with test_tabs
 
@@ -28,6 +31,18 @@ test "a larger repeat spreads the copies, and sliding to it is one step to undo"
   expect tab.is_disabled("Redo")
   tab.click("Undo")
   expect tab.is_visible("16 cm") and dyes_at(tab, [(0, -220)]) == ["madder"]
+}
+
+test "a change of repeat or size brings the view back to the drawing only if that's out of view" {
+  tab = open_wide_fresh_cloth(repeat: "Straight")
+  drag(tab, [(0, 0)])
+  tab.scroll_by(css("#cloth"), 3000.0, 0.0)
+  expect dyes_at(tab, [(0, 0), (200, 0)]) == ["cotton", "madder"]
+  tab.click("Half drop")
+  expect dyes_at(tab, [(0, 0), (200, 0)]) == ["madder", "cotton"]
+  tab.scroll_by(css("#cloth"), 100.0, 0.0)
+  tab.type("Size", "10")
+  expect tab.is_visible("20 cm") and dyes_at(tab, [(0, 0), (-100, 0)]) == ["cotton", "madder"]
 }
 
 test "a drawing that's begun in a turned column stays upright when the repeat changes" {

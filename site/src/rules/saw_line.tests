@@ -42,6 +42,11 @@ test "the saw line stays within a step, in the rectangle, clear of itself and wi
   })
 }
 
+test "a cut isn't taken if it would pass within a quarter of a step of the rest of the line" {
+  // One of this block's shortcuts would pass within a fifth of a step.
+  expect narrowest(sawn(ragged(:straight, 8))) > 0.25
+}
+
 // How many copies of what's inside the line cover a spot of the cloth.
 fn copies_over(spot: Spot, line: [Spot], repeat: Repeat) -> Int {
   var count = 0
