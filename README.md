@@ -248,8 +248,7 @@ All that's painted, and every other gesture and control, is only tested.
 ## The code
 
 In site/src, `rules/` has the pure rules and their claims, `state/` the vars and gestures, `paint/`
-the canvas code, and `views/` the markup. The page tests are beside app.stet. A template is drawn
-twice, as a file by `rules/template.stet` and as markup by `views/pack.stet`, so change both. For the
+the canvas code, and `views/` the markup. The page tests are beside app.stet. For the
 saw line, `rules/shortcuts.stet` proposes cuts and `rules/saw_line.stet` accepts them. A stroke may be
 meters long, so ask its `Footprint` about a place, and don't go through its points for each copy.
 

@@ -1,7 +1,7 @@
 // Small helpers for a canvas, which all of the page's pictures share.
 import browser
 import math { tau }
-import ../rules/stroke { Stroke }
+import ../rules/stroke { Stroke, half_unit }
 import ../rules/tiling { Point, Tile, Tiling }
 
 pub type Pen = CanvasRenderingContext2D
@@ -35,11 +35,10 @@ pub fn on_copy(pen: Pen, grid: Tiling, tile: Tile, draw: fn()) {
   pen.restore()
 }
 
-// A point names a square of the grid, so the path goes through that square's middle.
 pub fn path_of(drawn: Stroke) -> Path2D {
   path = Path2D()
   for point in drawn.points {
-    (x, y) = (F64(point.x) + 0.5, F64(point.y) + 0.5)
+    (x, y) = (F64(point.x) + half_unit, F64(point.y) + half_unit)
     if drawn.is_dotted() {
       path.move_to(x + drawn.radius(), y)
       path.arc(x, y, drawn.radius(), 0, tau)

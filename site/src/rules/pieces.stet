@@ -3,16 +3,15 @@ import ./area { Area }
 import ./carving { Carving }
 import ./paper { Layout }
 import ./stroke { Dye, Stroke }
-import ./template { Face, page_of }
+import ./template { Face, faces_for, page_of }
 
 // The piece of a template that's on one sheet. Sheets count from 1, and rows and columns from 0.
 pub data Piece { key number: Int, dye: Dye, face: Face, layout: Layout, row: Int, column: Int }
 
 pub fn pieces_of(carved: Carving) -> List<Piece> {
-  faces = Face.all.filter(face => face == :front or carved.design.repeat == :mirrored)
   var pieces = List<Piece>()
   for dye in carved.dyes {
-    for face in faces {
+    for face in faces_for(carved.design.repeat) {
       layout = Layout.of(page_of(carved, face))
       for row in 0..layout.rows {
         for column in 0..layout.columns {

@@ -6,6 +6,10 @@ import ./tiling { Point }
 pub const units_per_mm = 4
 pub const units_per_cm = 10 * units_per_mm
 
+// A point names a square of the grid, so a stroke is painted this much further on, through the
+// square's middle.
+pub const half_unit = 0.5
+
 // Bare cotton is carved away from every block, so it has none of its own.
 pub table Dye | label: Str    | color: Literal {
   indigo      | "Indigo"      | "#27406e"

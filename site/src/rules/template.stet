@@ -1,14 +1,40 @@
-// A block's face as an SVG file at its real size, to trace onto wood or lino. What's black is left
-// standing, and the red line is where to saw.
+// A block's face at its real size, to trace onto wood or lino. What's black is left standing, and
+// the red line is where to saw.
 import ./area { Area }
 import ./carving { Carving }
 import ./saw_line { SawLine }
-import ./stroke { Dye, Stroke, units_per_mm }
+import ./stroke { Dye, Stroke, half_unit, units_per_mm }
+import ./tiling { Repeat }
 
 // The front is the reverse of what it prints. The back prints a mirrored repeat's other columns.
 pub table Face | x_scale: Int {
   front        | -1
   back         | 1
+}
+
+// Only a reflection needs a second face, since a half turn is made with the same one.
+pub fn has_back(repeat: Repeat) -> Bool { repeat == :mirrored }
+
+pub fn faces_for(repeat: Repeat) -> List<Face> {
+  if has_back(repeat) { [:front, :back] } else { [:front] }
+}
+
+// What a template shows, as it would be on a back. A download and a sheet only write this out.
+pub type Template {
+  pub readonly strokes: List<Stroke>,  // These run from bottom to top.
+  pub readonly offset: F64,            // They're painted this far right of and below their points.
+  pub readonly clip: Text,             // None of them shows outside this SVG path.
+  pub readonly line: Text,             // This path goes on top, and isn't clipped.
+  pub readonly line_color: Literal,
+  dye: Dye,
+}
+
+pub fn Template.of(dye: Dye, take strokes: List<Stroke>, saw_path: Str) -> Template {
+  Template { strokes, offset: half_unit, clip: saw_path, line: saw_path, line_color: "red", dye }
+}
+
+pub fn Template.color_of(self, drawn: Stroke) -> Literal {
+  if drawn.dye == @dye { "black" } else { "white" }
 }
 
 const margin = 5 * units_per_mm
@@ -25,22 +51,22 @@ pub fn Face.flip(self, area: Area) -> Area {
 // The whole of a template, with its margin.
 pub fn page_of(carved: Carving, face: Face) -> Area { face.flip(carved.bounds().grown(margin)) }
 
-// Only numbers and fixed words go into the file, so nothing needs escaping.
+// The file that's downloaded. Only numbers and fixed words go into it, so nothing needs escaping.
 pub fn svg_for(carved: Carving, dye: Dye, face: Face) -> Text {
   box = page_of(carved, face)
   size = "width='{in_mm(box.width())}mm' height='{in_mm(box.height())}mm'"
   view_box = "{box.left} {box.top} {box.width()} {box.height()}"
-  outline = SawLine.of(carved).as_svg(carved.design.cell_size)
-  marks = carved.marks().map(mark => element(mark, if mark.dye == dye { "black" } else { "white" }))
+  shown = Template.of(dye, carved.marks(), SawLine.of(carved).as_svg(carved.design.cell_size))
+  elements = shown.strokes.map(drawn => element(drawn, shown.color_of(drawn)))
   """
     <svg xmlns='http://www.w3.org/2000/svg' {size} viewBox='{view_box}'>
     <title>{dye.label} block, {face.name}</title>
-    <clipPath id='block'><path d='{outline}'/></clipPath>
+    <clipPath id='block'><path d='{shown.clip}'/></clipPath>
     <g transform='scale({face.x_scale} 1)' stroke-linecap='round' stroke-linejoin='round'>
-    <g clip-path='url(#block)'><g transform='translate(0.5 0.5)'>
-    {marks.join("\n")}
+    <g clip-path='url(#block)'><g transform='translate({shown.offset} {shown.offset})'>
+    {elements.join("\n")}
     </g></g>
-    <path d='{outline}' fill='none' stroke='red'/>
+    <path d='{shown.line}' fill='none' stroke='{shown.line_color}'/>
     </g>
     </svg>
     """
@@ -53,7 +79,7 @@ fn element(mark: Stroke, color: Str) -> Text {
     return "<g fill='{color}'>{circles.join("")}</g>"
   }
 
-  (tag, fill) = if mark.kind == :shape { ("polygon", color) } else { ("polyline", "none") }
+  (tag, fill) = if mark.is_filled() { ("polygon", color) } else { ("polyline", "none") }
   points = mark.points.map(point => "{point.x},{point.y}").join(" ")
   "<{tag} points='{points}' fill='{fill}' stroke='{color}' stroke-width='{mark.width}'/>"
 }

@@ -5,7 +5,7 @@ import ../paint/blocks { paint_block, paint_proof }
 import ../rules/carving { Carving }
 import ../rules/pieces { sheet_count }
 import ../rules/stroke { Dye }
-import ../rules/template { Face, blocks_to_cut, svg_for }
+import ../rules/template { Face, blocks_to_cut, has_back, svg_for }
 import ./pack { Pack }
 
 fn download(carved: Carving, dye: Dye, face: Face) {
@@ -39,7 +39,7 @@ pub view Blocks(carved: Carving) {
         <p>
           "A block is carved in reverse, so that it prints the right way round. "
           "Print a template at 100% to trace it at its real size."
-          if carved.design.repeat == :mirrored {
+          if has_back(carved.design.repeat) {
             " For the mirrored columns, carve the block's back too, and turn it over."
           }
         </p>
@@ -82,7 +82,7 @@ view BlockCard(carved: Carving, dye: Dye) {
       >
         <Icon name={icons.download}/>"Template"
       </button>
-      if carved.design.repeat == :mirrored {
+      if has_back(carved.design.repeat) {
         <button class="small" aria-label="{dye.label} back" on.click={download(carved, dye, :back)}>
           <Icon name={icons.download}/>"Back"
         </button>

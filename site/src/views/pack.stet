@@ -4,15 +4,16 @@ import ../rules/guides { Guides }
 import ../rules/paper { long_side, short_side }
 import ../rules/pieces { Piece, pieces_of, sheet_count }
 import ../rules/saw_line { SawLine }
-import ../rules/stroke { Stroke, units_per_cm, units_per_mm }
-import ../rules/template { page_of }
+import ../rules/stroke { units_per_cm, units_per_mm }
+import ../rules/template { Template, page_of }
+import ./figures { Arrow, Mark }
 import ./plan { Plan }
 
 const tick_length = 3 * units_per_mm
 
 pub view Pack(carved: Carving) {
   (guides, saw, size) = (Guides.of(carved), SawLine.of(carved), carved.design.cell_size)
-  (marks, outline, total) = (carved.marks(), saw.as_svg(size), sheet_count(carved))
+  (marks, saw_path, total) = (carved.marks(), saw.as_svg(size), sheet_count(carved))
   guide_marks = saw.notches(guides).marks(page_of(carved, :back), size)
 
   <div class="pack">
@@ -22,7 +23,10 @@ pub view Pack(carved: Carving) {
         for i, (edge, notch) in guide_marks key i {
           <line x1={edge.x} y1={edge.y} x2={notch.x} y2={notch.y} stroke="blue" stroke-width="2"/>
         }
-        <Template piece={piece} marks={marks} outline={outline}/>
+        <TemplateFigure
+          shown={Template.of(piece.dye, piece.marks_among(marks), saw_path)}
+          number={piece.number}
+        />
       </TemplateSheet>
     }
   </div>
@@ -87,39 +91,15 @@ view Ticks(piece: Piece) {
   </g>
 }
 
-// It points up, and is centered on the origin.
-pub view Arrow() {
-  <polygon points="0,-24 14,-2 4,-2 4,24 -4,24 -4,-2 -14,-2"/>
-}
-
-// The picture that template.stet writes to a file.
-view Template(piece: Piece, marks: [Stroke], outline: Str) {
-  <clipPath id="block-{piece.number}"><path d={outline}/></clipPath>
+// Each sheet has its own clip, which is named by the sheet's number.
+view TemplateFigure(shown: Template, number: Int) {
+  <clipPath id="block-{number}"><path d={shown.clip}/></clipPath>
   <g stroke-linecap="round" stroke-linejoin="round">
-    <g clip-path="url(#block-{piece.number})">
-      <g transform="translate(0.5 0.5)">
-        for i, mark in piece.marks_among(marks) key i {
-          <Mark mark={mark} color={if mark.dye == piece.dye { "black" } else { "white" }}/>
-        }
+    <g clip-path="url(#block-{number})">
+      <g transform="translate({shown.offset} {shown.offset})">
+        for i, drawn in shown.strokes key i { <Mark mark={drawn} color={shown.color_of(drawn)}/> }
       </g>
     </g>
-    <path d={outline} fill="none" stroke="red"/>
+    <path d={shown.line} fill="none" stroke={shown.line_color}/>
   </g>
-}
-
-// Dots are tiny steps of a round pen, which print many times faster than a circle for each.
-pub view Mark(mark: Stroke, color: Literal) {
-  points = mark.points.map(point => "{point.x},{point.y}")
-  route = if mark.is_dotted() {
-    points.map(point => "M{point}h0.01").join("")
-  } else {
-    "M{points.join(" ")}{if mark.is_filled() { "Z" } else { "" }}"
-  }
-
-  <path
-    d={route}
-    fill={if mark.is_filled() { color } else { "none" }}
-    stroke={color}
-    stroke-width={mark.width}
-  />
 }

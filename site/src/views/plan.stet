@@ -3,10 +3,10 @@ import ../rules/area { Area }
 import ../rules/carving { Carving }
 import ../rules/guides { Guides, chalk_spacing }
 import ../rules/saw_line { SawLine }
-import ../rules/stroke { Dye, units_per_cm }
-import ../rules/template { blocks_to_cut }
+import ../rules/stroke { Dye, half_unit, units_per_cm }
+import ../rules/template { blocks_to_cut, has_back }
 import ../rules/tiling { Repeat }
-import ./pack { Arrow, Mark }
+import ./figures { Arrow, Mark }
 
 // This is how the first column is stamped, and the third, and so on.
 table first_column(repeat: Repeat) -> Str {
@@ -38,7 +38,7 @@ pub view Plan(carved: Carving, guides: Guides, saw: SawLine, total: Int) {
     <li>"Red is the saw line."</li>
     <li>"Blue is a guide mark. Notch the block's edge where each one meets the saw line."</li>
     <li>"Trace each template as it is, and copy its arrow onto the block's edge."</li>
-    if design.repeat == :mirrored {
+    if has_back(design.repeat) {
       <li>
         "Turn each block over from side to side, and carve its back too. The same notches serve both faces."
       </li>
@@ -99,7 +99,7 @@ view Presses(carved: Carving, guides: Guides, saw: SawLine) {
       >
         <g clip-path="url(#press)">
           <path d={outline} fill={Dye.bare.color}/>
-          <g transform="translate(0.5 0.5)">
+          <g transform="translate({half_unit} {half_unit})">
             for layer, mark in marks key layer { <Mark mark={mark} color={mark.dye.color}/> }
           </g>
         </g>
