@@ -208,7 +208,7 @@ no say in where the drawing is mirrored or turned.**
   isn't the person's own (site/src/app.stet). Telling whether it's their own is only tested.
 - Proved: the page decides to ignore a new touch while a pen is down, or once a finger has drawn for
   over 0.3 seconds and 20 pixels. It decides that a pen takes over from any touch, such as a palm
-  (`presses.stet`). Measuring the stroke and acting on those decisions are only tested, and not with
+  (`second_pointer.stet`). Measuring the stroke and acting on those decisions are only tested, and not with
   a pen.
 - Only tested: that the design is saved in the storage that outlasts a crash, and that a drawing
   stays as it was drawn when the repeat changes. If the browser's storage is full, the page says so,

@@ -2,7 +2,7 @@
 // canvas's middle. At first a tile is 320 pixels wide, and the home tile is centered there.
 import math { tau }
 import test_tabs { BrowserTab, TestColor, css, open_blank_tab, open_tab }
-import ./rules/curve { whole }
+import ./rules/numbers { rounded }
 
 with test_tabs
 
@@ -87,7 +87,7 @@ pub fn fill(tab: BrowserTab, dye: Str, outline: [(Int, Int)]) {
 pub fn oval(half_width: F64, half_height: F64) -> List<(Int, Int)> {
   List.filled_by(13, i => {
     angle = tau * F64(i) / 12.0
-    (whole(half_width * angle.cos()), whole(half_height * angle.sin()))
+    (rounded(half_width * angle.cos()), rounded(half_height * angle.sin()))
   })
 }
 

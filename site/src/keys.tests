@@ -1,6 +1,6 @@
 import test_tabs { BrowserTab, css }
 import ./helpers { drag, dyes_at, open_wide_fresh_cloth, open_wide_window, stroke_count }
-import ./rules/curve { whole }
+import ./rules/numbers { rounded }
 
 with test_tabs
 
@@ -49,7 +49,7 @@ test "with the focus on the cloth, an arrow moves it by a tenth of the view, and
   drag(tab, [(0, 0)])
   tab.focus(css("#cloth"))
   tab.press("down")
-  y = -whole(tab.bounding_box(css("#cloth")).height / 10.0)
+  y = -rounded(tab.bounding_box(css("#cloth")).height / 10.0)
   expect dyes_at(tab, [(0, y), (0, y - 5), (0, y + 5), (0, 0)])
     == ["madder", "cotton", "cotton", "cotton"]
   for (key, zoom) in [("+", "200%"), ("-", "100%")] {

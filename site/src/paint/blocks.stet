@@ -25,9 +25,9 @@ pub fn face_of(
   pen.translate(-box.left, -box.top)
 
   // Where another color lies on top, this one is carved away.
-  for mark in carved.marks() {
-    pen.global_composite_operation = if mark.dye == dye { :source_over } else { :destination_out }
-    paint_path(pen, path_of(mark), mark)
+  for drawn in carved.strokes() {
+    pen.global_composite_operation = if drawn.dye == dye { :source_over } else { :destination_out }
+    paint_path(pen, path_of(drawn), drawn)
   }
 
   pen.global_composite_operation = :destination_in

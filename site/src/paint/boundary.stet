@@ -30,12 +30,12 @@ pub fn smooth_outline(carved: Carving) -> Path2D {
   path
 }
 
-// Every join in an area, with a mark wherever one cuts through ink. A pixel is `pixel` units wide.
+// Every join in an area, in pink wherever one runs through ink. A pixel is `pixel` units wide.
 pub fn paint_joins(pen: Pen, carved: Carving, showing: Area, pixel: F64) {
   grid = carved.design.tiling()
   tiles = carved.bounds().grown(20).copies_in(showing, grid)
-  cuts = path_of_cuts(carved)
-  layers = [(smooth_outline(carved), chalk, 0.8), (cuts, "white", 8.0), (cuts, warning, 4.0)]
+  inked = path_of_inked_edges(carved)
+  layers = [(smooth_outline(carved), chalk, 0.8), (inked, "white", 8.0), (inked, warning, 4.0)]
   for (path, color, width) in layers {
     pen.stroke_style = color
     pen.line_width = width * pixel
@@ -67,11 +67,11 @@ pub fn paint_bands(pen: Pen, carved: Carving) {
   pen.fill()
 }
 
-fn path_of_cuts(carved: Carving) -> Path2D {
+fn path_of_inked_edges(carved: Carving) -> Path2D {
   (path, size) = (Path2D(), carved.design.cell_size)
-  for cut in carved.cuts {
-    path.move_to(cut.from.x * size, cut.from.y * size)
-    path.line_to(cut.to.x * size, cut.to.y * size)
+  for edge in carved.inked_edges {
+    path.move_to(edge.from.x * size, edge.from.y * size)
+    path.line_to(edge.to.x * size, edge.to.y * size)
   }
 
   path

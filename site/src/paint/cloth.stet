@@ -67,10 +67,10 @@ fn paint_copies(pen: Pen, drawn: Stroke, grid: Tiling, showing: Area) {
   }
 
   // A stroke that sprawls may have hundreds of copies in view, and little of each one shows.
-  print = Footprint.of(drawn)
+  footprint = Footprint.of(drawn)
   for tile in tiles {
     part =
-      print.trimmed_to(Area.around(showing.corners().map(corner => grid.unplace(tile, corner))))
+      footprint.trimmed_to(Area.around(showing.corners().map(corner => grid.unplace(tile, corner))))
     on_copy(pen, grid, tile, () => paint_path(pen, path_of(part), part))
   }
 }

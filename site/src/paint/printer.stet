@@ -46,7 +46,7 @@ pub fn Printer.stamp(self, press: Impression) {
 
 // Where the block is pressed lightly, its dye is thinner, and misses the cloth in specks.
 fn Printer.ink_pad(self, press: Impression) {
-  face = @faces.get(press.dye) else panic("every dye in a plan has a block")
+  face = @faces.get(press.dye) else panic("every dye that's stamped has a block")
   (width, height) = (F64(face.width), F64(face.height))
   pen = fresh_pen(@pad, width, height)
   pen.draw_image(face, 0, 0)

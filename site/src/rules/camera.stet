@@ -1,6 +1,7 @@
 // Which part of the cloth the canvas shows.
 import ./area { Area }
-import ./curve { whole }
+import ./curve
+import ./numbers { rounded }
 import ./tiling { Point }
 
 pub const least_zoom = 0.125
@@ -19,8 +20,8 @@ pub data Camera {
 
 pub fn Camera.point_under(self, x: F64, y: F64) -> Point {
   Point {
-    x: whole((@x + (x - @width / 2.0) / @zoom).floor()),
-    y: whole((@y + (y - @height / 2.0) / @zoom).floor()),
+    x: rounded((@x + (x - @width / 2.0) / @zoom).floor()),
+    y: rounded((@y + (y - @height / 2.0) / @zoom).floor()),
   }
 }
 
@@ -42,4 +43,4 @@ pub fn Camera.zoom_about(edit self, x: F64, y: F64, factor: F64) {
   @pan(across, down)
 }
 
-pub fn Camera.percent(self) -> Int { whole(100.0 * @zoom / usual_zoom) }
+pub fn Camera.percent(self) -> Int { rounded(100.0 * @zoom / usual_zoom) }

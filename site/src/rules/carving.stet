@@ -15,7 +15,7 @@ pub data Carving {
   block: Block,
   bands: List<Area>,
   outline: List<List<Point>>,  // There's a loop of corners for each piece of the block.
-  cuts: List<Segment>,         // These are the edges of the block that have ink on both sides.
+  inked_edges: List<Segment>,  // These are the edges of the block that have ink on both sides.
   dyes: List<Dye>,
   ink: Ink,
 }
@@ -61,9 +61,9 @@ pub fn Carving.of(drawing: Design) -> Carving {
     is_step_of(result.outline, along) == is_edge_of(result.block, along)
   }
 
-  // No cut goes unreported, and none is a false alarm.
+  // No edge that splits ink goes unreported, and none is a false alarm.
   claim every along: Segment {
-    result.cuts.has(along)
+    result.inked_edges.has(along)
       == (is_edge_of(result.block, along) and splits_ink(Ink.of(drawing), along))
   }
 
@@ -75,7 +75,7 @@ pub fn Carving.of(drawing: Design) -> Carving {
     block: chosen.block,
     bands: chosen.bands(),
     outline: loops_of(edges.map(edge => edge.along)),
-    cuts: cuts_among(edges, found),
+    inked_edges: inked_among(edges, found),
     dyes: found.dyes_used(),
     ink: found,
   }
@@ -103,7 +103,7 @@ fn Carving.in_units(self, cells: Int, grain: Grain) -> Int {
 }
 
 // Every copy of a stroke that may reach the block, from bottom to top.
-pub fn Carving.marks(self) -> List<Stroke> {
+pub fn Carving.strokes(self) -> List<Stroke> {
   (grid, box) = (@design.tiling(), @bounds())
   @design.strokes.flat_map(drawn => {
     drawn.bounds().copies_in(box, grid).map(tile => drawn.moved(point => grid.place(tile, point)))
@@ -120,7 +120,9 @@ pub fn Carving.outline_as_svg(self, grain: Grain = 1) -> Text {
 }
 
 // How much of the block's edge runs through ink.
-pub fn Carving.cut_mm(self) -> Int { (@cuts.size * @design.cell_size).ceil_div(units_per_mm) }
+pub fn Carving.inked_edge_mm(self) -> Int {
+  (@inked_edges.size * @design.cell_size).ceil_div(units_per_mm)
+}
 
 data Edge { along: Segment, inside: Point, outside: Point }
 
@@ -144,7 +146,7 @@ fn edges_of(shape: Block) -> List<Edge> {
   edges
 }
 
-fn cuts_among(edges: [Edge], found: Ink) -> List<Segment> {
+fn inked_among(edges: [Edge], found: Ink) -> List<Segment> {
   proved require every edge in edges { is_between_its_cells(edge) }
   claim every along: Segment {
     result.has(along) == (is_listed(edges, along) and splits_ink(found, along))

@@ -40,7 +40,7 @@ fn is_on_one_edge(cell: Point, cells: [Point], repeat: Repeat) -> Bool {
 test "bare cloth has a square block and no dyes" {
   carved = carve(each(Repeat.all), [])
   expect (carved.bounds().width(), carved.bounds().height()) == (640, 640)
-  expect carved.dyes.is_empty() and carved.cuts.is_empty()
+  expect carved.dyes.is_empty() and carved.inked_edges.is_empty()
 }
 
 test "the joins avoid a large animal wherever it's drawn" {
@@ -48,12 +48,12 @@ test "the joins avoid a large animal wherever it's drawn" {
   carved = carve(each(Repeat.straight, Repeat.half_drop), [
     patch(offset, offset, offset + 590, offset + 590),
   ])
-  expect carved.cuts.is_empty() and carved.outline.size == 1
+  expect carved.inked_edges.is_empty() and carved.outline.size == 1
 }
 
 test "a narrow gap is found wherever it falls in the tile" {
   offset = 40 * each(0..16)
-  expect carve(:straight, [patch(offset + 4, offset + 4, offset + 620, offset + 620)]).cuts
+  expect carve(:straight, [patch(offset + 4, offset + 4, offset + 620, offset + 620)]).inked_edges
     .is_empty()
 }
 
@@ -65,31 +65,31 @@ test "of the gaps that are free of ink, a side runs down the middle of the wides
 
 test "the boundary winds between slanting bars that no straight join could miss" {
   carved = carve(:straight, [mark(:line, [(-360, -150), (360, 150)], width: 60)])
-  expect carved.cuts.is_empty() and carved.bounds().width() > 780
+  expect carved.inked_edges.is_empty() and carved.bounds().width() > 780
 }
 
 test "a rotated block bulges round a trunk that pokes out of its tile" {
   x = each(-400, 400)
   y = each(-160, 160)
-  expect carve(:rotated, [mark(:line, [(0, 0), (x, y)], width: 30)]).cuts.is_empty()
+  expect carve(:rotated, [mark(:line, [(0, 0), (x, y)], width: 30)]).inked_edges.is_empty()
 }
 
 test "a rotated side doubles back past its turning point to get round a hook" {
   (x, y) = (each(-1, 1), each(-1, 1))
   hook = mark(:line, [(0, -80 * y), (360 * x, -80 * y), (360 * x, 30 * y)], width: 12)
-  expect carve(:rotated, [hook]).cuts.is_empty()
+  expect carve(:rotated, [hook]).inked_edges.is_empty()
 }
 
 test "a stripe that can't be avoided is cut at its neck" {
   carved = carve(:straight, [patch(-320, 3, 319, 20), patch(-200, -100, 380, 100)])
 
   // The neck is three cells of 2 mm, and is on both of the block's sides.
-  expect carved.cut_mm() == 12
+  expect carved.inked_edge_mm() == 12
 }
 
 test "ink on a mirror line is cut there" {
   carved = carve(:mirrored, [patch(280, 3, 330, 36)])
-  expect carved.cut_mm() == 10 and carved.cuts.all(cut => cut.from.x == 40)
+  expect carved.inked_edge_mm() == 10 and carved.inked_edges.all(edge => edge.from.x == 40)
 }
 
 test "the outline encloses exactly one tile's worth of cells" {
@@ -109,7 +109,7 @@ test "a block is in one piece even if its top slices through a bulge in its side
 }
 
 test "a top starts behind a raised trunk, rather than cut ink to get round it" {
-  expect Carving.of(raised_trunk(:straight)).cuts.is_empty()
+  expect Carving.of(raised_trunk(:straight)).inked_edges.is_empty()
 }
 
 test "a block has one unbroken outline, which stays in the shaded bands" {
@@ -133,5 +133,5 @@ test "a block has one unbroken outline, which stays in the shaded bands" {
 
 test "a block carries the copy of a stroke that falls on it" {
   carved = carve(:half_drop, [mark(:dots, [(640, 320)], width: 40)])
-  expect carved.marks() == [mark(:dots, [(0, 0)], width: 40)]
+  expect carved.strokes() == [mark(:dots, [(0, 0)], width: 40)]
 }

@@ -1,6 +1,7 @@
 // The points that a stroke covers, a row at a time.
 import ./area { Area }
-import ./curve { whole }
+import ./curve
+import ./numbers { rounded }
 import ./stroke { Crossing, Segment, Stroke }
 import ./tiling { Point, Tiling }
 
@@ -115,5 +116,5 @@ fn runs_inside(shape: Stroke) -> List<Run> {
 }
 
 fn run_between(y: Int, left: F64, right: F64) -> Run {
-  Run { y, left: whole((left - rounding).ceil()), right: whole((right + rounding).floor()) }
+  Run { y, left: rounded((left - rounding).ceil()), right: rounded((right + rounding).floor()) }
 }

@@ -1,4 +1,5 @@
 // Turns the few points that a pointer reports into a smooth stroke.
+import ./numbers { rounded }
 import ./stroke { Dye, Kind, Stroke, Width, distance }
 import ./tiling { Point }
 
@@ -20,7 +21,7 @@ fn smoothed(trail: [Point]) -> List<Point> {
   for i in 1..trail.size {
     (from, to) = (trail[i - 1], trail[i])
     (leaving, arriving) = (tangent(trail, i - 1), tangent(trail, i))
-    pieces = whole((distance(from, to) / piece_length).ceil())
+    pieces = rounded((distance(from, to) / piece_length).ceil())
     for piece in 1..=pieces {
       t = F64(piece) / F64(pieces)
       curve.push(Point {
@@ -44,7 +45,7 @@ fn tangent(trail: [Point], i: Int) -> (F64, F64) {
 fn hermite(from: Int, leaving: F64, to: Int, arriving: F64, t: F64) -> Int {
   rest = 1.0 - t
   from
-    + whole(F64(to - from) * t * t * (3.0 - 2.0 * t) + (leaving * rest - arriving * t) * t * rest)
+    + rounded(F64(to - from) * t * t * (3.0 - 2.0 * t) + (leaving * rest - arriving * t) * t * rest)
 }
 
 fn spaced(curve: [Point], gap: F64) -> List<Point> {
@@ -64,11 +65,7 @@ fn spaced(curve: [Point], gap: F64) -> List<Point> {
 
 pub fn between(from: Point, to: Point, share: F64) -> Point {
   Point {
-    x: from.x + whole(F64(to.x - from.x) * share),
-    y: from.y + whole(F64(to.y - from.y) * share),
+    x: from.x + rounded(F64(to.x - from.x) * share),
+    y: from.y + rounded(F64(to.y - from.y) * share),
   }
-}
-
-pub fn whole(number: F64) -> Int {
-  number.round().to_int() else panic("it isn't a finite number")
 }

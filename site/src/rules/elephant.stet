@@ -1,7 +1,8 @@
 // The drawing that the page opens with.
 import math { tau }
-import ./curve { stroke_through, whole }
+import ./curve { stroke_through }
 import ./design { Design }
+import ./numbers { rounded }
 import ./stroke { Dye, Kind, Stroke, Width }
 import ./tiling { Point }
 
@@ -23,42 +24,42 @@ fn animal() -> List<Stroke> {
   ]
 
   [
-    mark(:shape, :iron, 4, [
+    sketch(:shape, :iron, 4, [
       (100, 40), (165, 62), (196, 128), (196, 128), (146, 152), (146, 152), (130, 112), (90, 100),
     ]),
-    mark(:shape, :iron, 4, [
+    sketch(:shape, :iron, 4, [
       (-130, 80), (-106, 184), (-106, 184), (-48, 184), (-48, 184), (-58, 80),
     ]),
-    mark(:line, :indigo, 10, [(-216, -50), (-250, -10), (-258, 50)]),
+    sketch(:line, :indigo, 10, [(-216, -50), (-250, -10), (-258, 50)]),
     petal(:iron, (-257, 42), (-270, 106)),
-    mark(:shape, :indigo, 4, body),
-    mark(:line, :bare, 7, [(122, -112), (78, -112), (46, -72), (58, -12), (96, 12), (122, -26)]),
-    mark(:dots, :turmeric, 9, [(108, -90), (82, -88), (70, -62), (78, -26), (98, -18)]),
-    mark(:dots, :bare, 22, [(165, -72)]),
-    mark(:dots, :iron, 10, [(168, -72)]),
-    mark(:shape, :turmeric, 4, [
+    sketch(:shape, :indigo, 4, body),
+    sketch(:line, :bare, 7, [(122, -112), (78, -112), (46, -72), (58, -12), (96, 12), (122, -26)]),
+    sketch(:dots, :turmeric, 9, [(108, -90), (82, -88), (70, -62), (78, -26), (98, -18)]),
+    sketch(:dots, :bare, 22, [(165, -72)]),
+    sketch(:dots, :iron, 10, [(168, -72)]),
+    sketch(:shape, :turmeric, 4, [
       (180, -10), (206, 38), (256, 62), (256, 62), (196, 54), (162, 0), (180, -10),
     ]),
-    mark(:dots, :bare, 7, [(222, 4), (262, 0), (288, -44), (289, -104), (302, -146)]),
-    mark(:line, :turmeric, 10, [(50, 154), (111, 154)]),
-    mark(:line, :turmeric, 10, [(-198, 154), (-131, 154)]),
-    mark(:dots, :bare, 10, [(66, 177), (106, 177)]),
-    mark(:dots, :bare, 10, [(-181, 177), (-141, 177)]),
+    sketch(:dots, :bare, 7, [(222, 4), (262, 0), (288, -44), (289, -104), (302, -146)]),
+    sketch(:line, :turmeric, 10, [(50, 154), (111, 154)]),
+    sketch(:line, :turmeric, 10, [(-198, 154), (-131, 154)]),
+    sketch(:dots, :bare, 10, [(66, 177), (106, 177)]),
+    sketch(:dots, :bare, 10, [(-181, 177), (-141, 177)]),
   ]
 }
 
 fn saddle_cloth() -> List<Stroke> {
   hem = [(-160, -126), (-166, -50), (-150, 14), (-72, 36), (4, 14), (20, -50), (14, -138)]
   [
-    mark(:shape, :madder, 4, hem + [(14, -138), (-80, -146), (-160, -126)]),
-    mark(:line, :turmeric, 12, hem),
-    mark(:dots, :bare, 9, [(-182, -88), (-186, -40), (-164, 32), (-72, 58), (16, 34)]),
+    sketch(:shape, :madder, 4, hem + [(14, -138), (-80, -146), (-160, -126)]),
+    sketch(:line, :turmeric, 12, hem),
+    sketch(:dots, :bare, 9, [(-182, -88), (-186, -40), (-164, 32), (-72, 58), (16, 34)]),
   ] + flower(-73, -56, 62.0, :bare)
 }
 
 fn lotus() -> List<Stroke> {
   [
-    mark(:line, :leaf, 8, [(318, -174), (286, -198), (272, -232)]),
+    sketch(:line, :leaf, 8, [(318, -174), (286, -198), (272, -232)]),
     petal(:turmeric, (272, -228), (206, -246)),
     petal(:turmeric, (272, -228), (338, -246)),
     petal(:madder, (272, -230), (228, -292)),
@@ -69,7 +70,7 @@ fn lotus() -> List<Stroke> {
 
 fn sprig() -> List<Stroke> {
   [
-    mark(:line, :leaf, 7, [(-200, -250), (-130, -232), (-50, -262), (20, -290)]),
+    sketch(:line, :leaf, 7, [(-200, -250), (-130, -232), (-50, -262), (20, -290)]),
     petal(:leaf, (-196, -250), (-250, -296)),
     petal(:leaf, (-146, -234), (-156, -308)),
     petal(:leaf, (-86, -244), (-76, -322)),
@@ -82,20 +83,20 @@ fn flower(x: Int, y: Int, radius: F64, dye: Dye) -> List<Stroke> {
     (across, down) = ((tau * F64(i) / 8.0).cos() * radius, (tau * F64(i) / 8.0).sin() * radius)
     petal(
       dye,
-      (x + whole(across * 0.3), y + whole(down * 0.3)),
-      (x + whole(across), y + whole(down)),
+      (x + rounded(across * 0.3), y + rounded(down * 0.3)),
+      (x + rounded(across), y + rounded(down)),
     )
   })
 
-  petals + [mark(:dots, :turmeric, 22, [(x, y)])]
+  petals + [sketch(:dots, :turmeric, 22, [(x, y)])]
 }
 
 fn petal(dye: Dye, base: (Int, Int), tip: (Int, Int)) -> Stroke {
   (x, y) = ((base.0 + tip.0) / 2, (base.1 + tip.1) / 2)
   (across, down) = ((tip.1 - base.1) / 5, (base.0 - tip.0) / 5)
-  mark(:shape, dye, 3, [base, (x + across, y + down), tip, tip, (x - across, y - down), base])
+  sketch(:shape, dye, 3, [base, (x + across, y + down), tip, tip, (x - across, y - down), base])
 }
 
-fn mark(kind: Kind, dye: Dye, width: Width, trail: [(Int, Int)]) -> Stroke {
+fn sketch(kind: Kind, dye: Dye, width: Width, trail: [(Int, Int)]) -> Stroke {
   stroke_through(trail.map(((x, y)) => Point { x, y }), kind, dye, width)
 }

@@ -42,14 +42,14 @@ fn span_of(segments: [Segment]) -> Span {
 }
 
 // Whether any copy of the stroke has ink within `reach` of the point.
-pub spec fn shows_near(print: Footprint, point: Point, reach: Int, tiling: Tiling) -> Bool {
+pub spec fn shows_near(footprint: Footprint, point: Point, reach: Int, tiling: Tiling) -> Bool {
   any source: Point {
-    is_copy(tiling, source, point) and is_touched(print, source, reach)
+    is_copy(tiling, source, point) and is_touched(footprint, source, reach)
   }
 }
 
-spec fn is_touched(print: Footprint, point: Point, reach: Int) -> Bool {
-  print.bounds().grown(reach).has(point) and print.is_near(point, reach)
+spec fn is_touched(footprint: Footprint, point: Point, reach: Int) -> Bool {
+  footprint.bounds().grown(reach).has(point) and footprint.is_near(point, reach)
 }
 
 // The point is within `reach` of the round dab that the brush left at one of the stroke's points.

@@ -28,11 +28,11 @@ fn is_plainly_near(drawn: Stroke, point: Point, reach: Int) -> Bool {
 test "the boxes hide nothing that a look at every segment would find" (kind: Kind, seed: u16) {
   var rng = random.new(seed)
   drawn = tangle(edit rng, kind)
-  print = Footprint.of(drawn)
+  footprint = Footprint.of(drawn)
   for _ in 0..200 {
     reach = rng.below(2) * rng.between(3, 40)
     point = point_by(edit rng, drawn, drawn.width + reach)
-    expect print.is_near(point, reach) == is_plainly_near(drawn, point, reach)
+    expect footprint.is_near(point, reach) == is_plainly_near(drawn, point, reach)
   }
 }
 

@@ -8,21 +8,21 @@ import ./tiling { Point, Tile, Tiling, carries, is_copy }
 const stretch_length = 32
 
 // They run from bottom to top, and a layer is a place in that list.
-pub data Layers { prints: List<Frozen<Footprint>>, grid: Tiling } where grid.half >= 2
+pub data Layers { footprints: List<Frozen<Footprint>>, grid: Tiling } where grid.half >= 2
 
 pub fn Layers.of(strokes: [Stroke], grid: Tiling) -> Layers {
   require grid.half >= 2
-  claim result.grid == grid and result.prints.map(print => print.drawn) == strokes
+  claim result.grid == grid and result.footprints.map(footprint => footprint.drawn) == strokes
 
-  Layers { prints: strokes.map(drawn => Frozen.of(Footprint.of(drawn))), grid }
+  Layers { footprints: strokes.map(drawn => Frozen.of(Footprint.of(drawn))), grid }
 }
 
 spec fn is_in_reach(layers: Layers, layer: Int, point: Point, reach: Int) -> Bool {
-  shows_near(layers.prints[layer].value, point, reach, layers.grid)
+  shows_near(layers.footprints[layer].value, point, reach, layers.grid)
 }
 
 spec fn is_topmost(layers: Layers, point: Point, reach: Int, found: Int?) -> Bool {
-  count = layers.prints.size
+  count = layers.footprints.size
   top = found else return every layer in 0..count { not is_in_reach(layers, layer, point, reach) }
   0 <= top < count
     and is_in_reach(layers, top, point, reach)
@@ -30,9 +30,9 @@ spec fn is_topmost(layers: Layers, point: Point, reach: Int, found: Int?) -> Boo
 }
 
 spec fn is_by_any_dab(layers: Layers, point: Point, reach: Int) -> Bool {
-  any print in layers.prints {
+  any footprint in layers.footprints {
     any source: Point {
-      is_copy(layers.grid, source, point) and is_by_a_dab(print.drawn, source, reach)
+      is_copy(layers.grid, source, point) and is_by_a_dab(footprint.drawn, source, reach)
     }
   }
 }
@@ -54,7 +54,7 @@ pub fn Layers.top_at(self, point: Point, reach: Int) -> Int? {
 
 // A single click leaves a dot, whatever the tool.
 spec fn is_line_or_dots(layers: Layers, layer: Int) -> Bool {
-  drawn = layers.prints[layer].drawn
+  drawn = layers.footprints[layer].drawn
   drawn.kind != :shape or drawn.points.size == 1
 }
 
@@ -64,7 +64,7 @@ pub fn Layers.to_erase(self, point: Point, reach: Size) -> Int? {
   spec nearby = @top_at(point, reach)
 
   // A click on a line or a dot that can be seen takes that stroke, whatever lies beside it.
-  claim every layer in 0..@prints.size {
+  claim every layer in 0..@footprints.size {
     if is_line_or_dots(self, layer) and is_topmost(self, point, 0, layer) { result == layer }
   }
 
@@ -78,10 +78,10 @@ pub fn Layers.to_erase(self, point: Point, reach: Size) -> Int? {
 
   // What it takes is under the point or in reach, and it takes nothing only if nothing is in reach.
   claim if result is some(taken) {
-    0 <= taken < @prints.size
+    0 <= taken < @footprints.size
       and (is_in_reach(self, taken, point, 0) or is_in_reach(self, taken, point, reach))
   } else {
-    every layer in 0..@prints.size { not is_in_reach(self, layer, point, reach) }
+    every layer in 0..@footprints.size { not is_in_reach(self, layer, point, reach) }
   }
 
   // It always finds something within its reach of a dab of the brush, on any copy.
@@ -102,7 +102,7 @@ pub fn Layers.rubbed(self, from: Point, to: Point, reach: Size) -> List<Stroke> 
   var found = List<Int>()
   for stretch in way.chunks(stretch_length) {
     kept = @all_near(stretch[stretch.size / 2], reach + stretch.size)
-    nearby = Layers { prints: kept.map(layer => @prints[layer]), grid: @grid }
+    nearby = Layers { footprints: kept.map(layer => @footprints[layer]), grid: @grid }
     for spot in stretch {
       if kept.all(layer => found.has(layer)) { break }
       place = nearby.to_erase(spot, reach) else continue
@@ -110,7 +110,7 @@ pub fn Layers.rubbed(self, from: Point, to: Point, reach: Size) -> List<Stroke> 
     }
   }
 
-  found.map(layer => @prints[layer].drawn)
+  found.map(layer => @footprints[layer].drawn)
 }
 
 // The eraser finds the same stroke, whichever copy it's pointed at.
@@ -131,14 +131,14 @@ fn Layers.top_in_home_tile(self, point: Point, reach: Int) -> Int? {
   claim if is_by_any_dab(self, point, reach) { result is not none }
   claim is_topmost(self, point, reach, result)
 
-  @prints.find_last_where(print => print.has_copy_near(point, reach, @grid))
+  @footprints.find_last_where(footprint => footprint.has_copy_near(point, reach, @grid))
 }
 
 // The layers that have a copy within `radius` of the point.
 fn Layers.all_near(self, point: Point, radius: Int) -> List<Int> {
   List
-    .filled_by(@prints.size, layer => layer)
-    .filter(layer => @prints[layer].has_copy_near(point, radius, @grid))
+    .filled_by(@footprints.size, layer => layer)
+    .filter(layer => @footprints[layer].has_copy_near(point, radius, @grid))
 }
 
-fn Layers.is_filled(self, layer: Int) -> Bool { @prints[layer].drawn.is_filled() }
+fn Layers.is_filled(self, layer: Int) -> Bool { @footprints[layer].drawn.is_filled() }

@@ -106,7 +106,7 @@ pub fn Notches.places(self, cell_size: CellSize) -> List<Place> {
 }
 
 // The four guide marks. Each runs from the edge of the page to its notch.
-pub fn Notches.marks(self, page: Area, cell_size: CellSize) -> List<(Place, Place)> {
+pub fn Notches.guide_marks(self, page: Area, cell_size: CellSize) -> List<(Place, Place)> {
   [top, bottom, left, right] = @places(cell_size) else panic("there are four notches")
   [
     (Place { ..top, y: F64(page.top) }, top),

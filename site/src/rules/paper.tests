@@ -1,8 +1,8 @@
-import ./curve { whole }
+import ./numbers { rounded }
 
 // Whether the windows are turned, and their columns and rows, for a size in millimeters.
 fn split(width: F64, height: F64) -> (Bool, Int, Int) {
-  (right, bottom) = (whole(width * 4.0) - 1, whole(height * 4.0) - 1)
+  (right, bottom) = (rounded(width * 4.0) - 1, rounded(height * 4.0) - 1)
   layout = Layout.of(Area { left: 0, top: 0, right, bottom })
   (layout.is_turned, layout.columns, layout.rows)
 }

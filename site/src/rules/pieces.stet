@@ -28,16 +28,16 @@ pub fn sheet_count(carved: Carving) -> Int { 1 + pieces_of(carved).size }
 
 pub fn Piece.window(self) -> Area { @layout.window(@row, @column) }
 
-// Of the block's marks, these are the dye's own that reach the window, and any that may cover them.
-// The rest would be white on white, and make a large pack very slow to print.
-pub fn Piece.marks_among(self, marks: [Stroke]) -> List<Stroke> {
+// Of the block's strokes, these are the dye's own that reach the window, and any that may cover
+// them. The rest would be white on white, and make a large pack very slow to print.
+pub fn Piece.strokes_among(self, strokes: [Stroke]) -> List<Stroke> {
   shown = @face.flip(@window())
   var kept = List<Stroke>(), inked = List<Area>()
-  for mark in marks {
-    around = mark.bounds()
+  for drawn in strokes {
+    around = drawn.bounds()
     if not around.overlaps(shown) { continue }
-    if mark.dye == @dye { inked.push(around) }
-    if inked.any(area => area.overlaps(around)) { kept.push(mark) }
+    if drawn.dye == @dye { inked.push(around) }
+    if inked.any(area => area.overlaps(around)) { kept.push(drawn) }
   }
 
   kept

@@ -1,4 +1,4 @@
-// Plans the stamping of a length of cotton, by a hand that's never quite steady.
+// The presses that stamp a length of cotton, by a hand that's never quite steady.
 import math { tau }
 import random
 import ./area { Area }
@@ -38,7 +38,7 @@ const worst_loss = 0.22
 const worst_slip = 4.0
 
 // Each dye is finished before the next begins. A seed gives the same slips at any unevenness.
-pub fn plan(carved: Carving, unevenness: Percent, seed: Int) -> List<Impression> {
+pub fn impressions_of(carved: Carving, unevenness: Percent, seed: Int) -> List<Impression> {
   (tiles, shake) = (tiles_on_cotton(carved), F64(unevenness) / 100.0)
   var rng = random.new(seed), impressions = List<Impression>()
   for dye in carved.dyes {

@@ -11,16 +11,18 @@ test "each dye is pressed once on every copy of the block that's on the cotton, 
   }
 
   for dye in carved.dyes {
-    pressed = plan(carved, 50, 1).filter(press => press.dye == dye).map(press => press.tile)
+    pressed =
+      impressions_of(carved, 50, 1).filter(press => press.dye == dye).map(press => press.tile)
     expect pressed.size == needed.size and Set.of(pressed) == needed
   }
 }
 
 test "pressure varies, but only slightly, and not at all in a perfectly steady hand" {
   carved = Carving.of(sample())
-  shaky = plan(carved, 100, 1)
+  shaky = impressions_of(carved, 100, 1)
   expect shaky.all(press => 0.55 < press.lightest <= press.firmest <= 1.0)
   expect shaky.all(press => press.slip.0.hypot(press.slip.1) <= 4.0)
   expect shaky.any(press => press.firmest < 0.85) and shaky.any(press => press.firmest > 0.95)
-  expect plan(carved, 0, 1).all(press => press.lightest == 1.0 and press.slip == (0.0, 0.0))
+  expect impressions_of(carved, 0, 1)
+    .all(press => press.lightest == 1.0 and press.slip == (0.0, 0.0))
 }

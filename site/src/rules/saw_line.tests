@@ -1,11 +1,11 @@
 import ./area { Area }
 import ./block { Block }
 import ./carving { bare_block_of, ragged }
-import ./curve { whole }
 import ./design { Design }
 import ./elephant
 import ./ink { Ink }
 import ./marks { hooks, patch, raised_trunk, scribbles }
+import ./numbers { rounded }
 import ./outlines { area_inside, closed, corners_of, furthest_apart, narrowest, spots_along }
 import ./sheet { Spot, encloses }
 import ./stroke { squared_distance }
@@ -88,10 +88,10 @@ test "each side of a mirrored block is one upright cut" {
   }
 }
 
-// The spots where the line saws through dye, though it's far from any cut that Draw marks in pink.
+// The spots where the line saws through dye, though it's far from any edge that Draw marks in pink.
 fn unmarked_cuts(carved: Carving) -> List<Spot> {
   (line, size) = (sawn(carved), F64(carved.design.cell_size))
-  pink = carved.cuts.flat_map(cut => [cut.from, cut.to])
+  pink = carved.inked_edges.flat_map(edge => [edge.from, edge.to])
   spots_along(line, 0.2).filter(spot => {
     if pink.any(end => max((F64(end.x) - spot.x).abs(), (F64(end.y) - spot.y).abs()) <= 1.0) {
       return false
@@ -99,8 +99,8 @@ fn unmarked_cuts(carved: Carving) -> List<Spot> {
 
     [-0.01, 0.01].all(nudge => {
       point = Point {
-        x: whole((spot.x * size + nudge).floor()),
-        y: whole((spot.y * size + nudge).floor()),
+        x: rounded((spot.x * size + nudge).floor()),
+        y: rounded((spot.y * size + nudge).floor()),
       }
 
       (carved.design.stroke_at(point, 0)?.dye else :bare) != :bare
@@ -108,7 +108,7 @@ fn unmarked_cuts(carved: Carving) -> List<Spot> {
   })
 }
 
-test "the saw goes through dye only beside the cuts that the boundary already makes" {
+test "the saw goes through dye only beside the boundary's own inked edges" {
   set_time_limit(120s)
   expect unmarked_cuts(winding_block(each(Repeat.all), each(0..4), each(0..4))) == []
 }
@@ -123,7 +123,7 @@ test "steps that already go through dye are straightened like any others" {
   solid = Carving.of(Design { ..bare.design, strokes: [patch(-330, -330, 330, 330)] })
   corners = bare.outline[0] + [bare.outline[0][0]]
   edges = List.filled_by(corners.size - 1, i => Segment { from: corners[i], to: corners[i + 1] })
-  expect sawn(Carving { ..bare, ink: solid.ink, cuts: edges }) == sawn(bare)
+  expect sawn(Carving { ..bare, ink: solid.ink, inked_edges: edges }) == sawn(bare)
 }
 
 fn is_meeting_point(corner: Point, shape: Block) -> Bool {

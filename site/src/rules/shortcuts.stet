@@ -104,7 +104,7 @@ fn twin_of(step: Int, steps: [Point], shape: Block, neighbor: Tile) -> Int {
 fn spares_ink(cut: Segment, carved: Carving) -> Bool {
   cells_beside(cut).all(((a, b)) => {
     is_through_ink = carved.ink.is_at(a) and carved.ink.is_at(b)
-    not is_through_ink or carved.cuts.any(made => touches(made, a) or touches(made, b))
+    not is_through_ink or carved.inked_edges.any(edge => touches(edge, a) or touches(edge, b))
   })
 }
 

@@ -1,4 +1,5 @@
-// One mark on the cloth. Its points are on a grid of quarter millimeters, which are called units.
+// One line, shape or row of dots. Its points are on a grid of quarter millimeters, which are called
+// units.
 import json { Json }
 import ./area { Area }
 import ./tiling { Point }
@@ -22,7 +23,7 @@ pub table Dye | label: Str    | color: Literal {
 
 Dye is Json
 
-// A line joins its points, a shape also fills what they enclose, and dots mark each one.
+// A line joins its points, a shape also fills what they enclose, and dots put one on each.
 pub type Kind = line | shape | dots
 Kind is Json
 

@@ -56,7 +56,7 @@ pub fn svg_for(carved: Carving, dye: Dye, face: Face) -> Text {
   box = page_of(carved, face)
   size = "width='{in_mm(box.width())}mm' height='{in_mm(box.height())}mm'"
   view_box = "{box.left} {box.top} {box.width()} {box.height()}"
-  shown = Template.of(dye, carved.marks(), SawLine.of(carved).as_svg(carved.design.cell_size))
+  shown = Template.of(dye, carved.strokes(), SawLine.of(carved).as_svg(carved.design.cell_size))
   elements = shown.strokes.map(drawn => element(drawn, shown.color_of(drawn)))
   """
     <svg xmlns='http://www.w3.org/2000/svg' {size} viewBox='{view_box}'>
@@ -72,16 +72,16 @@ pub fn svg_for(carved: Carving, dye: Dye, face: Face) -> Text {
     """
 }
 
-fn element(mark: Stroke, color: Str) -> Text {
-  if mark.is_dotted() {
+fn element(drawn: Stroke, color: Str) -> Text {
+  if drawn.is_dotted() {
     circles =
-      mark.points.map(point => "<circle cx='{point.x}' cy='{point.y}' r='{mark.radius()}'/>")
+      drawn.points.map(point => "<circle cx='{point.x}' cy='{point.y}' r='{drawn.radius()}'/>")
     return "<g fill='{color}'>{circles.join("")}</g>"
   }
 
-  (tag, fill) = if mark.is_filled() { ("polygon", color) } else { ("polyline", "none") }
-  points = mark.points.map(point => "{point.x},{point.y}").join(" ")
-  "<{tag} points='{points}' fill='{fill}' stroke='{color}' stroke-width='{mark.width}'/>"
+  (tag, fill) = if drawn.is_filled() { ("polygon", color) } else { ("polyline", "none") }
+  points = drawn.points.map(point => "{point.x},{point.y}").join(" ")
+  "<{tag} points='{points}' fill='{fill}' stroke='{color}' stroke-width='{drawn.width}'/>"
 }
 
 pub fn blocks_to_cut(carved: Carving) -> Text {

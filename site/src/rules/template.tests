@@ -1,7 +1,7 @@
 import ./block
-import ./curve { whole }
 import ./design { Design }
 import ./marks { mark, patch, raised_trunk, scribbles }
+import ./numbers { rounded }
 import ./outlines { furthest_apart, spots_along, staircase_of }
 import ./sheet { Sheet, Spot, encloses }
 import ./tiling { Point, Repeat, Tiling }
@@ -111,7 +111,7 @@ test "black runs right up to the saw line, even where that's outside the boundar
   (saw, stairs) = (red_line_of(pages[0].1), staircase_of(carved, face.x_scale))
   var gained = 0, lost = 0
   for spot in spots_along(saw, 3.0) {
-    for point in (Point { x: face.x_scale * whole(spot.x), y: whole(spot.y) }).neighbors() {
+    for point in (Point { x: face.x_scale * rounded(spot.x), y: rounded(spot.y) }).neighbors() {
       (at, showing) = (on_paper(point, face), carved.design.stroke_at(point, 0)?.dye)
       is_on_block = encloses(saw, at)
       for (dye, page) in pages {

@@ -1,7 +1,8 @@
 // What the pointer is doing on the cloth. Nothing reaches the design until a gesture ends well.
 import extra/gestures
-import ../rules/curve { stroke_through, whole }
-import ../rules/presses { Meaning, Progress, meaning_of }
+import ../rules/curve { stroke_through }
+import ../rules/numbers { rounded }
+import ../rules/second_pointer { Meaning, Progress, meaning_of }
 import ../rules/stroke { Kind, Stroke, distance }
 import ../rules/tiling { Point }
 import ./studio
@@ -26,7 +27,7 @@ const eraser_reach = 5.0
 var pointers = gestures.Pointers.new()
 var gesture = Gesture.idle
 
-// The press that began the gesture.
+// How the pointer that began the gesture landed.
 var owner = PointerEvent {}
 
 // Where the pointer is while it's over the canvas.
@@ -83,8 +84,8 @@ fn progress_at(event: PointerEvent) -> Progress {
   }
 
   Progress {
-    ms: whole(event.time_stamp - @owner.time_stamp),
-    pixels: whole(furthest * viewport.lens.zoom),
+    ms: rounded(event.time_stamp - @owner.time_stamp),
+    pixels: rounded(furthest * viewport.lens.zoom),
   }
 }
 
@@ -146,5 +147,5 @@ fn point_of(event: PointerEvent) -> Point { viewport.lens.point_under(event.x, e
 fn strokes_along(from: Point, to: Point) -> List<Stroke> {
   reach = eraser_reach / viewport.lens.zoom
   drawing = studio.current
-  @layers.rubbed(drawing.from_cloth(from), drawing.from_cloth(to), whole(reach))
+  @layers.rubbed(drawing.from_cloth(from), drawing.from_cloth(to), rounded(reach))
 }

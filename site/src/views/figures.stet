@@ -7,18 +7,18 @@ pub view Arrow() {
 }
 
 // Dots are tiny steps of a round pen, which print many times faster than a circle for each.
-pub view Mark(mark: Stroke, color: Literal) {
-  points = mark.points.map(point => "{point.x},{point.y}")
-  route = if mark.is_dotted() {
+pub view StrokePath(drawn: Stroke, color: Literal) {
+  points = drawn.points.map(point => "{point.x},{point.y}")
+  route = if drawn.is_dotted() {
     points.map(point => "M{point}h0.01").join("")
   } else {
-    "M{points.join(" ")}{if mark.is_filled() { "Z" } else { "" }}"
+    "M{points.join(" ")}{if drawn.is_filled() { "Z" } else { "" }}"
   }
 
   <path
     d={route}
-    fill={if mark.is_filled() { color } else { "none" }}
+    fill={if drawn.is_filled() { color } else { "none" }}
     stroke={color}
-    stroke-width={mark.width}
+    stroke-width={drawn.width}
   />
 }

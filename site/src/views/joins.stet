@@ -8,9 +8,9 @@ const bands_tip = "The strips of cloth that the joins may wind through"
 
 fn verdict(carved: Carving) -> Text {
   if carved.dyes.is_empty() { return "There's no ink for the joins to avoid yet." }
-  if carved.cuts.is_empty() { return "Every join misses your drawing." }
+  if carved.inked_edges.is_empty() { return "Every join misses your drawing." }
   advice = if carved.design.cell_size < largest_cell { " Try a larger size." } else { "" }
-  "{carved.cut_mm()} mm of the block's edge cuts through ink.{advice}"
+  "{carved.inked_edge_mm()} mm of the block's edge cuts through ink.{advice}"
 }
 
 pub view Joins() {
@@ -38,7 +38,9 @@ pub view Joins() {
       </label>
     </div>
     if carver.latest is some(carved) {
-      <p role="status" class="verdict" class.cut={not carved.cuts.is_empty()}>{verdict(carved)}</p>
+      <p role="status" class="verdict" class.cut={not carved.inked_edges.is_empty()}>
+        {verdict(carved)}
+      </p>
       if carved.design.repeat == :mirrored {
         <small>
           "The sides have to lie on the mirror lines, so only the top and bottom can wind."

@@ -6,15 +6,15 @@ import ../rules/pieces { Piece, pieces_of, sheet_count }
 import ../rules/saw_line { SawLine }
 import ../rules/stroke { units_per_cm, units_per_mm }
 import ../rules/template { Template, page_of }
-import ./figures { Arrow, Mark }
+import ./figures { Arrow, StrokePath }
 import ./plan { Plan }
 
 const tick_length = 3 * units_per_mm
 
 pub view Pack(carved: Carving) {
   (guides, saw, size) = (Guides.of(carved), SawLine.of(carved), carved.design.cell_size)
-  (marks, saw_path, total) = (carved.marks(), saw.as_svg(size), sheet_count(carved))
-  guide_marks = saw.notches(guides).marks(page_of(carved, :back), size)
+  (strokes, saw_path, total) = (carved.strokes(), saw.as_svg(size), sheet_count(carved))
+  guide_marks = saw.notches(guides).guide_marks(page_of(carved, :back), size)
 
   <div class="pack">
     <section class="sheet"><Plan carved={carved} guides={guides} saw={saw} total={total}/></section>
@@ -24,7 +24,7 @@ pub view Pack(carved: Carving) {
           <line x1={edge.x} y1={edge.y} x2={notch.x} y2={notch.y} stroke="blue" stroke-width="2"/>
         }
         <TemplateFigure
-          shown={Template.of(piece.dye, piece.marks_among(marks), saw_path)}
+          shown={Template.of(piece.dye, piece.strokes_among(strokes), saw_path)}
           number={piece.number}
         />
       </TemplateSheet>
@@ -97,7 +97,9 @@ view TemplateFigure(shown: Template, number: Int) {
   <g stroke-linecap="round" stroke-linejoin="round">
     <g clip-path="url(#block-{number})">
       <g transform="translate({shown.offset} {shown.offset})">
-        for i, drawn in shown.strokes key i { <Mark mark={drawn} color={shown.color_of(drawn)}/> }
+        for i, drawn in shown.strokes key i {
+          <StrokePath drawn={drawn} color={shown.color_of(drawn)}/>
+        }
       </g>
     </g>
     <path d={shown.line} fill="none" stroke={shown.line_color}/>

@@ -1,9 +1,9 @@
 // These do with the pack's sheets what a carver would, going only by what's on the paper.
 import random
-import ../rules/curve { whole }
 import ../rules/design { Design }
 import ../rules/elephant
 import ../rules/marks { hooks, mark, raised_trunk, scribbles }
+import ../rules/numbers { rounded }
 import ../rules/outlines { corners_of, first_meets, furthest_apart, staircase_of }
 import ../rules/sheet { Figure, Sheet, Spot, distance_to, encloses }
 import ../rules/stroke { Dye }
@@ -333,7 +333,7 @@ test "stamped by their guide marks on the chalk grid, the blocks print the cloth
     stamps = faces_in(repeat).map(face => stamp_of(carved, pages, dye, face))
 
     // The first press lies where its template's own picture does on the cloth.
-    (start_x, start_y) = (whole(-stamps[0].crossing.x), whole(stamps[0].crossing.y))
+    (start_x, start_y) = (rounded(-stamps[0].crossing.x), rounded(stamps[0].crossing.y))
     for _ in 0..4000 / carved.dyes.size {
       (x, y) = (rng.below(3 * side) - side / 2, rng.below(3 * side) - side / 2)
       var presses = List<Text>()

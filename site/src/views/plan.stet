@@ -6,7 +6,7 @@ import ../rules/saw_line { SawLine }
 import ../rules/stroke { Dye, half_unit, units_per_cm }
 import ../rules/template { blocks_to_cut, has_back }
 import ../rules/tiling { Repeat }
-import ./figures { Arrow, Mark }
+import ./figures { Arrow, StrokePath }
 
 // This is how the first column is stamped, and the third, and so on.
 table first_column(repeat: Repeat) -> Str {
@@ -69,7 +69,7 @@ pub view Plan(carved: Carving, guides: Guides, saw: SawLine, total: Int) {
 
 // Three columns and two rows of presses, in units.
 view Presses(carved: Carving, guides: Guides, saw: SawLine) {
-  (grid, size, marks) = (carved.design.tiling(), carved.design.cell_size, carved.marks())
+  (grid, size, strokes) = (carved.design.tiling(), carved.design.cell_size, carved.strokes())
   tiles = List.filled_by(6, i => guides.tile_pressed(i / 2, i % 2))
   corners = tiles.flat_map(tile => carved.bounds().placed(grid, tile).corners())
   box = Area.around(corners).grown(4 * size)
@@ -100,7 +100,9 @@ view Presses(carved: Carving, guides: Guides, saw: SawLine) {
         <g clip-path="url(#press)">
           <path d={outline} fill={Dye.bare.color}/>
           <g transform="translate({half_unit} {half_unit})">
-            for layer, mark in marks key layer { <Mark mark={mark} color={mark.dye.color}/> }
+            for layer, drawn in strokes key layer {
+              <StrokePath drawn={drawn} color={drawn.dye.color}/>
+            }
           </g>
         </g>
         <path class="edge" d={outline} fill="none" stroke-width={zoom}/>

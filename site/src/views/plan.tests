@@ -1,7 +1,7 @@
 import random
-import ../rules/curve { whole }
 import ../rules/design { Design }
 import ../rules/marks { scribbles }
+import ../rules/numbers { rounded }
 import ../rules/printing
 import ../rules/sheet { Sheet, Spot, distance_to, encloses }
 import ../rules/template { red_line_of, svg_for }
@@ -31,7 +31,7 @@ test "the plan gives its own repeat's grid and way of stamping, and no other's" 
 test "the plan lists the dyes in the order that Print stamps them" {
   carved = Carving.of(scribbles(:straight, each(0..3)))
   var stamped = List<Text>()
-  for press in printing.plan(carved, 0, 1) {
+  for press in printing.impressions_of(carved, 0, 1) {
     if stamped.last() != press.dye.label { stamped.push(press.dye.label) }
   }
 
@@ -97,7 +97,8 @@ test "the picture has six presses as they print, on their chalk lines, each with
   cloth = Sheet { figures: picture.of_class("") }
   var rng = random.new(1), inked = 0
   for _ in 0..1000 {
-    point = Point { x: whole(left + width * rng.float()), y: whole(top + height * rng.float()) }
+    point = Point { x: rounded(left + width * rng.float()), y: rounded(top + height * rng.float()) }
+
     spot = Spot { x: F64(point.x) + 0.5, y: F64(point.y) + 0.5 }
     if not edges.any(edge => encloses(edge, spot)) { continue }
     dye = carved.design.stroke_at(point, 0)?.dye else :bare

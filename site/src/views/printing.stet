@@ -5,7 +5,7 @@ import widgets/toasts
 import ../paint/held_block { paint_held_block }
 import ../paint/printer { Printer }
 import ../rules/carving { Carving }
-import ../rules/printing { Percent, length_cm, plan, width_cm }
+import ../rules/printing { Percent, impressions_of, length_cm, width_cm }
 
 // Once the printer is up to speed, a whole length takes about this long.
 const seconds_for_length = 10.0
@@ -36,7 +36,7 @@ action save_picture() {
 pub view PrintingTable(carved: Carving) {
   var done = 0
   var is_hurried = false
-  live presses = plan(carved, @unevenness, @seed)
+  live presses = impressions_of(carved, @unevenness, @seed)
   live is_finished = @done == @presses.size
 
   task stamp {

@@ -1,4 +1,4 @@
-// The controls for making marks.
+// The controls for making strokes.
 import icons { Icon }
 import widgets/dialog
 import ../rules/design { Design }

@@ -1,4 +1,4 @@
-// What a press means when another pointer has already begun a gesture.
+// What it means when a pointer lands while another has already begun a gesture.
 
 pub type Meaning = new_gesture | pinch | stray
 
@@ -8,11 +8,11 @@ pub data Progress { ms: Int, pixels: Int }
 // The two fingers of a pinch don't land quite together, and the first may slide meanwhile.
 const pinch_slack = Progress { ms: 250, pixels: 16 }
 
-pub fn meaning_of(press: PointerEvent, first: PointerEvent, progress: Progress) -> Meaning {
-  spec is_another_finger = press.touch and not press.pen and press.id != first.id
+pub fn meaning_of(second: PointerEvent, first: PointerEvent, progress: Progress) -> Meaning {
+  spec is_another_finger = second.touch and not second.pen and second.id != first.id
 
   // A resting palm never keeps a pen from drawing.
-  claim if press.pen and first.touch { result == :new_gesture }
+  claim if second.pen and first.touch { result == :new_gesture }
 
   // A touch never takes away a pen's stroke, nor one that a finger is well into.
   claim if is_another_finger and (not first.touch or (progress.ms > 300 and progress.pixels > 20)) {
@@ -24,7 +24,7 @@ pub fn meaning_of(press: PointerEvent, first: PointerEvent, progress: Progress) 
     result == :pinch
   }
 
-  if press.id == first.id or (press.pen and first.touch) { return :new_gesture }
+  if second.id == first.id or (second.pen and first.touch) { return :new_gesture }
   is_under_way = progress.ms > pinch_slack.ms and progress.pixels > pinch_slack.pixels
-  if press.touch and first.touch and not is_under_way { :pinch } else { :stray }
+  if second.touch and first.touch and not is_under_way { :pinch } else { :stray }
 }
