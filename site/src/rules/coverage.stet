@@ -1,5 +1,4 @@
 // The points that a stroke covers, a row at a time.
-import ./area { Area }
 import ./curve
 import ./numbers { rounded }
 import ./stroke { Crossing, Segment, Stroke }
@@ -31,38 +30,6 @@ pub fn Run.fold(self, grid: Tiling, visit: fn(Int, Int, Int)) {
     visit(x, middle + min(a.x, b.x), middle + max(a.x, b.x))
     x = end + 1
   }
-}
-
-// The rectangle round all of the home copy's dye that no copy of a later stroke covers. It works
-// down from the top. Few strokes stick out of what's been found, so only those are looked at, and a
-// later one isn't laid down until it may lie over one of them.
-pub fn around_visible_dye(strokes: [Stroke], grid: Tiling) -> Area? {
-  require not grid.repeat.flips_x
-
-  boxes = strokes.map(drawn => drawn.bounds())
-  var covered = List.filled(grid.side() * grid.side(), u8(0)), is_laid = strokes.map(_ => false)
-  var found: Area? = none
-  for layer, drawn in reverse strokes {
-    if drawn.dye == :bare or (found is some(so_far) and so_far.holds(boxes[layer])) { continue }
-    for later in layer + 1..strokes.size {
-      if is_laid[later] or boxes[later].copies_in(boxes[layer], grid).is_empty() { continue }
-      is_laid[later] = true
-      for run in runs_under(strokes[later]) {
-        run.fold(grid, (_, first, last) => covered[first..=last].fill(1))
-      }
-    }
-
-    for run in runs_under(drawn) {
-      run.fold(grid, (left, first, last) => {
-        piece = covered[first..=last]
-        (some(from), some(to)) = (piece.find(0), piece.find_last(0)) else return
-        showing = Area { left: left + from, top: run.y, right: left + to, bottom: run.y }
-        found = showing.joined(found else showing)
-      })
-    }
-  }
-
-  found
 }
 
 // The brush leaves a round dab at each end of a segment, and two straight sides join the dabs. A

@@ -13,6 +13,15 @@ pub fn patch(left: Int, top: Int, right: Int, bottom: Int, dye: Dye = :indigo) -
   mark(:shape, [(left, top), (right, top), (right, bottom), (left, bottom)], dye: dye, width: 1)
 }
 
+// The dye at a point that's measured from the cloth's own origin.
+pub fn dye_at(design: Design, x: Int, y: Int) -> Dye? {
+  design.stroke_at(design.from_cloth(Point { x, y }), 0)?.dye
+}
+
+pub fn draw(edit design: Design, drawn: Stroke) {
+  design.add(drawn.moved(point => design.from_cloth(point)))
+}
+
 pub fn scribbles(repeat: Repeat, seed: Int, count: Int = 6) -> Design {
   var rng = random.new(seed), design = Design { repeat, cell_size: rng.between(5, 14) }
   for _ in 0..count {

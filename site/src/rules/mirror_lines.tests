@@ -1,11 +1,10 @@
 // A design is mirrored and turned half a tile from its origin, so these tests look at where that
 // is.
 import random
-import ./area { Area }
 import ./design { CellSize, Design }
-import ./marks { covers, mark, patch }
-import ./stroke { Dye, Kind, Stroke }
-import ./tiling { Point, Repeat, Tile, home }
+import ./marks { covers, draw, dye_at, mark, patch }
+import ./stroke { Dye, Kind }
+import ./tiling { Repeat, Tile }
 
 // It's small, and somewhere in the home tile or the next.
 fn stray(edit rng: random.Rng, dye: Dye) -> Stroke {
@@ -62,8 +61,8 @@ test "drawing or erasing centers the lines on the dye that shows, unless the rep
           point => before.tiling().place(Tile { column: -1, row: 1 }, point)
         )
       )
-      :pick(repeat) => design = Design { ..design, repeat, drawn_on: home }
-      :resize(cell_size) => design = Design { ..design, cell_size, drawn_on: home }
+      :pick(repeat) => design = design.with_repeat(repeat)
+      :resize(cell_size) => design = design.with_cell_size(cell_size)
     }
 
     showing = dye_that_shows(design)
@@ -113,4 +112,12 @@ test "bare cotton doesn't move the lines, but carves what it lies on once it's m
   design.repeat = :mirrored
   expect design.stroke_at(Point { x: 39, y: 80 }, 0)?.dye == :bare
   expect design.stroke_at(Point { x: -40, y: 80 }, 0)?.dye == :indigo
+}
+
+test "a drawing that straddles a tile's edge is mirrored beside itself, and not through itself" {
+  var design = Design { repeat: :straight }
+  draw(edit design, patch(220, -50, 420, 50))
+  draw(edit design, mark(:dots, [(400, 0)], dye: :madder))
+  design.repeat = :mirrored
+  expect dye_at(design, 240, 0) == :indigo and dye_at(design, 880, 0) == :madder
 }

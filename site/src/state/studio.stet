@@ -4,7 +4,7 @@ import extra/undo
 import ../rules/design { CellSize, Design }
 import ../rules/elephant
 import ../rules/stroke { Stroke }
-import ../rules/tiling { Repeat, home }
+import ../rules/tiling { Repeat }
 
 var history = undo.History<Design>.new(max_steps: 100)
 
@@ -44,15 +44,13 @@ pub fn erase(doomed: [Stroke]) {
   commit(changed)
 }
 
-pub fn set_repeat(repeat: Repeat) {
-  if repeat != @current.repeat { commit(Design { ..@current, repeat, drawn_on: home }) }
-}
+pub fn set_repeat(repeat: Repeat) { commit(@current.with_repeat(repeat)) }
 
 pub fn resize(cell_size: CellSize) {
   if cell_size == @current.cell_size { return }
   if not @is_resizing { @history.record(@current) }
   @is_resizing = true
-  @saved.set(Design { ..@current, cell_size, drawn_on: home })
+  @saved.set(@current.with_cell_size(cell_size))
 }
 
 pub fn step_back() {
