@@ -86,7 +86,7 @@ test "an even print of solid dye is solid along the block's edge, and at each be
   )
   drawing = solid_cloth(repeat, size)
   carved = Carving.of(drawing)
-  corners = carved.outline[0]
+  corners = carved.outline
   var around = List<Point>()
   for i, corner in corners {
     (before, after) = (corners[(i - 1).floor_mod(corners.size)], corners[(i + 1) % corners.size])

@@ -11,22 +11,19 @@ const warning = "#ff1f8f"
 pub fn smooth_outline(carved: Carving) -> Path2D {
   weights = [1, 2, 3, 2, 1]
   scale = F64(carved.design.cell_size) / F64(weights.sum())
-  path = Path2D()
-  for piece in carved.outline {
-    for i in 0..piece.size {
-      var x = 0.0, y = 0.0
-      for ahead, weight in weights {
-        corner = piece[(i + ahead) % piece.size]
-        x += F64(corner.x * weight) * scale
-        y += F64(corner.y * weight) * scale
-      }
-
-      if i == 0 { path.move_to(x, y) } else { path.line_to(x, y) }
+  (path, corners) = (Path2D(), carved.outline)
+  for i in 0..corners.size {
+    var x = 0.0, y = 0.0
+    for ahead, weight in weights {
+      corner = corners[(i + ahead) % corners.size]
+      x += F64(corner.x * weight) * scale
+      y += F64(corner.y * weight) * scale
     }
 
-    path.close_path()
+    if i == 0 { path.move_to(x, y) } else { path.line_to(x, y) }
   }
 
+  path.close_path()
   path
 }
 

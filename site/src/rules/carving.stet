@@ -14,7 +14,7 @@ pub data Carving {
   design: Design,
   block: Block,
   bands: List<Area>,
-  outline: List<List<Point>>,  // There's a loop of corners for each piece of the block.
+  outline: List<Point>,        // These corners go once round the block, clockwise and a step apart.
   inked_edges: List<Segment>,  // These are the edges of the block that have ink on both sides.
   dyes: List<Dye>,
   ink: Ink,
@@ -43,10 +43,8 @@ spec fn splits_ink(found: Ink, along: Segment) -> Bool {
   holds_ink(found, right.0, right.1) and holds_ink(found, left.0, left.1)
 }
 
-spec fn is_step_of(loops: [List<Point>], along: Segment) -> Bool {
-  any corners in loops {
-    corners.size > 0 and is_step_toward(corners, corners[0], along)
-  }
+spec fn is_step_of(outline: [Point], along: Segment) -> Bool {
+  outline.size > 0 and is_step_toward(outline, outline[0], along)
 }
 
 pub fn Carving.of(drawing: Design) -> Carving {
@@ -74,7 +72,7 @@ pub fn Carving.of(drawing: Design) -> Carving {
     design: drawing,
     block: chosen.block,
     bands: chosen.bands(),
-    outline: loops_of(edges.map(edge => edge.along)),
+    outline: loop_of(edges.map(edge => edge.along)),
     inked_edges: inked_among(edges, found),
     dyes: found.dyes_used(),
     ink: found,
@@ -83,7 +81,7 @@ pub fn Carving.of(drawing: Design) -> Carving {
 
 // The rectangle round the block, in units.
 pub fn Carving.bounds(self, grain: Grain = 1) -> Area {
-  corners = Area.around(@outline.flat_map(piece => piece))
+  corners = Area.around(@outline)
   Area {
     left: @in_units(corners.left, grain),
     top: @in_units(corners.top, grain),
@@ -112,11 +110,8 @@ pub fn Carving.strokes(self) -> List<Stroke> {
 
 // The outline in units, as the data of an SVG path. It's exact unless it's rounded to a `grain`.
 pub fn Carving.outline_as_svg(self, grain: Grain = 1) -> Text {
-  pieces = @outline.map(piece => {
-    piece.map(corner => "{@in_units(corner.x, grain)},{@in_units(corner.y, grain)}")
-  })
-
-  pieces.map(corners => "M{corners.join(" ")}Z").join("")
+  corners = @outline.map(corner => "{@in_units(corner.x, grain)},{@in_units(corner.y, grain)}")
+  "M{corners.join(" ")}Z"
 }
 
 // How much of the block's edge runs through ink.
@@ -166,28 +161,24 @@ fn inked_among(edges: [Edge], found: Ink) -> List<Segment> {
 
 fn step(from: Point, by: (Int, Int)) -> Point { Point { x: from.x + by.0, y: from.y + by.1 } }
 
-fn loops_of(take unused: List<Segment>) -> List<List<Point>> {
+// A block is in one piece, and has no hole, since no copy of it would fit there. So one loop uses
+// up all of its edges.
+fn loop_of(take unused: List<Segment>) -> List<Point> {
   claim every along: Segment { is_step_of(result, along) == (old unused).has(along) }
 
-  var loops = List<List<Point>>()
-  while unused.pop() is some(first) {
-    var corners: List<Point> = [first.from], corner = first.to
-    while corner != first.from {
-      invariant corners.size > 0 and corners[0] == first.from
-      invariant every along: Segment {
-        (old unused).has(along)
-          == (unused.has(along)
-            or is_step_of(loops, along)
-            or is_step_toward(corners, corner, along))
-      }
-
-      corners.push(corner)
-      next = unused.find_where(edge => edge.from == corner) else panic("an outline is closed")
-      corner = unused.swap_remove(next).to
+  first = unused.pop() else panic("a block has edges")
+  var corners: List<Point> = [first.from], corner = first.to
+  while corner != first.from {
+    invariant corners.size > 0 and corners[0] == first.from
+    invariant every along: Segment {
+      (old unused).has(along) == (unused.has(along) or is_step_toward(corners, corner, along))
     }
 
-    loops.push(corners)
+    corners.push(corner)
+    next = unused.find_where(edge => edge.from == corner) else panic("an outline is closed")
+    corner = unused.swap_remove(next).to
   }
 
-  loops
+  if not unused.is_empty() { panic("a block's outline is a single loop") }
+  corners
 }

@@ -25,7 +25,7 @@ pub fn ragged(repeat: Repeat, seed: Int) -> Carving {
 
 pub fn bare_block_of(repeat: Repeat, cells: [Point]) -> Carving {
   shape = Block(repeat, cells.sorted_by(cell => block.index_of(repeat, cell)))
-  outline = loops_of(edges_of(shape).map(edge => edge.along))
+  outline = loop_of(edges_of(shape).map(edge => edge.along))
   Carving { ..carve(repeat, []), block: shape, outline }
 }
 
@@ -35,6 +35,14 @@ fn is_on_one_edge(cell: Point, cells: [Point], repeat: Repeat) -> Bool {
   has = ring.map(by => cells[block.index_of(repeat, step(cell, by))] == step(cell, by))
   sides = [0, 2, 4, 6].count(i => has[i])
   0 < sides < 4 and List.filled_by(8, i => has[i] != has[(i + 1) % 8]).count(it => it) == 2
+}
+
+// Each corner is a step from the one before, all the way round, and none comes twice.
+fn is_one_loop(corners: [Point]) -> Bool {
+  Set.of(corners).size == corners.size
+    and List
+      .filled_by(corners.size, i => i)
+      .all(i => corners[i].neighbors().has(corners[(i + 1) % corners.size]))
 }
 
 test "bare cloth has a square block and no dyes" {
@@ -48,7 +56,7 @@ test "the joins avoid a large animal wherever it's drawn" {
   carved = carve(each(Repeat.straight, Repeat.half_drop), [
     patch(offset, offset, offset + 590, offset + 590),
   ])
-  expect carved.inked_edges.is_empty() and carved.outline.size == 1
+  expect carved.inked_edges.is_empty() and is_one_loop(carved.outline)
 }
 
 test "a narrow gap is found wherever it falls in the tile" {
@@ -95,17 +103,15 @@ test "ink on a mirror line is cut there" {
 test "the outline encloses exactly one tile's worth of cells" {
   carved = Carving.of(scribbles(each(Repeat.all), each(0..2), count: 20))
   var enclosed = 0
-  for piece in carved.outline {
-    for i, from in piece {
-      enclosed += from.x * (piece[(i + 1) % piece.size].y - from.y)
-    }
+  for i, from in carved.outline {
+    enclosed += from.x * (carved.outline[(i + 1) % carved.outline.size].y - from.y)
   }
 
   expect enclosed == 80 * 80
 }
 
 test "a block is in one piece even if its top slices through a bulge in its side" {
-  expect Carving.of(scribbles(:straight, 130, count: 18)).outline.size == 1
+  expect is_one_loop(Carving.of(scribbles(:straight, 130, count: 18)).outline)
 }
 
 test "a top starts behind a raised trunk, rather than cut ink to get round it" {
@@ -122,10 +128,8 @@ test "a block has one unbroken outline, which stays in the shaded bands" {
   ]
   for drawing in designs {
     carved = Carving.of(drawing)
-    expect carved.outline.size == 1
-    corners = carved.outline[0]
-    expect Set.of(corners).size == corners.size
-    expect corners.all(corner => carved.bands.any(band => {
+    expect is_one_loop(carved.outline)
+    expect carved.outline.all(corner => carved.bands.any(band => {
       band.left <= corner.x <= band.right + 1 and band.top <= corner.y <= band.bottom + 1
     }))
   }

@@ -20,14 +20,14 @@ pub type Guides {
   claim if @repeat.flips_y { @level.from.y.floor_mod(half) == 0 }
 
 pub fn Guides.of(carved: Carving) -> Guides {
-  spec outline = carved.outline.flat_map(piece => piece)
+  spec outline = carved.outline
   claim result.repeat == carved.design.repeat
 
   // Each end is where its line first meets the outline, coming in from outside.
   claim are_outermost(result.upright, outline, true)
   claim are_outermost(result.level, outline, false)
 
-  (repeat, corners) = (carved.design.repeat, carved.outline.flat_map(piece => piece))
+  (repeat, corners) = (carved.design.repeat, carved.outline)
   Guides {
     repeat,
     upright: middle_line(corners, true, if repeat.flips_x { side } else { 1 }),

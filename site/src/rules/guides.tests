@@ -13,7 +13,7 @@ fn outlined(repeat: Repeat, turns: [(Int, Int)]) -> Carving {
     }
   }
 
-  Carving { ..Carving.of(Design { repeat }), outline: [corners] }
+  Carving { ..Carving.of(Design { repeat }), outline: corners }
 }
 
 fn ends_of(line: Segment) -> List<(Int, Int)> {

@@ -10,7 +10,7 @@ pub fn closed(points: [Point], scale: Int = 1) -> List<Spot> {
 
 // The boundary as it would be on a template. A front's `x_scale` is -1.
 pub fn staircase_of(carved: Carving, x_scale: Int) -> List<Spot> {
-  closed(carved.outline[0], scale: carved.design.cell_size)
+  closed(carved.outline, scale: carved.design.cell_size)
     .map(spot => Spot { ..spot, x: F64(x_scale) * spot.x })
 }
 

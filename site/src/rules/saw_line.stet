@@ -25,9 +25,8 @@ pub type SawLine { steps: List<Point>, kept: List<Int> }
   claim every i in 1..@kept.size { is_followed((@kept[i - 1], @kept[i]), @steps) }
 
 pub fn SawLine.of(carved: Carving) -> SawLine {
-  spec own = carved.outline[0]
-  claim carved.outline.size == 1
-    and any start in 0..own.size { result.steps == own[start..] + own[..=start] }
+  spec own = carved.outline
+  claim any start in 0..own.size { result.steps == own[start..] + own[..=start] }
 
   // The line is closed, and turns only at points of the outline. So it stays in the same rectangle.
   claim every i, cut in result.cuts() {
@@ -35,8 +34,7 @@ pub fn SawLine.of(carved: Carving) -> SawLine {
       and cut.to == result.cuts()[if i + 2 < result.kept.size { i + 1 } else { 0 }].from
   }
 
-  [outline] = carved.outline else panic("a block's outline is a single loop")
-  steps = from_a_meeting_point(outline, carved.block)
+  steps = from_a_meeting_point(carved.outline, carved.block)
   (shortcuts, guides) = (shortcuts_to_try(steps, carved), Guides.of(carved))
   prove every i in 1..steps.size { is_followed((i - 1, i), steps) } by {
     geometry.a_step_follows_itself(steps, i)

@@ -26,17 +26,17 @@ fn winding_block(repeat: Repeat, kind: Int, seed: Int) -> Carving {
 test "a square block keeps its four corners" {
   carved = Carving.of(Design { repeat: each(Repeat.all) })
   expect corners_of(sawn(carved)).size == 4
-  expect furthest_apart(sawn(carved), closed(carved.outline[0]), 0.5) < 1e-9
+  expect furthest_apart(sawn(carved), closed(carved.outline), 0.5) < 1e-9
 }
 
 test "the saw line stays within a step, in the rectangle, clear of itself and with fewer corners" {
   set_time_limit(120s)
   carved = winding_block(each(Repeat.all), each(0..5), each(0..3))
-  (line, stairs) = (sawn(carved), closed(carved.outline[0]))
+  (line, stairs) = (sawn(carved), closed(carved.outline))
   expect furthest_apart(line, stairs, 0.25) <= 1.0 + 1e-9
   expect corners_of(line).size <= corners_of(stairs).size
   expect narrowest(line) > 0.25
-  box = Area.around(carved.outline[0])
+  box = Area.around(carved.outline)
   expect line.all(spot => {
     F64(box.left) <= spot.x <= F64(box.right) and F64(box.top) <= spot.y <= F64(box.bottom)
   })
@@ -121,7 +121,7 @@ test "a cut doesn't shave an elephant that the boundary only just gets past" {
 test "steps that already go through dye are straightened like any others" {
   bare = ragged(each(Repeat.all), 1)
   solid = Carving.of(Design { ..bare.design, strokes: [patch(-330, -330, 330, 330)] })
-  corners = bare.outline[0] + [bare.outline[0][0]]
+  corners = bare.outline + [bare.outline[0]]
   edges = List.filled_by(corners.size - 1, i => Segment { from: corners[i], to: corners[i + 1] })
   expect sawn(Carving { ..bare, ink: solid.ink, inked_edges: edges }) == sawn(bare)
 }
@@ -141,7 +141,7 @@ test "with no ink in the way, every corner is a meeting point or keeps the line 
     ink: Ink.of(Design { repeat }),
   }
 
-  (cuts, twice_round) = (SawLine.of(carved).cuts(), carved.outline[0] + carved.outline[0])
+  (cuts, twice_round) = (SawLine.of(carved).cuts(), carved.outline + carved.outline)
   for i, cut in cuts {
     if is_meeting_point(cut.to, carved.block) { continue }
     instead = Segment { ..cut, to: cuts[(i + 1) % cuts.size].to }
@@ -172,7 +172,7 @@ test "a bump is kept if the notches would be too close without it" {
   (guides, cuts) = (Guides.of(carved), SawLine.of(carved).cuts())
   expect (guides.level.from, guides.level.to) == (Point { x: -20, y: -5 }, Point { x: 20, y: -5 })
   expect Notches.of(guides, cuts) is not none
-  expect cuts.size < corners_of(closed(carved.outline[0])).size
+  expect cuts.size < corners_of(closed(carved.outline)).size
 }
 
 test "no lone step is left between two of the sample's long cuts" {

@@ -92,9 +92,8 @@ pub fn blocks_to_cut(carved: Carving) -> Text {
 // Its width and height, in millimeters.
 fn wood_for(carved: Carving) -> (Int, Int) {
   // The wood is never smaller than the block: no two corners of the outline are further apart.
-  spec corners = carved.outline.flat_map(piece => piece)
-  claim every a in corners {
-    every b in corners {
+  claim every a in carved.outline {
+    every b in carved.outline {
       (a.x - b.x) * carved.design.cell_size <= result.0 * units_per_mm
         and (a.y - b.y) * carved.design.cell_size <= result.1 * units_per_mm
     }
