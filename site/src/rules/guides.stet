@@ -1,79 +1,95 @@
-// The lines that a block is notched on, and how they set it down on a grid of chalk lines.
-// Positions are the corners of cells.
+// Chooses a block's two guide lines, by its outline, and says how they set it down on a grid of
+// chalk lines. notches.stet finds where they meet the saw line. Positions are the corners of cells.
 import ./area { Area }
 import ./block { Block, grid, half, side }
 import ./carving { Carving }
-import ./stroke { Segment }
 import ./tiling { Point, Repeat, Tile, carries, image }
 
-// Two lines through the block, each of which runs from one side of its outline to the other.
-pub type Guides {
-  pub readonly repeat: Repeat,
-  pub readonly upright: Segment,
-  pub readonly level: Segment,
-}
-  claim @upright.from.x == @upright.to.x and @upright.to.y - @upright.from.y >= half
-  claim @level.from.y == @level.to.y and @level.to.x - @level.from.x >= half
+pub type Direction = upright | level
 
+// It has no ends. `place` is an upright line's x, or a level one's y.
+pub data GuideLine { direction: Direction, place: Int }
+
+// How far a corner is to the right of the line, or below it.
+pub fn GuideLine.aside(self, corner: Point) -> Int {
+  (if @direction == :upright { corner.x } else { corner.y }) - @place
+}
+
+pub fn GuideLine.along(self, corner: Point) -> Int {
+  if @direction == :upright { corner.y } else { corner.x }
+}
+
+// The first press has both lines on the chalk, so the grid is ruled through their crossing.
+pub type Guides { pub readonly repeat: Repeat, pub readonly crossing: Point }
   // A block is flipped about these lines, so they have to be ones that the pattern flips about.
-  claim if @repeat.flips_x { @upright.from.x.floor_mod(side) == 0 }
-  claim if @repeat.flips_y { @level.from.y.floor_mod(half) == 0 }
+  claim if @repeat.flips_x { @crossing.x.floor_mod(side) == 0 }
+  claim if @repeat.flips_y { @crossing.y.floor_mod(half) == 0 }
+
+pub fn Guides.upright(self) -> GuideLine { GuideLine { direction: :upright, place: @crossing.x } }
+pub fn Guides.level(self) -> GuideLine { GuideLine { direction: :level, place: @crossing.y } }
 
 pub fn Guides.of(carved: Carving) -> Guides {
-  spec outline = carved.outline
   claim result.repeat == carved.design.repeat
+  claim spans_half_a_tile(result.upright(), carved.outline)
+  claim spans_half_a_tile(result.level(), carved.outline)
 
-  // Each end is where its line first meets the outline, coming in from outside.
-  claim are_outermost(result.upright, outline, true)
-  claim are_outermost(result.level, outline, false)
+  repeat = carved.design.repeat
+  upright = middle_line(carved.outline, :upright, if repeat.flips_x { side } else { 1 })
+  level = middle_line(carved.outline, :level, if repeat.flips_y { half } else { 1 })
+  Guides { repeat, crossing: Point { x: upright.place, y: level.place } }
+}
 
-  (repeat, corners) = (carved.design.repeat, carved.outline)
-  Guides {
-    repeat,
-    upright: middle_line(corners, true, if repeat.flips_x { side } else { 1 }),
-    level: middle_line(corners, false, if repeat.flips_y { half } else { 1 }),
+// The corner is on the line, and this far along it.
+spec fn lies_at(corner: Point, line: GuideLine, how_far: Int) -> Bool {
+  (corner.x, corner.y) == match line.direction {
+    :upright => (line.place, how_far)
+    :level => (how_far, line.place)
   }
 }
 
-spec fn are_outermost(line: Segment, outline: [Point], is_upright: Bool) -> Bool {
-  outline.has(line.from) and outline.has(line.to) and every corner in outline {
-    if is_upright {
-      if corner.x == line.from.x { line.from.y <= corner.y <= line.to.y }
-    } else {
-      if corner.y == line.from.y { line.from.x <= corner.x <= line.to.x }
+// The line meets the outline at both ends of the span, and nowhere further out.
+spec fn is_span_of(span: (Int, Int), line: GuideLine, outline: [Point]) -> Bool {
+  (any corner in outline { lies_at(corner, line, span.0) })
+    and (any corner in outline { lies_at(corner, line, span.1) })
+    and every corner in outline {
+      every how_far: Int {
+        if lies_at(corner, line, how_far) { span.0 <= how_far <= span.1 }
+      }
     }
-  }
 }
 
-// Of the lines at multiples of `step` whose ends are far enough apart, this is the nearest to
-// the block's middle. There's always one, since the bands leave a square of half a tile uncut.
-fn middle_line(corners: [Point], is_upright: Bool, step: Int) -> Segment {
-  require step > 0
-  claim are_outermost(result, corners, is_upright)
-  claim across(result.from, is_upright) == across(result.to, is_upright)
-  claim across(result.from, is_upright).floor_mod(step) == 0
-  claim along(result.to, is_upright) - along(result.from, is_upright) >= half
+spec fn spans_half_a_tile(line: GuideLine, outline: [Point]) -> Bool {
+  any span: (Int, Int) { is_span_of(span, line, outline) and span.1 - span.0 >= half }
+}
 
-  around = Area.around(corners)
-  (first, last) = if is_upright { (around.left, around.right) } else { (around.top, around.bottom) }
-  inside = List.filled_by(last - first - 1, i => first + 1 + i)
-  for place in inside.sorted_by(place => (2 * place - first - last).abs()) {
+// Of the lines at multiples of `step` that span half a tile of the block, this is the nearest to
+// its middle. There's always one, since the bands leave a square of half a tile uncut.
+fn middle_line(outline: [Point], direction: Direction, step: Int) -> GuideLine {
+  require step > 0
+  claim result.direction == direction and result.place.floor_mod(step) == 0
+  claim spans_half_a_tile(result, outline)
+
+  box = Area.around(outline)
+  (low, high) = if direction == :upright { (box.left, box.right) } else { (box.top, box.bottom) }
+  inside = List.filled_by(high - low - 1, i => low + 1 + i)
+  for place in inside.sorted_by(place => (2 * place - low - high).abs()) {
     if place.floor_mod(step) != 0 { continue }
-    met = corners.filter(corner => across(corner, is_upright) == place)
-    from = met.min_by(corner => along(corner, is_upright)) else continue
-    to = met.max_by(corner => along(corner, is_upright)) else continue
-    if along(to, is_upright) - along(from, is_upright) >= half { return Segment { from, to } }
+    line = GuideLine { direction, place }
+    if line.span_in(outline) is some(span) and span.1 - span.0 >= half { return line }
   }
 
   panic("a block is at least half a tile across its middle")
 }
 
-pub fn across(corner: Point, is_upright: Bool) -> Int {
-  if is_upright { corner.x } else { corner.y }
-}
+// How far along the line it first and last meets the outline. These aren't the notches, since the
+// saw line cuts across the outline's steps.
+pub fn GuideLine.span_in(self, outline: [Point]) -> (Int, Int)? {
+  claim if result is some(span) { is_span_of(span, self, outline) }
 
-pub fn along(corner: Point, is_upright: Bool) -> Int {
-  if is_upright { corner.y } else { corner.x }
+  met = outline.filter(corner => @aside(corner) == 0)
+  first = try met.min_by(corner => @along(corner))
+  last = try met.max_by(corner => @along(corner))
+  (@along(first), @along(last))
 }
 
 // How far apart the upright chalk lines are, and then the level ones.
@@ -83,13 +99,10 @@ pub fn chalk_spacing(repeat: Repeat) -> (Int, Int) {
   (side, if repeat.is_dropped { half } else { side })
 }
 
-// The first press has its lines on the chalk, so the grid is ruled through this point.
-pub fn Guides.crossing(self) -> Point { Point { x: @upright.from.x, y: @level.from.y } }
-
 // Where a press puts a cell of the block, in the plan's words. The block's two lines go on chalk
 // lines. Every other column uses the level lines in between, the block's back, or a half turn.
 spec fn stamped(guides: Guides, column: Int, row: Int, cell: Point) -> (Int, Int) {
-  (x, y, spacing) = (guides.upright.from.x, guides.level.from.y, chalk_spacing(guides.repeat))
+  (x, y, spacing) = (guides.crossing.x, guides.crossing.y, chalk_spacing(guides.repeat))
   line = if guides.repeat == :half_drop { 2 * row + column.floor_mod(2) } else { row }
   (chalk_x, chalk_y) = (x + column * spacing.0, y + line * spacing.1)
   (right, down, is_other) = (cell.x - x, cell.y - y, column.floor_mod(2) == 1)
@@ -109,8 +122,8 @@ pub fn Guides.tile_pressed(self, column: Int, row: Int) -> Tile {
 
   if column.floor_mod(2) == 0 { return Tile { column, row } }
   Tile {
-    column: if @repeat.flips_x { column + @crossing().x / half } else { column },
-    row: if @repeat.flips_y { row + @crossing().y / half } else { row },
+    column: if @repeat.flips_x { column + @crossing.x / half } else { column },
+    row: if @repeat.flips_y { row + @crossing.y / half } else { row },
   }
 }
 
@@ -118,8 +131,8 @@ pub fn Guides.tile_pressed(self, column: Int, row: Int) -> Tile {
 spec fn press_of(guides: Guides, tile: Tile) -> (Int, Int) {
   if tile.column.floor_mod(2) == 0 { return (tile.column, tile.row) }
   (
-    tile.column - if guides.repeat.flips_x { guides.upright.from.x / half } else { 0 },
-    tile.row - if guides.repeat.flips_y { guides.level.from.y / half } else { 0 },
+    tile.column - if guides.repeat.flips_x { guides.crossing.x / half } else { 0 },
+    tile.row - if guides.repeat.flips_y { guides.crossing.y / half } else { 0 },
   )
 }
 

@@ -16,27 +16,27 @@ fn outlined(repeat: Repeat, turns: [(Int, Int)]) -> Carving {
   Carving { ..Carving.of(Design { repeat }), outline: corners }
 }
 
-fn ends_of(line: Segment) -> List<(Int, Int)> {
-  [(line.from.x, line.from.y), (line.to.x, line.to.y)]
-}
-
 test "the lines go through the block's middle, unless it has to be flipped about them" {
   square = [(-30, -70), (50, -70), (50, 10), (-30, 10)]
-  crossings = Repeat.all.map(repeat => Guides.of(outlined(repeat, square)).crossing())
+  crossings = Repeat.all.map(repeat => Guides.of(outlined(repeat, square)).crossing)
   expect crossings.map(point => (point.x, point.y)) == [(10, -30), (10, -30), (0, -30), (0, -40)]
 }
 
-test "a line keeps clear of a waist that would bring its notches too close" {
+test "a line keeps clear of a waist that's less than half a tile across" {
   waisted = [(-40, -40), (-2, -40), (-2, 1), (5, 1), (5, -40), (40, -40), (40, 40), (-40, 40)]
-  expect ends_of(Guides.of(outlined(:straight, waisted)).upright) == [(-2, -40), (-2, 40)]
+  carved = outlined(:straight, waisted)
+  line = Guides.of(carved).upright()
+  expect line.place == -2 and line.span_in(carved.outline) == (-40, 40)
 }
 
-test "a notch is on the first of the edges that its line meets" {
+test "a line's span runs from the first edge that it meets to the last" {
   hooked = [(-40, -40), (40, -40), (40, 40), (-55, 40), (-55, -9), (-50, -9), (-50, 30), (-40, 30)]
-  expect ends_of(Guides.of(outlined(:straight, hooked)).level) == [(-55, 0), (40, 0)]
+  carved = outlined(:straight, hooked)
+  line = Guides.of(carved).level()
+  expect line.place == 0 and line.span_in(carved.outline) == (-55, 40)
 }
 
-test "however a block winds, all four notches of every press land on chalk lines" {
+test "however a block winds, both guide lines of every press land on chalk lines" {
   set_time_limit(120s)
   (repeat, seed) = (each(Repeat.all), each(0..6))
   designs = [
@@ -47,16 +47,12 @@ test "however a block winds, all four notches of every press land on chalk lines
   ]
   for drawing in designs {
     guides = Guides.of(Carving.of(drawing))
-    (start, gap) = (guides.crossing(), if repeat == :half_drop { 40 } else { 80 })
+    (start, gap) = (guides.crossing, if repeat == :half_drop { 40 } else { 80 })
     for column in -1..3 {
       pose = grid(repeat).pose(guides.tile_pressed(column, seed - 3))
-      for (x, _) in ends_of(guides.upright) {
-        expect pose.shift.x + (if pose.flips_x { -x } else { x }) == start.x + 80 * column
-      }
-
-      for (_, y) in ends_of(guides.level) {
-        expect (pose.shift.y + (if pose.flips_y { -y } else { y }) - start.y) % gap == 0
-      }
+      (x, y) = (guides.upright().place, guides.level().place)
+      expect pose.shift.x + (if pose.flips_x { -x } else { x }) == start.x + 80 * column
+      expect (pose.shift.y + (if pose.flips_y { -y } else { y }) - start.y) % gap == 0
     }
   }
 }

@@ -1,9 +1,10 @@
-// Where a guide line first and last meets a saw line. That's seldom at the corner of a cell.
+// Finds the notches of the lines that guides.stet chose. They're where each first and last meets
+// the saw line, which is seldom at the corner of a cell.
 import ./area { Area }
 import ./block { half }
 import ./design { CellSize }
 import ./geometry { Share, is_share }
-import ./guides { Guides, across, along }
+import ./guides { GuideLine, Guides }
 import ./stroke { Segment }
 import ./tiling { Point }
 
@@ -21,58 +22,65 @@ pub data Notches {
 }
 
 // This point of the cut is on the guide line.
-spec fn is_on_guide(cut: Segment, share: Share, place: Int, is_upright: Bool) -> Bool {
-  (from, to) = if is_upright { (cut.from.x, cut.to.x) } else { (cut.from.y, cut.to.y) }
-  is_share(share) and share.from * (from - place) + share.to * (to - place) == 0
+spec fn is_on_guide(cut: Segment, share: Share, line: GuideLine) -> Bool {
+  (from, to) = if line.direction == :upright {
+    (cut.from.x, cut.to.x)
+  } else {
+    (cut.from.y, cut.to.y)
+  }
+
+  is_share(share) and share.from * (from - line.place) + share.to * (to - line.place) == 0
 }
 
 // How far along the guide line it is, as a fraction.
-spec fn how_far(cut: Segment, share: Share, is_upright: Bool) -> (Int, Int) {
-  (from, to) = if is_upright { (cut.from.y, cut.to.y) } else { (cut.from.x, cut.to.x) }
+spec fn how_far(cut: Segment, share: Share, line: GuideLine) -> (Int, Int) {
+  (from, to) = if line.direction == :upright {
+    (cut.from.y, cut.to.y)
+  } else {
+    (cut.from.x, cut.to.x)
+  }
+
   (share.from * from + share.to * to, share.from + share.to)
 }
 
-spec fn is_met_at(cut: Segment, at: Fraction, place: Int, is_upright: Bool) -> Bool {
+spec fn is_met_at(cut: Segment, at: Fraction, line: GuideLine) -> Bool {
   opaque
   any share: Share {
-    is_on_guide(cut, share, place, is_upright) and how_far(cut, share, is_upright) == exact(at)
+    is_on_guide(cut, share, line) and how_far(cut, share, line) == exact(at)
   }
 }
 
 // The guide line meets the cuts at both of these, and nowhere further out.
-spec fn are_outermost(
+spec fn are_first_and_last(
   first: Fraction,
   last: Fraction,
   cuts: [Segment],
-  place: Int,
-  is_upright: Bool,
+  line: GuideLine,
 ) -> Bool {
-  (any cut in cuts { is_met_at(cut, first, place, is_upright) })
-    and (any cut in cuts { is_met_at(cut, last, place, is_upright) })
-    and every cut in cuts { is_met_only_between(cut, first, last, place, is_upright) }
+  (any cut in cuts { is_met_at(cut, first, line) })
+    and (any cut in cuts { is_met_at(cut, last, line) })
+    and every cut in cuts { is_met_only_between(cut, first, last, line) }
 }
 
 spec fn is_met_only_between(
   cut: Segment,
   first: Fraction,
   last: Fraction,
-  place: Int,
-  is_upright: Bool,
+  line: GuideLine,
 ) -> Bool {
   every share: Share {
-    if is_on_guide(cut, share, place, is_upright) {
-      is_no_later(exact(first), how_far(cut, share, is_upright))
-        and is_no_later(how_far(cut, share, is_upright), exact(last))
+    if is_on_guide(cut, share, line) {
+      is_no_later(exact(first), how_far(cut, share, line))
+        and is_no_later(how_far(cut, share, line), exact(last))
     }
   }
 }
 
 // Each notch is where its guide line first meets the cuts, coming in from outside.
 pub spec fn are_notches_of(found: Notches, guides: Guides, cuts: [Segment]) -> Bool {
-  (x, y) = (guides.upright.from.x, guides.level.from.y)
-  (found.crossing.x, found.crossing.y) == (x, y)
-    and are_outermost(found.top, found.bottom, cuts, x, true)
-    and are_outermost(found.left, found.right, cuts, y, false)
+  found.crossing == guides.crossing
+    and are_first_and_last(found.top, found.bottom, cuts, guides.upright())
+    and are_first_and_last(found.left, found.right, cuts, guides.level())
     and is_no_later((found.top.over + half * found.top.under, found.top.under), exact(found.bottom))
     and is_no_later(
       (found.left.over + half * found.left.under, found.left.under),
@@ -84,11 +92,10 @@ pub spec fn are_notches_of(found: Notches, guides: Guides, cuts: [Segment]) -> B
 pub fn Notches.of(guides: Guides, cuts: [Segment]) -> Notches? {
   claim if result is some(found) { are_notches_of(found, guides, cuts) }
 
-  crossing = guides.crossing()
-  (top, bottom) = try outermost(cuts, crossing.x, true)
-  (left, right) = try outermost(cuts, crossing.y, false)
+  (top, bottom) = try first_and_last(cuts, guides.upright())
+  (left, right) = try first_and_last(cuts, guides.level())
   if gap_is_under_half(top, bottom) or gap_is_under_half(left, right) { return none }
-  Notches { crossing, top, bottom, left, right }
+  Notches { crossing: guides.crossing, top, bottom, left, right }
 }
 
 // A place on a template, in units.
@@ -122,21 +129,21 @@ fn gap_is_under_half(first: Fraction, last: Fraction) -> Bool {
   last.over * first.under - first.over * last.under < half * first.under * last.under
 }
 
-fn outermost(cuts: [Segment], place: Int, is_upright: Bool) -> (Fraction, Fraction)? {
-  claim if result is some((first, last)) { are_outermost(first, last, cuts, place, is_upright) }
+fn first_and_last(cuts: [Segment], line: GuideLine) -> (Fraction, Fraction)? {
+  claim if result is some((first, last)) { are_first_and_last(first, last, cuts, line) }
 
-  met = cuts.filter_map(cut => meetings(cut, place, is_upright))
+  met = cuts.filter_map(cut => meetings(cut, line))
   (first, _) = try met.first_where(one => met.all(other => is_at_most(one.0, other.0)))
   (_, last) = try met.first_where(one => met.all(other => is_at_most(other.1, one.1)))
   prove every own in met {
-    (any cut in cuts { is_met_at(cut, own.0, place, is_upright) })
-      and any cut in cuts { is_met_at(cut, own.1, place, is_upright) }
+    (any cut in cuts { is_met_at(cut, own.0, line) })
+      and any cut in cuts { is_met_at(cut, own.1, line) }
   }
 
-  prove every cut in cuts { is_met_only_between(cut, first, last, place, is_upright) } by {
-    if meetings(cut, place, is_upright) is some(own) {
+  prove every cut in cuts { is_met_only_between(cut, first, last, line) } by {
+    if meetings(cut, line) is some(own) {
       prove met.has(own)
-      wider_bounds_hold_too(cut, own, (first, last), place, is_upright)
+      wider_bounds_hold_too(cut, own, (first, last), line)
     }
   }
 
@@ -144,31 +151,31 @@ fn outermost(cuts: [Segment], place: Int, is_upright: Bool) -> (Fraction, Fracti
 }
 
 // The first and last places where one cut meets the line. They differ only if it lies along it.
-fn meetings(cut: Segment, place: Int, is_upright: Bool) -> (Fraction, Fraction)? {
+fn meetings(cut: Segment, line: GuideLine) -> (Fraction, Fraction)? {
   claim if result is some((first, last)) {
-    is_met_at(cut, first, place, is_upright)
-      and is_met_at(cut, last, place, is_upright)
-      and is_met_only_between(cut, first, last, place, is_upright)
+    is_met_at(cut, first, line)
+      and is_met_at(cut, last, line)
+      and is_met_only_between(cut, first, last, line)
   } else {
-    every share: Share { not is_on_guide(cut, share, place, is_upright) }
+    every share: Share { not is_on_guide(cut, share, line) }
   }
 
-  (start, end) = (across(cut.from, is_upright) - place, across(cut.to, is_upright) - place)
-  (from, to) = (along(cut.from, is_upright), along(cut.to, is_upright))
+  (start, end) = (line.aside(cut.from), line.aside(cut.to))
+  (from, to) = (line.along(cut.from), line.along(cut.to))
   if min(start, end) > 0 or max(start, end) < 0 { return none }
   if start == end {
-    prove is_on_guide(cut, Share { from: 1, to: 0 }, place, is_upright)
-    prove is_on_guide(cut, Share { from: 0, to: 1 }, place, is_upright)
+    prove is_on_guide(cut, Share { from: 1, to: 0 }, line)
+    prove is_on_guide(cut, Share { from: 0, to: 1 }, line)
     return (Fraction { over: min(from, to), under: 1 }, Fraction { over: max(from, to), under: 1 })
   }
 
   // The nearer end counts for more.
-  prove is_on_guide(cut, Share { from: end.abs(), to: start.abs() }, place, is_upright)
+  prove is_on_guide(cut, Share { from: end.abs(), to: start.abs() }, line)
   only = Fraction { over: from * end.abs() + to * start.abs(), under: start.abs() + end.abs() }
   prove every share: Share {
-    if is_on_guide(cut, share, place, is_upright) {
-      is_no_later(exact(only), how_far(cut, share, is_upright))
-        and is_no_later(how_far(cut, share, is_upright), exact(only))
+    if is_on_guide(cut, share, line) {
+      is_no_later(exact(only), how_far(cut, share, line))
+        and is_no_later(how_far(cut, share, line), exact(only))
     }
   } by {
     like_shares_agree(share, Share { from: end.abs(), to: start.abs() }, from, to)

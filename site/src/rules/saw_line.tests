@@ -170,7 +170,7 @@ test "a bump is kept if the notches would be too close without it" {
 
   carved = bare_block_of(:half_drop, tabbed)
   (guides, cuts) = (Guides.of(carved), SawLine.of(carved).cuts())
-  expect (guides.level.from, guides.level.to) == (Point { x: -20, y: -5 }, Point { x: 20, y: -5 })
+  expect guides.crossing.y == -5 and guides.level().span_in(carved.outline) == (-20, 20)
   expect Notches.of(guides, cuts) is not none
   expect cuts.size < corners_of(closed(carved.outline)).size
 }

@@ -74,11 +74,11 @@ view Presses(carved: Carving, guides: Guides, saw: SawLine) {
   corners = tiles.flat_map(tile => carved.bounds().placed(grid, tile).corners())
   box = Area.around(corners).grown(4 * size)
   (across, down) = chalk_spacing(carved.design.repeat)
-  (start, outline, notches) =
-    (guides.crossing(), saw.as_svg(size), saw.notches(guides).places(size))
+  (start, outline, notches) = (guides.crossing, saw.as_svg(size), saw.notches(guides).places(size))
 
   // An arrow goes just inside the block's top, beside the chalk.
-  (arrow_x, arrow_y) = ((start.x - 6) * size, (guides.upright.from.y + 12) * size)
+  (top, _) = guides.upright().span_in(carved.outline) else panic("a guide line meets its block")
+  (arrow_x, arrow_y) = ((start.x - 6) * size, (top + 12) * size)
   zoom = F64(size) / 4.0
 
   <svg

@@ -9,12 +9,11 @@ proof fn wider_bounds_hold_too(
   cut: Segment,
   own: (Fraction, Fraction),
   wider: (Fraction, Fraction),
-  place: Int,
-  is_upright: Bool,
+  line: GuideLine,
 ) {
-  require is_met_only_between(cut, own.0, own.1, place, is_upright)
+  require is_met_only_between(cut, own.0, own.1, line)
   require is_no_later(exact(wider.0), exact(own.0)) and is_no_later(exact(own.1), exact(wider.1))
-  claim is_met_only_between(cut, wider.0, wider.1, place, is_upright)
+  claim is_met_only_between(cut, wider.0, wider.1, line)
 }
 
 // Shares in the same proportion are the same point.
