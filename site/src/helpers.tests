@@ -22,13 +22,17 @@ pub fn name_of(color: TestColor) -> Text {
   "rgb({color.r} {color.g} {color.b})"
 }
 
-pub fn dyes_at(tab: BrowserTab, spots: [(Int, Int)]) -> List<Text> {
+// A tab measures from the canvas's top left corner.
+fn on_canvas(tab: BrowserTab, x: Int, y: Int) -> (F64, F64) {
   box = tab.bounding_box(css("#cloth"))
-  spots.map(
-    ((x, y)) => name_of(
-      tab.color_at(css("#cloth"), box.width / 2.0 + F64(x), box.height / 2.0 + F64(y))
-    )
-  )
+  (box.width / 2.0 + F64(x), box.height / 2.0 + F64(y))
+}
+
+pub fn dyes_at(tab: BrowserTab, spots: [(Int, Int)]) -> List<Text> {
+  spots.map(((x, y)) => {
+    (left, top) = on_canvas(tab, x, y)
+    name_of(tab.color_at(css("#cloth"), left, top))
+  })
 }
 
 pub fn open_fresh_cloth() -> BrowserTab {
@@ -60,8 +64,8 @@ pub fn open_with_2_mm_brush(repeat: Str = "Half drop") -> BrowserTab {
 }
 
 pub fn point_to(tab: BrowserTab, x: Int, y: Int) {
-  box = tab.bounding_box(css("#cloth"))
-  tab.point_at(css("#cloth"), box.width / 2.0 + F64(x), box.height / 2.0 + F64(y))
+  (left, top) = on_canvas(tab, x, y)
+  tab.point_at(css("#cloth"), left, top)
 }
 
 // Presses and drags, and keeps the button down.
@@ -92,23 +96,13 @@ pub fn oval(half_width: F64, half_height: F64) -> List<(Int, Int)> {
 }
 
 pub fn land_finger(tab: BrowserTab, finger: Int, x: Int, y: Int) {
-  box = tab.bounding_box(css("#cloth"))
-  tab.finger_down(
-    css("#cloth"),
-    box.width / 2.0 + F64(x),
-    box.height / 2.0 + F64(y),
-    finger: finger,
-  )
+  (left, top) = on_canvas(tab, x, y)
+  tab.finger_down(css("#cloth"), left, top, finger: finger)
 }
 
 pub fn slide_finger(tab: BrowserTab, finger: Int, x: Int, y: Int) {
-  box = tab.bounding_box(css("#cloth"))
-  tab.finger_move(
-    css("#cloth"),
-    box.width / 2.0 + F64(x),
-    box.height / 2.0 + F64(y),
-    finger: finger,
-  )
+  (left, top) = on_canvas(tab, x, y)
+  tab.finger_move(css("#cloth"), left, top, finger: finger)
 }
 
 pub fn stroke_count(tab: BrowserTab) -> Int? {

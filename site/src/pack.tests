@@ -4,10 +4,9 @@ import test_tabs { BrowserTab, css, open_tab, wait }
 import ./helpers { drag, open_fresh_cloth }
 import ./rules/carving { Carving }
 import ./rules/elephant
-import ./rules/outlines { corners_of }
 import ./rules/saw_line { SawLine }
-import ./rules/sheet { Sheet }
-import ./rules/template { red_line_of }
+import ./rules/support/outlines { corners_of }
+import ./rules/support/sheet { Sheet, red_line_of }
 
 with test_tabs
 

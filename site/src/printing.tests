@@ -3,7 +3,7 @@ import test_tabs { BrowserTab, TestColor, becomes_true, css, open_tab, wait }
 import ./helpers { drag, name_of, open_fresh_cloth }
 import ./rules/carving { Carving }
 import ./rules/design { CellSize, Design }
-import ./rules/marks { mark, patch }
+import ./rules/support/drawings { patch, stroke_at, stroke_of }
 import ./rules/tiling { Point, Repeat }
 
 with test_tabs
@@ -47,7 +47,7 @@ test "an even print has each dye just where the repeat puts it" {
 
 // Indigo all over, but for two bare dots, which draw the joins off the tile's edges.
 fn solid_cloth(repeat: Repeat, cell_size: CellSize) -> Design {
-  holes = mark(:dots, [(-170, -235), (60, -200)], dye: :bare, width: 40)
+  holes = stroke_of(:dots, [(-170, -235), (60, -200)], dye: :bare, width: 40)
   Design { repeat, cell_size, strokes: [patch(-600, -600, 600, 600), holes] }
 }
 
@@ -93,7 +93,7 @@ test "an even print of solid dye is solid along the block's edge, and at each be
     is_bend = before.x != after.x and before.y != after.y
     if not is_bend and i % 40 != 20 { continue }
     spot = Point { x: corner.x * size, y: corner.y * size }
-    if drawing.stroke_at(spot, 6)?.dye == :bare { continue }
+    if stroke_at(drawing, spot, 6)?.dye == :bare { continue }
     for (x, y) in [(-1, -1), (1, -1), (1, 1), (-1, 1)] {
       around.push(Point { x: spot.x + x, y: spot.y + y })
     }

@@ -86,8 +86,7 @@ test "a tail that's brushed from the next elephant's rump, or up to it, stays on
 
 test "on a dyed ground, a dot in the middle of the next circle stays in the middle of every one" {
   set_time_limit(120s)
-  tab = open_wide_window()
-  tab.click("Fresh cloth")
+  tab = open_wide_fresh_cloth()
   tab.click("Joins")
   fill(tab, "Indigo", [(-400, -300), (400, -300), (400, 300), (-400, 300)])
   fill(tab, "Turmeric", oval(80.0, 80.0))
@@ -102,8 +101,8 @@ test "on a dyed ground, a dot in the middle of the next circle stays in the midd
 
 test "a line from one circle to the next stays with the circle that was drawn on last" {
   set_time_limit(120s)
-  tab = open_wide_window()
-  for control in ["Fresh cloth", "Straight", "Joins"] { tab.click(control) }
+  tab = open_wide_fresh_cloth(repeat: "Straight")
+  tab.click("Joins")
   fill(tab, "Indigo", oval(80.0, 80.0))
   drag(tab, each([(60, 0), (260, 0)], [(260, 0), (60, 0)]))
   tab.type("Size", "14")
@@ -113,8 +112,8 @@ test "a line from one circle to the next stays with the circle that was drawn on
 
 test "a butterfly stays whole through a look at Straight, and drawing and erasing in Mirrored" {
   set_time_limit(120s)
-  tab = open_wide_window()
-  for control in ["Fresh cloth", "Mirrored", "Joins"] { tab.click(control) }
+  tab = open_wide_fresh_cloth(repeat: "Mirrored")
+  tab.click("Joins")
   fill(tab, "Indigo", [(60, -60), (160, -60), (160, 60), (60, 60)])
   wings = [(100, 30), (155, 30), (165, 30), (220, 30)]
   expect dyes_at(tab, wings).all(dye => dye == "indigo")

@@ -1,4 +1,4 @@
-import ./marks { hooks, raised_trunk, scribbles }
+import ./support/drawings { hooks, raised_trunk, scribbles }
 import ./tiling { Repeat }
 
 // Counts the pairs of neighboring inked cells that are printed by different copies of the block,

@@ -119,10 +119,10 @@ pub fn Carving.inked_edge_mm(self) -> Int {
   (@inked_edges.size * @design.cell_size).ceil_div(units_per_mm)
 }
 
-data Edge { along: Segment, inside: Point, outside: Point }
+internal data Edge { along: Segment, inside: Point, outside: Point }
 
 // Each edge runs clockwise round its cell.
-fn edges_of(shape: Block) -> List<Edge> {
+internal fn edges_of(shape: Block) -> List<Edge> {
   claim every edge in result { is_true_edge(shape, edge) }
   claim every along: Segment { is_listed(result, along) == is_edge_of(shape, along) }
 
@@ -163,7 +163,7 @@ fn step(from: Point, by: (Int, Int)) -> Point { Point { x: from.x + by.0, y: fro
 
 // A block is in one piece, and has no hole, since no copy of it would fit there. So one loop uses
 // up all of its edges.
-fn loop_of(take unused: List<Segment>) -> List<Point> {
+internal fn loop_of(take unused: List<Segment>) -> List<Point> {
   claim every along: Segment { is_step_of(result, along) == (old unused).has(along) }
 
   first = unused.pop() else panic("a block has edges")

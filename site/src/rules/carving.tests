@@ -1,41 +1,8 @@
-import random
-import ./marks { hooks, mark, patch, raised_trunk, scribbles }
 import ./stroke { Stroke }
+import ./support/drawings { hooks, patch, raised_trunk, scribbles, stroke_of }
 import ./tiling { Repeat }
 
 fn carve(repeat: Repeat, strokes: [Stroke]) -> Carving { Carving.of(Design { repeat, strokes }) }
-
-// Bare cloth's square, after its edges have traded cells at random. That leaves thinner fingers and
-// necks than drawings often do.
-pub fn ragged(repeat: Repeat, seed: Int) -> Carving {
-  var rng = random.new(seed), cells = List.filled_by(block.cell_count, block.home_cell)
-  for _ in 0..20_000 {
-    gained = Point { x: rng.between(-50, 49), y: rng.between(-50, 49) }
-    index = block.index_of(repeat, gained)
-    lost = copy cells[index]
-    if (gained.x - lost.x).abs() + (gained.y - lost.y).abs() < 5 { continue }
-    if repeat == :mirrored and gained.x != lost.x { continue }
-    if is_on_one_edge(gained, cells, repeat) and is_on_one_edge(lost, cells, repeat) {
-      cells[index] = gained
-    }
-  }
-
-  bare_block_of(repeat, cells)
-}
-
-pub fn bare_block_of(repeat: Repeat, cells: [Point]) -> Carving {
-  shape = Block(repeat, cells.sorted_by(cell => block.index_of(repeat, cell)))
-  outline = loop_of(edges_of(shape).map(edge => edge.along))
-  Carving { ..carve(repeat, []), block: shape, outline }
-}
-
-// Gaining or losing such a cell leaves a block in one piece, with no hole.
-fn is_on_one_edge(cell: Point, cells: [Point], repeat: Repeat) -> Bool {
-  ring = [(0, -1), (1, -1), (1, 0), (1, 1), (0, 1), (-1, 1), (-1, 0), (-1, -1)]
-  has = ring.map(by => cells[block.index_of(repeat, step(cell, by))] == step(cell, by))
-  sides = [0, 2, 4, 6].count(i => has[i])
-  0 < sides < 4 and List.filled_by(8, i => has[i] != has[(i + 1) % 8]).count(it => it) == 2
-}
 
 // Each corner is a step from the one before, all the way round, and none comes twice.
 fn is_one_loop(corners: [Point]) -> Bool {
@@ -72,19 +39,19 @@ test "of the gaps that are free of ink, a side runs down the middle of the wides
 }
 
 test "the boundary winds between slanting bars that no straight join could miss" {
-  carved = carve(:straight, [mark(:line, [(-360, -150), (360, 150)], width: 60)])
+  carved = carve(:straight, [stroke_of(:line, [(-360, -150), (360, 150)], width: 60)])
   expect carved.inked_edges.is_empty() and carved.bounds().width() > 780
 }
 
 test "a rotated block bulges round a trunk that pokes out of its tile" {
   x = each(-400, 400)
   y = each(-160, 160)
-  expect carve(:rotated, [mark(:line, [(0, 0), (x, y)], width: 30)]).inked_edges.is_empty()
+  expect carve(:rotated, [stroke_of(:line, [(0, 0), (x, y)], width: 30)]).inked_edges.is_empty()
 }
 
 test "a rotated side doubles back past its turning point to get round a hook" {
   (x, y) = (each(-1, 1), each(-1, 1))
-  hook = mark(:line, [(0, -80 * y), (360 * x, -80 * y), (360 * x, 30 * y)], width: 12)
+  hook = stroke_of(:line, [(0, -80 * y), (360 * x, -80 * y), (360 * x, 30 * y)], width: 12)
   expect carve(:rotated, [hook]).inked_edges.is_empty()
 }
 
@@ -136,6 +103,6 @@ test "a block has one unbroken outline, which stays in the shaded bands" {
 }
 
 test "a block carries the copy of a stroke that falls on it" {
-  carved = carve(:half_drop, [mark(:dots, [(640, 320)], width: 40)])
-  expect carved.strokes() == [mark(:dots, [(0, 0)], width: 40)]
+  carved = carve(:half_drop, [stroke_of(:dots, [(640, 320)], width: 40)])
+  expect carved.strokes() == [stroke_of(:dots, [(0, 0)], width: 40)]
 }

@@ -1,13 +1,14 @@
 import random
 import ./design { CellSize, Design }
-import ./marks { copies_covering, draw, dye_at, mark, patch, scribbles }
 import ./stroke { Kind }
+import ./support/drawings { draw, dye_at, patch, scribbles, stroke_at, stroke_of }
+import ./support/plain_cover { copies_covering }
 import ./tiling { Repeat }
 
 test "an eye that's drawn on the next elephant stays on its head when the repeat changes" {
   var design = Design { repeat: :half_drop }
   draw(edit design, patch(-100, -100, 100, 100))
-  draw(edit design, mark(:dots, [(640 + 50, 320 - 50)], dye: :madder))
+  draw(edit design, stroke_of(:dots, [(640 + 50, 320 - 50)], dye: :madder))
   design.repeat = each(Repeat.all)
   design.cell_size = 11
 
@@ -18,8 +19,8 @@ test "an eye that's drawn on the next elephant stays on its head when the repeat
 test "an eye stays on the next elephant's head even if a flower has been drawn between the elephants" {
   var design = Design { repeat: :half_drop }
   draw(edit design, patch(-200, -200, 200, 200))
-  draw(edit design, mark(:dots, [(560, 0)], dye: :leaf))
-  draw(edit design, mark(:dots, [(490, 170)], dye: :madder))
+  draw(edit design, stroke_of(:dots, [(560, 0)], dye: :leaf))
+  draw(edit design, stroke_of(:dots, [(490, 170)], dye: :madder))
   design.repeat = :straight
   design.cell_size = 14
   expect dye_at(design, 490, 170) == :madder and dye_at(design, 500, 170) == :indigo
@@ -34,13 +35,13 @@ test "a detail stays on what it was painted on, whatever the drawing and the cop
   under = design.strokes.first_where(drawn => drawn.dye != :bare) else return
   tile = Tile { column: each(-1..=1), row: each(-1..=1) }
   spot = design.tiling().place(tile, under.points[0])
-  design.add(mark(:dots, [(spot.x, spot.y)]))
+  design.add(stroke_of(:dots, [(spot.x, spot.y)]))
   detail = design.strokes.pop() else panic("it was just added")
 
   design.repeat = after.0
   design.cell_size = after.1
   design.strokes.retain(drawn => drawn.dye != :bare)
-  expect design.stroke_at(detail.points[0], 0) is not none
+  expect stroke_at(design, detail.points[0], 0) is not none
 }
 
 // The layer and the copy of the dye that shows at a point, if it's one copy's alone.
@@ -95,7 +96,7 @@ test "a trunk that runs from one elephant onto the next belongs to the one that'
   ends = [(150, 0), (600, 0)]
   draw(
     edit design,
-    mark(:line, if each(true, false) { ends } else { ends.reversed() }, dye: :madder),
+    stroke_of(:line, if each(true, false) { ends } else { ends.reversed() }, dye: :madder),
   )
   design.cell_size = 14
   expect dye_at(design, 150, 0) == :madder and dye_at(design, 150, 10) == :indigo
@@ -103,8 +104,8 @@ test "a trunk that runs from one elephant onto the next belongs to the one that'
 
 test "a tail that's drawn far from the trunk belongs to the same elephant" {
   var design = Design { repeat: :straight }
-  draw(edit design, mark(:dots, [(250, 0)]))
-  draw(edit design, mark(:dots, [(-250, 0)], dye: :madder))
+  draw(edit design, stroke_of(:dots, [(250, 0)]))
+  draw(edit design, stroke_of(:dots, [(-250, 0)], dye: :madder))
   design.cell_size = 14
   expect dye_at(design, 250, 0) == :indigo and dye_at(design, -250, 0) == :madder
 }

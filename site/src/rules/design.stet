@@ -72,11 +72,6 @@ pub fn Design.plus(self, extra: Stroke?) -> Design {
 
 pub fn Design.layers(self) -> Layers { Layers.of(@strokes, @tiling()) }
 
-// The topmost stroke that has a copy within `reach` of the point.
-pub fn Design.stroke_at(self, point: Point, reach: Int) -> Stroke? {
-  @strokes[try @layers().top_at(point, reach)]
-}
-
 // Measured from their own origins, they're the same strokes in the same places on the cloth.
 spec fn lie_alike(these: [Stroke], here: Point, those: [Stroke], there: Point) -> Bool {
   these.size == those.size and every layer, this in these {

@@ -1,10 +1,10 @@
-import ./marks { draw, dye_at, mark }
 import ./stroke { Dye }
+import ./support/drawings { draw, dye_at, stroke_of }
 
 test "a stroke stays where it was drawn as more are added" (repeat: Repeat, x: i16, y: i16) {
   var design = Design { repeat }
-  draw(edit design, mark(:dots, [(Int(x), Int(y))]))
-  draw(edit design, mark(:dots, [(700, -90)]))
+  draw(edit design, stroke_of(:dots, [(Int(x), Int(y))]))
+  draw(edit design, stroke_of(:dots, [(700, -90)]))
   expect dye_at(design, x, y) == :indigo and dye_at(design, 700, -90) == :indigo
 }
 
@@ -24,7 +24,7 @@ test "a drawing stays just as it was drawn, wherever it's begun and whatever the
   // They start from one spot, so there's no doubt which copy they're drawn on.
   spokes = [(-40, -30, Dye.indigo), (90, 10, Dye.madder), (20, 70, Dye.leaf)]
   for (across, down, dye) in spokes {
-    draw(edit design, mark(:line, [(Int(x), Int(y)), (across + x, down + y)], dye: dye))
+    draw(edit design, stroke_of(:line, [(Int(x), Int(y)), (across + x, down + y)], dye: dye))
   }
 
   design.repeat = after.0

@@ -1,7 +1,7 @@
 import random
 import ./curve { stroke_through }
-import ./marks { covers }
 import ./stroke { Kind }
+import ./support/plain_cover { covers }
 
 // It loops back over itself, and has up to several hundred points.
 fn tangle(edit rng: random.Rng, kind: Kind) -> Stroke {

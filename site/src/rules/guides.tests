@@ -1,6 +1,6 @@
 import ./design { Design }
-import ./elephant
-import ./marks { hooks, raised_trunk, scribbles }
+import ./support/carvings { sample_in }
+import ./support/drawings { hooks, raised_trunk, scribbles }
 
 // Only the outline matters to the guides. It runs through these corners, a cell at a time.
 fn outlined(repeat: Repeat, turns: [(Int, Int)]) -> Carving {
@@ -40,7 +40,7 @@ test "however a block winds, both guide lines of every press land on chalk lines
   set_time_limit(120s)
   (repeat, seed) = (each(Repeat.all), each(0..6))
   designs = [
-    Design { ..elephant.sample(), repeat, cell_size: 5 + seed },
+    sample_in(repeat, 10 + 2 * seed).design,
     hooks(repeat, seed),
     scribbles(repeat, seed, count: 18),
     raised_trunk(repeat, lower_by: 110 * seed),

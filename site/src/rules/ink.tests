@@ -1,7 +1,8 @@
 import random
 import ./area { Area }
-import ./marks { covers, mark, patch, scribbles }
 import ./stroke { Stroke }
+import ./support/drawings { patch, scribbles, stroke_at, stroke_of }
+import ./support/plain_cover { covers }
 
 fn ink_of(strokes: [Stroke]) -> Ink { Ink.of(Design { repeat: :half_drop, strokes }) }
 
@@ -13,7 +14,7 @@ test "a patch inks its own cells and those of its copies" {
 
 test "bare cotton takes ink away, and a dye that's buried needs no block" {
   found = ink_of([
-    mark(:dots, [(0, 0)], dye: :leaf),
+    stroke_of(:dots, [(0, 0)], dye: :leaf),
     patch(-99, -99, 99, 99, dye: :madder),
     patch(20, 20, 70, 70, dye: :bare),
   ])
@@ -32,7 +33,7 @@ test "wherever a dye shows, its cell holds ink" {
   found = Ink.of(drawing)
   for step in 0..1500 {
     point = Point { x: step * 37 % 1999 - 1000, y: step * 101 % 1201 - 600 }
-    top = drawing.stroke_at(point, 0) else continue
+    top = stroke_at(drawing, point, 0) else continue
     cell = Point {
       x: point.x.floor_div(drawing.cell_size),
       y: point.y.floor_div(drawing.cell_size),
@@ -47,7 +48,7 @@ test "a cell holds ink if a stroke touches any point of it, and not if it's a ce
   set_time_limit(120s)
   star = [(3, -100), (62, 81), (-92, -31), (98, -35), (-56, 84)]
   size: design.CellSize = each(5, 14)
-  drawn = mark(each(stroke.Kind.all), star, width: each(3, 22))
+  drawn = stroke_of(each(stroke.Kind.all), star, width: each(3, 22))
   drawing = Design { cell_size: size, strokes: [drawn] }
   (found, around) = (Ink.of(drawing), drawn.bounds().in_cells(size).grown(2))
   for y in around.top..=around.bottom {
@@ -55,9 +56,9 @@ test "a cell holds ink if a stroke touches any point of it, and not if it's a ce
       points =
         List.filled_by(size * size, i => Point { x: x * size + i % size, y: y * size + i / size })
       if found.is_at(Point { x, y }) {
-        expect drawing.stroke_at(Area.around(points).middle(), size) == drawn
+        expect stroke_at(drawing, Area.around(points).middle(), size) == drawn
       } else {
-        expect points.all(point => drawing.stroke_at(point, 0) is none)
+        expect points.all(point => stroke_at(drawing, point, 0) is none)
       }
     }
   }
@@ -72,13 +73,13 @@ fn overpainted(repeat: Repeat, cell_size: design.CellSize, seed: Int) -> Design 
     kind = stroke.Kind.all[rng.below(3)]
     width = rng.between(3, 24)
     for _ in 0..=rng.below(2) {
-      strokes.push(mark(kind, points, dye: Dye.all[rng.below(6)], width: width))
+      strokes.push(stroke_of(kind, points, dye: Dye.all[rng.below(6)], width: width))
     }
   }
 
   dye = [Dye.bare, :iron][rng.below(2)]
   for y in -30..rng.below(100) by 6 {
-    strokes.push(mark(:line, [(-15, y), (85, y + 12)], dye: dye, width: 8))
+    strokes.push(stroke_of(:line, [(-15, y), (85, y + 12)], dye: dye, width: 8))
   }
 
   drawing = Design { repeat, cell_size }

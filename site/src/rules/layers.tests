@@ -2,16 +2,16 @@ import random
 import ./curve { stroke_through }
 import ./design { Design }
 import ./elephant
-import ./marks { dye_at, mark, patch, scribbles }
 import ./stroke { Dye, Kind }
+import ./support/drawings { dye_at, patch, scribbles, stroke_at, stroke_of }
 import ./tiling { Repeat }
 
 test "the eraser finds the topmost stroke, a shape's inside, and nothing between dots" {
   design = Design {
     strokes: [
       patch(0, 0, 100, 100),
-      mark(:line, [(0, 50), (100, 50)], dye: :madder),
-      mark(:dots, [(0, 200), (100, 200)], dye: :leaf),
+      stroke_of(:line, [(0, 50), (100, 50)], dye: :madder),
+      stroke_of(:dots, [(0, 200), (100, 200)], dye: :leaf),
     ],
   }
 
@@ -23,7 +23,7 @@ test "the top stroke is found on every copy" (repeat: Repeat, seed: u16, column:
   design = scribbles(repeat, seed)
   top = design.strokes[design.strokes.size - 1]
   for point in top.points {
-    expect design.stroke_at(design.tiling().place(Tile { column, row }, point), 0) == top
+    expect stroke_at(design, design.tiling().place(Tile { column, row }, point), 0) == top
   }
 }
 
@@ -33,10 +33,10 @@ test "the eraser reaches just as far as it's told, from a line's side and its ti
   row: i8,
 ) {
   // The line slopes by 3 in 4, and runs on into the next tile. With the reach, its radius is 25.
-  design = Design { repeat, strokes: [mark(:line, [(100, 0), (500, 300)], width: 30)] }
+  design = Design { repeat, strokes: [stroke_of(:line, [(100, 0), (500, 300)], width: 30)] }
   spots = [(155, 10), (125, 50), (520, 315), (80, -15), (156, 10), (125, 51), (521, 315), (80, -16)]
   is_found = spots.map(((x, y)) => {
-    design.stroke_at(design.tiling().place(Tile { column, row }, Point { x, y }), 10) is not none
+    stroke_at(design, design.tiling().place(Tile { column, row }, Point { x, y }), 10) is not none
   })
 
   expect is_found == [true, true, true, true, false, false, false, false]
@@ -45,7 +45,7 @@ test "the eraser reaches just as far as it's told, from a line's side and its ti
 test "the eraser finds a shape where it winds twice, but not in its bay, nor inside a bent line" {
   star = [(0, -100), (59, 81), (-95, -31), (95, -31), (-59, 81)]
   (filled, bent) =
-    (Design { strokes: [mark(:shape, star)] }, Design { strokes: [mark(:line, star)] })
+    (Design { strokes: [stroke_of(:shape, star)] }, Design { strokes: [stroke_of(:line, star)] })
   expect dye_at(filled, 0, 0) == :indigo and dye_at(filled, 0, -60) == :indigo
   expect dye_at(filled, 0, 70) is none and dye_at(bent, 0, 0) is none
 }
@@ -58,7 +58,7 @@ fn thicket(repeat: Repeat, seed: Int) -> Design {
   var rng = random.new(seed)
   strokes = List.filled_by(12, _ => {
     points = List.filled_by(rng.between(1, 4), _ => (rng.between(-70, 70), rng.between(-70, 70)))
-    mark(Kind.all[rng.below(3)], points, dye: Dye.all[rng.below(6)], width: rng.between(3, 8))
+    stroke_of(Kind.all[rng.below(3)], points, dye: Dye.all[rng.below(6)], width: rng.between(3, 8))
   })
 
   Design { repeat, strokes }

@@ -2,15 +2,16 @@
 // is.
 import random
 import ./design { CellSize, Design }
-import ./marks { covers, draw, dye_at, mark, patch }
 import ./stroke { Dye, Kind }
+import ./support/drawings { draw, dye_at, patch, stroke_at, stroke_of }
+import ./support/plain_cover { covers }
 import ./tiling { Repeat, Tile }
 
 // It's small, and somewhere in the home tile or the next.
 fn stray(edit rng: random.Rng, dye: Dye) -> Stroke {
   (x, y) = (rng.between(-500, 500), rng.between(-500, 500))
   points = List.filled_by(rng.between(1, 4), _ => (x + rng.below(50), y + rng.below(50)))
-  mark(Kind.all[rng.below(3)], points, dye: dye, width: rng.between(3, 16))
+  stroke_of(Kind.all[rng.below(3)], points, dye: dye, width: rng.between(3, 16))
 }
 
 fn points_under(drawn: Stroke) -> List<Point> {
@@ -106,18 +107,18 @@ test "a stroke that's erased or scrubbed out leaves the drawing as if it had nev
 test "bare cotton doesn't move the lines, but carves what it lies on once it's mirrored" {
   var design = Design { repeat: :straight }
   design.add(patch(-100, -100, 100, 100))
-  design.add(mark(:line, [(0, 200), (600, 200), (600, 50), (400, 50)], dye: :bare))
+  design.add(stroke_of(:line, [(0, 200), (600, 200), (600, 50), (400, 50)], dye: :bare))
   expect design.origin == Point { x: 0, y: 0 }
-  expect design.stroke_at(Point { x: 39, y: 80 }, 0)?.dye == :indigo
+  expect stroke_at(design, Point { x: 39, y: 80 }, 0)?.dye == :indigo
   design.repeat = :mirrored
-  expect design.stroke_at(Point { x: 39, y: 80 }, 0)?.dye == :bare
-  expect design.stroke_at(Point { x: -40, y: 80 }, 0)?.dye == :indigo
+  expect stroke_at(design, Point { x: 39, y: 80 }, 0)?.dye == :bare
+  expect stroke_at(design, Point { x: -40, y: 80 }, 0)?.dye == :indigo
 }
 
 test "a drawing that straddles a tile's edge is mirrored beside itself, and not through itself" {
   var design = Design { repeat: :straight }
   draw(edit design, patch(220, -50, 420, 50))
-  draw(edit design, mark(:dots, [(400, 0)], dye: :madder))
+  draw(edit design, stroke_of(:dots, [(400, 0)], dye: :madder))
   design.repeat = :mirrored
   expect dye_at(design, 240, 0) == :indigo and dye_at(design, 880, 0) == :madder
 }

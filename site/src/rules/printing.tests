@@ -1,9 +1,8 @@
-import ./design { Design }
-import ./elephant { sample }
+import ./support/carvings { sample_in }
 import ./tiling { Point, Repeat }
 
 test "each dye is pressed once on every copy of the block that's on the cotton, and nowhere else" {
-  carved = Carving.of(Design { ..sample(), repeat: each(Repeat.all), cell_size: each(7, 13) })
+  carved = sample_in(each(Repeat.all), each(14, 26))
   cells = cotton.in_cells(carved.design.cell_size)
   var needed = Set<Tile>()
   for y in cells.top..=cells.bottom {
@@ -18,7 +17,7 @@ test "each dye is pressed once on every copy of the block that's on the cotton, 
 }
 
 test "pressure varies, but only slightly, and not at all in a perfectly steady hand" {
-  carved = Carving.of(sample())
+  carved = sample_in(:half_drop, 16)
   shaky = impressions_of(carved, 100, 1)
   expect shaky.all(press => 0.55 < press.lightest <= press.firmest <= 1.0)
   expect shaky.all(press => press.slip.0.hypot(press.slip.1) <= 4.0)

@@ -1,21 +1,22 @@
 import ./area { Area }
 import ./block { Block }
-import ./carving { bare_block_of, ragged }
 import ./design { Design }
-import ./elephant
 import ./ink { Ink }
-import ./marks { hooks, patch, raised_trunk, scribbles }
 import ./numbers { rounded }
-import ./outlines { area_inside, closed, corners_of, furthest_apart, narrowest, spots_along }
-import ./sheet { Spot, encloses }
 import ./stroke { squared_distance }
+import ./support/carvings { bare_block_of, ragged, sample_in }
+import ./support/drawings { hooks, patch, raised_trunk, scribbles, stroke_at }
+import ./support/outlines {
+  area_inside, closed, corners_of, furthest_apart, narrowest, spots_along,
+}
+import ./support/sheet { Spot, encloses }
 import ./tiling { Repeat }
 
 fn sawn(carved: Carving) -> List<Spot> { closed(SawLine.of(carved).cuts().map(cut => cut.from)) }
 
 fn winding_block(repeat: Repeat, kind: Int, seed: Int) -> Carving {
   match kind {
-    0 => Carving.of(Design { ..elephant.sample(), repeat, cell_size: 5 + seed.floor_mod(10) })
+    0 => sample_in(repeat, 10 + 2 * seed)
     1 => Carving.of(hooks(repeat, seed))
     2 => Carving.of(scribbles(repeat, seed, count: 30))
     3 => Carving.of(raised_trunk(repeat, lower_by: 110 * seed))
@@ -103,7 +104,7 @@ fn unmarked_cuts(carved: Carving) -> List<Spot> {
         y: rounded((spot.y * size + nudge).floor()),
       }
 
-      (carved.design.stroke_at(point, 0)?.dye else :bare) != :bare
+      (stroke_at(carved.design, point, 0)?.dye else :bare) != :bare
     })
   })
 }
@@ -114,8 +115,7 @@ test "the saw goes through dye only beside the boundary's own inked edges" {
 }
 
 test "a cut doesn't shave an elephant that the boundary only just gets past" {
-  (repeat, cell_size) = each((Repeat.half_drop, 7), (:rotated, 7))
-  expect unmarked_cuts(Carving.of(Design { ..elephant.sample(), repeat, cell_size })) == []
+  expect unmarked_cuts(sample_in(each(Repeat.half_drop, :rotated), 14)) == []
 }
 
 test "steps that already go through dye are straightened like any others" {
@@ -176,7 +176,7 @@ test "a bump is kept if the notches would be too close without it" {
 }
 
 test "no lone step is left between two of the sample's long cuts" {
-  (repeat, cell_size) = each((Repeat.half_drop, 8), (:rotated, 8), (:half_drop, 14), (:mirrored, 9))
-  cuts = SawLine.of(Carving.of(Design { ..elephant.sample(), repeat, cell_size })).cuts()
+  (repeat, size) = each((Repeat.half_drop, 16), (:rotated, 16), (:half_drop, 28), (:mirrored, 18))
+  cuts = SawLine.of(sample_in(repeat, size)).cuts()
   expect cuts.all(cut => squared_distance(cut.from, cut.to) > 4)
 }

@@ -1,16 +1,16 @@
 import ./block
 import ./design { Design }
-import ./marks { mark, patch, raised_trunk, scribbles }
 import ./numbers { rounded }
-import ./outlines { furthest_apart, spots_along, staircase_of }
-import ./sheet { Sheet, Spot, encloses }
+import ./support/drawings { patch, raised_trunk, scribbles, stroke_at, stroke_of }
+import ./support/outlines { furthest_apart, spots_along, staircase_of }
+import ./support/sheet { Sheet, Spot, encloses, red_line_of }
 import ./tiling { Point, Repeat, Tiling }
 
 test "a template is at real size, with its own dye black and later ones white" {
   strokes = [
     patch(-330, -20, 330, 20),
-    mark(:line, [(0, 0), (9, 5)], dye: :bare),
-    mark(:dots, [(50, 1)], dye: :madder, width: 5),
+    stroke_of(:line, [(0, 0), (9, 5)], dye: :bare),
+    stroke_of(:dots, [(50, 1)], dye: :madder, width: 5),
   ]
   carved = Carving.of(Design { repeat: :mirrored, strokes })
   file = svg_for(carved, :indigo, :front)
@@ -45,15 +45,14 @@ test "copies of what's sawn out along the red line cover every cell exactly once
   set_time_limit(120s)
   (carved, face) = (awkward_carving(each(Repeat.all), each(true, false)), each(Face.all))
   page = Sheet.read(svg_for(carved, :indigo, face))
-  [left, top, width, height] = page.view_box else panic("a view box has four numbers")
-  expect page.size_in_mm == [width / 4.0, height / 4.0]
+  expect page.size_in_mm == [page.view_box.width() / 4.0, page.view_box.height() / 4.0]
 
   // It's the only red line, and it's closed, on top, unclipped and all on the page.
   saw = page.figures[page.figures.size - 1]
   expect page.figures.filter(figure => figure.pen == "red") == [saw]
   expect saw.spots.first() == saw.spots.last() and saw.clips.is_empty()
   expect saw.fill == "none" and saw.pen_width == 1.0
-  expect saw.spots.all(spot => left < spot.x < left + width and top < spot.y < top + height)
+  expect saw.spots.all(spot => page.view_box.has(spot))
 
   // A cut may share a cell out between two presses, so each is tried near all four of its corners.
   // Those are points of a grid that's a thousand times finer, and any repeat flips one to another.
@@ -85,7 +84,7 @@ test "a template is black just where its dye shows on the cloth, and blank beyon
   for y in around.top..=around.bottom by 17 {
     for x in around.left..=around.right by 17 {
       point = Point { x, y }
-      showing = carved.design.stroke_at(point, 0)?.dye
+      showing = stroke_at(carved.design, point, 0)?.dye
       is_on_block = encloses(saw, on_paper(point, face))
       for (dye, page) in pages {
         color = page.color_at(on_paper(point, face))
@@ -100,10 +99,6 @@ test "a template is black just where its dye shows on the cloth, and blank beyon
   expect standing > 100 and sawn_off > 20
 }
 
-pub fn red_line_of(page: Sheet) -> List<Spot> {
-  (page.figures.first_where(figure => figure.pen == "red") else panic("it has a saw line")).spots
-}
-
 test "black runs right up to the saw line, even where that's outside the boundary" {
   set_time_limit(120s)
   (carved, face) = (Carving.of(scribbles(each(Repeat.all), 3, count: 90)), each(Face.all))
@@ -112,7 +107,7 @@ test "black runs right up to the saw line, even where that's outside the boundar
   var gained = 0, lost = 0
   for spot in spots_along(saw, 3.0) {
     for point in (Point { x: face.x_scale * rounded(spot.x), y: rounded(spot.y) }).neighbors() {
-      (at, showing) = (on_paper(point, face), carved.design.stroke_at(point, 0)?.dye)
+      (at, showing) = (on_paper(point, face), stroke_at(carved.design, point, 0)?.dye)
       is_on_block = encloses(saw, at)
       for (dye, page) in pages {
         color = page.color_at(at)

@@ -1,18 +1,16 @@
 // These do with the pack's sheets what a carver would, going only by what's on the paper.
 import random
 import ../rules/design { Design }
-import ../rules/elephant
-import ../rules/marks { hooks, mark, raised_trunk, scribbles }
 import ../rules/numbers { rounded }
-import ../rules/outlines { corners_of, first_meets, furthest_apart, staircase_of }
-import ../rules/sheet { Figure, Sheet, Spot, distance_to, encloses }
 import ../rules/stroke { Dye }
-import ../rules/template { Face, red_line_of, svg_for }
-import ../rules/tiling { Point, Repeat }
-
-pub fn sample_in(repeat: Repeat, size_in_cm: Int) -> Carving {
-  Carving.of(Design { ..elephant.sample(), repeat, cell_size: size_in_cm / 2 })
+import ../rules/support/carvings { sample_in }
+import ../rules/support/drawings { hooks, raised_trunk, scribbles, stroke_at, stroke_of }
+import ../rules/support/outlines { corners_of, first_meets, furthest_apart, staircase_of }
+import ../rules/support/sheet {
+  Extent, Sheet, Spot, distance_to, encloses, extent_of, heading_of, red_line_of,
 }
+import ../rules/template { Face, svg_for }
+import ../rules/tiling { Point, Repeat }
 
 // All but the plan.
 fn sheets_of(carved: Carving) -> List<Sheet> {
@@ -21,30 +19,10 @@ fn sheets_of(carved: Carving) -> List<Sheet> {
   rests[1..].map(rest => Sheet.read(start + rest, is_file: false))
 }
 
-pub data Extent { left: F64, top: F64, right: F64, bottom: F64 }
-
-pub fn extent_of(spots: [Spot]) -> Extent {
-  (xs, ys) = (spots.map(spot => spot.x).sorted(), spots.map(spot => spot.y).sorted())
-  Extent { left: xs[0], top: ys[0], right: xs[xs.size - 1], bottom: ys[ys.size - 1] }
-}
-
 // The inside of the frame's line.
 fn window_of(page: Sheet) -> Extent {
   Extent { left, top, right, bottom } = extent_of(page.of_class("frame")[0].spots)
   Extent { left: left + 0.5, top: top + 0.5, right: right - 0.5, bottom: bottom - 0.5 }
-}
-
-fn Extent.has(self, spot: Spot) -> Bool { @left < spot.x < @right and @top < spot.y < @bottom }
-
-// An arrow has just one corner at its tip, and two at its tail.
-pub fn heading_of(arrow: Figure) -> Text {
-  (corners, around) = (arrow.spots[1..], extent_of(arrow.spots))
-  is_tall = around.bottom - around.top > around.right - around.left
-  if is_tall {
-    return if corners.count(at => at.y == around.top) == 1 { "up" } else { "down" }
-  }
-
-  if corners.count(at => at.x == around.left) == 1 { "left" } else { "right" }
 }
 
 // Turns a sheet until its arrow points up, and puts its window's top left corner at `corner`.
@@ -94,7 +72,7 @@ fn last_ticks(page: Sheet) -> Spot {
 // The file that Blocks downloads, and the sheets joined on top of it.
 fn file_and_sheets(carved: Carving, pages: [Sheet], dye: Dye, face: Face) -> (Sheet, List<Sheet>) {
   file = Sheet.read(svg_for(carved, dye, face))
-  (copy file, joined(pages, dye, face, Spot { x: file.view_box[0], y: file.view_box[1] }))
+  (copy file, joined(pages, dye, face, Spot { x: file.view_box.left, y: file.view_box.top }))
 }
 
 fn faces_in(repeat: Repeat) -> List<Face> {
@@ -137,12 +115,11 @@ test "joined at their ticks, a block's sheets are the template that's downloaded
       )
 
       // Every spot is in a window, and shows the same on each sheet that has it.
-      [left, top, width, height] = file.view_box else panic("a view box has four numbers")
-      windows = laid.map(window_of)
+      (box, windows) = (file.view_box, laid.map(window_of))
       for i in 0..900 {
         spot = Spot {
-          x: left + 0.3 + (width - 0.6) * F64(i % 30) / 29.0,
-          y: top + 0.3 + (height - 0.6) * F64(i / 30) / 29.0,
+          x: box.left + 0.3 + (box.width() - 0.6) * F64(i % 30) / 29.0,
+          y: box.top + 0.3 + (box.height() - 0.6) * F64(i / 30) / 29.0,
         }
 
         is_black = file.color_at(spot) == "black"
@@ -191,13 +168,11 @@ test "a sheet is at real size, with only the template in its frame and no words 
   pages = sheets_of(sample_in(repeat, size))
   expect pages.size == count
   for page in pages {
-    [left, top, width, height] = page.view_box else panic("a view box has four numbers")
-    expect page.size_in_mm == [width / 4.0, height / 4.0]
-    (paper, shown) =
-      (Extent { left, top, right: left + width, bottom: top + height }, window_of(page))
-    expect (shown.right - shown.left, shown.bottom - shown.top) == (4.0 * 190.0, 4.0 * 230.0)
+    (paper, shown) = (page.view_box, window_of(page))
+    expect page.size_in_mm == [paper.width() / 4.0, paper.height() / 4.0]
+    expect (shown.width(), shown.height()) == (4.0 * 190.0, 4.0 * 230.0)
     bar = extent_of(page.of_class("bar")[0].spots)
-    expect bar.right - bar.left == 4.0 * 100.0
+    expect bar.width() == 4.0 * 100.0
     expect heading_of(page.of_class("arrow")[0]) == heading
     expect page.labels.all(label => label.is_upright and not shown.has(label.start))
     for figure in page.figures {
@@ -250,15 +225,14 @@ test "guide marks run from the edge to the saw line, in the same places on every
   for dye in carved.dyes {
     for face in faces_in(repeat) {
       (file, laid) = file_and_sheets(carved, pages, dye, face)
-      [x, y, width, height] = file.view_box else panic("a view box has four numbers")
       [top, bottom, left, right] = notches_of(laid) else panic("there are four guide marks")
       expect top.x == bottom.x and bottom.y - top.y >= half_repeat
       expect left.y == right.y and right.x - left.x >= half_repeat
       expected = [
-        (Spot { ..top, y }, top),
-        (Spot { ..bottom, y: y + height }, bottom),
-        (Spot { ..left, x }, left),
-        (Spot { ..right, x: x + width }, right),
+        (Spot { ..top, y: file.view_box.top }, top),
+        (Spot { ..bottom, y: file.view_box.bottom }, bottom),
+        (Spot { ..left, x: file.view_box.left }, left),
+        (Spot { ..right, x: file.view_box.right }, right),
       ]
 
       saw = red_line_of(laid[0])
@@ -317,13 +291,9 @@ fn number_after(text: Str, words: Str) -> Int {
 test "stamped by their guide marks on the chalk grid, the blocks print the cloth that was drawn" {
   set_time_limit(120s)
   (repeat, size) = (each(Repeat.all), each(10, 16, 28))
-  var drawing = Design { ..elephant.sample(), repeat, cell_size: size / 2 }
-  if each(false, true) {
-    drawing.strokes.clear()
-    drawing.add(mark(:line, [(200, 200), (440, 440)], dye: :madder, width: 12))
-  }
-
-  carved = Carving.of(drawing)
+  var drawing = Design { repeat, cell_size: size / 2 }
+  drawing.add(stroke_of(:line, [(200, 200), (440, 440)], dye: :madder, width: 12))
+  carved = if each(true, false) { sample_in(repeat, size) } else { Carving.of(drawing) }
   (pages, side) = (sheets_of(carved), 40 * size)
   plan = Pack.html(carved).text()
   (across, down) =
@@ -354,7 +324,8 @@ test "stamped by their guide marks on the chalk grid, the blocks print the cloth
       color = presses.first() else continue
       if color == "red" { continue }  // The saw line hides the outermost eighth of a millimeter.
       is_dyed = color == "black"
-      expect is_dyed == (drawing.stroke_at(Point { x: start_x + x, y: start_y + y }, 0)?.dye == dye)
+      expect is_dyed
+        == (stroke_at(carved.design, Point { x: start_x + x, y: start_y + y }, 0)?.dye == dye)
       if is_dyed { inked += 1 }
     }
   }
@@ -398,7 +369,7 @@ test "the sample's guide marks are on the lines that they were on when the saw l
 test "a mirrored template's sides are single upright cuts, a repeat apart" {
   saw = red_line_of(Sheet.read(svg_for(sample_in(:mirrored, 18), :indigo, each(Face.all))))
   around = extent_of(saw)
-  expect around.right - around.left == 4.0 * 180.0
+  expect around.width() == 4.0 * 180.0
   for x in [around.left, around.right] {
     [one, other] = saw[1..].filter(corner => corner.x == x) else panic("a side has two ends")
     expect (one.y - other.y).abs() == 4.0 * 180.0

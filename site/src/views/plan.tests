@@ -1,12 +1,14 @@
 import random
 import ../rules/design { Design }
-import ../rules/marks { scribbles }
 import ../rules/numbers { rounded }
 import ../rules/printing
-import ../rules/sheet { Sheet, Spot, distance_to, encloses }
-import ../rules/template { red_line_of, svg_for }
+import ../rules/support/carvings { sample_in }
+import ../rules/support/drawings { scribbles, stroke_at }
+import ../rules/support/sheet {
+  Sheet, Spot, distance_to, encloses, extent_of, heading_of, red_line_of,
+}
+import ../rules/template { svg_for }
 import ../rules/tiling { Point }
-import ./pack { extent_of, heading_of, sample_in }
 
 fn plan_of(carved: Carving) -> Text {
   Plan.html(carved, Guides.of(carved), SawLine.of(carved), 6).text()
@@ -93,15 +95,18 @@ test "the picture has six presses as they print, on their chalk lines, each with
   }
 
   // Under its lines and arrows, it's the cloth that Draw shows.
-  [left, top, width, height] = picture.view_box else panic("a view box has four numbers")
+  box = picture.view_box
   cloth = Sheet { figures: picture.of_class("") }
   var rng = random.new(1), inked = 0
   for _ in 0..1000 {
-    point = Point { x: rounded(left + width * rng.float()), y: rounded(top + height * rng.float()) }
+    point = Point {
+      x: rounded(box.left + box.width() * rng.float()),
+      y: rounded(box.top + box.height() * rng.float()),
+    }
 
     spot = Spot { x: F64(point.x) + 0.5, y: F64(point.y) + 0.5 }
     if not edges.any(edge => encloses(edge, spot)) { continue }
-    dye = carved.design.stroke_at(point, 0)?.dye else :bare
+    dye = stroke_at(carved.design, point, 0)?.dye else :bare
     expect cloth.color_at(spot) == dye.color
     if dye != :bare { inked += 1 }
   }

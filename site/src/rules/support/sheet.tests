@@ -4,6 +4,17 @@ import html { Tag }
 
 pub data Spot { x: F64, y: F64 }
 
+pub data Extent { left: F64, top: F64, right: F64, bottom: F64 }
+
+pub fn extent_of(spots: [Spot]) -> Extent {
+  (xs, ys) = (spots.map(spot => spot.x).sorted(), spots.map(spot => spot.y).sorted())
+  Extent { left: xs[0], top: ys[0], right: xs[xs.size - 1], bottom: ys[ys.size - 1] }
+}
+
+pub fn Extent.width(self) -> F64 { @right - @left }
+pub fn Extent.height(self) -> F64 { @bottom - @top }
+pub fn Extent.has(self, spot: Spot) -> Bool { @left < spot.x < @right and @top < spot.y < @bottom }
+
 // A shape where it lies on the page, after every transform. A circle is one spot with a wide pen.
 pub data Figure {
   spots: List<Spot>,
@@ -18,7 +29,7 @@ pub data Label { text: Text, start: Spot, is_upright: Bool }
 
 pub data Sheet {
   size_in_mm: List<F64> = [],
-  view_box: List<F64> = [],
+  view_box: Extent = Extent { left: 0.0, top: 0.0, right: 0.0, bottom: 0.0 },
   figures: List<Figure>,
   labels: List<Label> = [],
 }
@@ -49,11 +60,11 @@ pub fn Sheet.read(svg: Str, is_file: Bool = true) -> Sheet {
     :start(tag) = token else continue
     frame = frames[frames.size - 1].inside(tag, clip_paths)
     match tag.name.lower_ascii() {
-      "svg" if not sheet.view_box.is_empty() => frames.push(frame.through_window(tag))
+      "svg" if not sheet.size_in_mm.is_empty() => frames.push(frame.through_window(tag))
       "svg" => {
         if is_file and tag.get("xmlns") != "http://www.w3.org/2000/svg" { panic("it isn't an SVG") }
         sheet.size_in_mm = ["width", "height"].map(name => millimeters(tag, name))
-        sheet.view_box = numbers_in(attribute(tag, "viewbox"))
+        sheet.view_box = view_box_of(tag)
       }
       "title" => {}
       "g" => frames.push(frame)
@@ -87,6 +98,21 @@ pub fn Sheet.moved(self, move: fn(Spot) -> Spot) -> Sheet {
 
 pub fn Sheet.of_class(self, class: Str) -> List<Figure> {
   @figures.filter(figure => figure.class == class)
+}
+
+pub fn red_line_of(page: Sheet) -> List<Spot> {
+  (page.figures.first_where(figure => figure.pen == "red") else panic("it has a saw line")).spots
+}
+
+// An arrow has just one corner at its tip, and two at its tail.
+pub fn heading_of(arrow: Figure) -> Text {
+  (corners, around) = (arrow.spots[1..], extent_of(arrow.spots))
+  is_tall = around.height() > around.width()
+  if is_tall {
+    return if corners.count(at => at.y == around.top) == 1 { "up" } else { "down" }
+  }
+
+  if corners.count(at => at.x == around.left) == 1 { "left" } else { "right" }
 }
 
 // The color of what's on top there, or none if it's bare paper.
@@ -161,10 +187,13 @@ fn Frame.with_axes(self, across: Spot, down: Spot) -> Frame {
 
 // An SVG inside another shows only what's in its view box.
 fn Frame.through_window(self, tag: Tag) -> Frame {
-  [x, y, width, height] = numbers_in(attribute(tag, "viewbox")) else panic("it has four numbers")
-  if spot_of(tag, "width", "height") != (Spot { x: width, y: height }) { panic("it's scaled") }
+  box = view_box_of(tag)
+  if [number(tag, "width"), number(tag, "height")] != [box.width(), box.height()] {
+    panic("it's scaled")
+  }
+
   clips = @clips + [rectangle(tag).map(spot => @place(spot))]
-  Frame { ..self, clips, shift: @place(Spot { x: -x, y: -y }) }
+  Frame { ..self, clips, shift: @place(Spot { x: -box.left, y: -box.top }) }
 }
 
 fn Frame.place(self, spot: Spot) -> Spot {
@@ -226,6 +255,12 @@ fn rectangle(tag: Tag) -> List<Spot> {
     else panic("there are two names")
   (right, bottom) = (x + number(tag, "width"), y + number(tag, "height"))
   [(x, y), (right, y), (right, bottom), (x, bottom), (x, y)].map(at => Spot { x: at.0, y: at.1 })
+}
+
+fn view_box_of(tag: Tag) -> Extent {
+  [left, top, width, height] =
+    numbers_in(attribute(tag, "viewbox")) else panic("a view box has four numbers")
+  Extent { left, top, right: left + width, bottom: top + height }
 }
 
 fn spot_of(tag: Tag, x: Str, y: Str) -> Spot { Spot { x: number(tag, x), y: number(tag, y) } }

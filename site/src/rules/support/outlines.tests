@@ -1,8 +1,8 @@
 // Measures closed lines as a ruler would, with none of the code that makes them. Each ends with its
 // first spot.
-import ./carving { Carving }
+import ../carving { Carving }
+import ../tiling { Point }
 import ./sheet { Spot, distance_to }
-import ./tiling { Point }
 
 pub fn closed(points: [Point], scale: Int = 1) -> List<Spot> {
   (points + [points[0]]).map(point => Spot { x: F64(scale * point.x), y: F64(scale * point.y) })
