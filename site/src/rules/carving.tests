@@ -1,5 +1,6 @@
 import ./stroke { Stroke }
-import ./support/drawings { hooks, patch, raised_trunk, scribbles, stroke_of }
+import ./support/carvings { winding_drawings }
+import ./support/drawings { patch, raised_trunk, scribbles, stroke_of }
 import ./tiling { Repeat }
 
 fn carve(repeat: Repeat, strokes: [Stroke]) -> Carving { Carving.of(Design { repeat, strokes }) }
@@ -87,19 +88,11 @@ test "a top starts behind a raised trunk, rather than cut ink to get round it" {
 
 test "a block has one unbroken outline, which stays in the shaded bands" {
   set_time_limit(120s)
-  (repeat, seed) = (each(Repeat.all), each(0..8))
-  designs = [
-    hooks(repeat, seed),
-    scribbles(repeat, seed, count: 18),
-    raised_trunk(repeat, lower_by: 80 * seed),
-  ]
-  for drawing in designs {
-    carved = Carving.of(drawing)
-    expect is_one_loop(carved.outline)
-    expect carved.outline.all(corner => carved.bands.any(band => {
-      band.left <= corner.x <= band.right + 1 and band.top <= corner.y <= band.bottom + 1
-    }))
-  }
+  carved = each(winding_drawings(each(0..8))).carved_in(each(Repeat.all))
+  expect is_one_loop(carved.outline)
+  expect carved.outline.all(corner => carved.bands.any(band => {
+    band.left <= corner.x <= band.right + 1 and band.top <= corner.y <= band.bottom + 1
+  }))
 }
 
 test "a block carries the copy of a stroke that falls on it" {

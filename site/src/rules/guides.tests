@@ -1,6 +1,5 @@
 import ./design { Design }
-import ./support/carvings { sample_in }
-import ./support/drawings { hooks, raised_trunk, scribbles }
+import ./support/carvings { winding_drawings }
 
 // Only the outline matters to the guides. It runs through these corners, a cell at a time.
 fn outlined(repeat: Repeat, turns: [(Int, Int)]) -> Carving {
@@ -39,20 +38,12 @@ test "a line's span runs from the first edge that it meets to the last" {
 test "however a block winds, both guide lines of every press land on chalk lines" {
   set_time_limit(120s)
   (repeat, seed) = (each(Repeat.all), each(0..6))
-  designs = [
-    sample_in(repeat, 10 + 2 * seed).design,
-    hooks(repeat, seed),
-    scribbles(repeat, seed, count: 18),
-    raised_trunk(repeat, lower_by: 110 * seed),
-  ]
-  for drawing in designs {
-    guides = Guides.of(Carving.of(drawing))
-    (start, gap) = (guides.crossing, if repeat == :half_drop { 40 } else { 80 })
-    for column in -1..3 {
-      pose = grid(repeat).pose(guides.tile_pressed(column, seed - 3))
-      (x, y) = (guides.upright().place, guides.level().place)
-      expect pose.shift.x + (if pose.flips_x { -x } else { x }) == start.x + 80 * column
-      expect (pose.shift.y + (if pose.flips_y { -y } else { y }) - start.y) % gap == 0
-    }
+  guides = Guides.of(each(winding_drawings(seed)).carved_in(repeat))
+  (x, y) = (guides.upright().place, guides.level().place)
+  (start, gap) = (guides.crossing, if repeat == :half_drop { 40 } else { 80 })
+  for column in -1..3 {
+    pose = grid(repeat).pose(guides.tile_pressed(column, seed - 3))
+    expect pose.shift.x + (if pose.flips_x { -x } else { x }) == start.x + 80 * column
+    expect (pose.shift.y + (if pose.flips_y { -y } else { y }) - start.y) % gap == 0
   }
 }

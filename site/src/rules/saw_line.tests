@@ -4,8 +4,10 @@ import ./design { Design }
 import ./ink { Ink }
 import ./numbers { rounded }
 import ./stroke { squared_distance }
-import ./support/carvings { bare_block_of, ragged, sample_in }
-import ./support/drawings { hooks, patch, raised_trunk, scribbles, stroke_at }
+import ./support/carvings {
+  Awkward, bare_block_of, ragged, sample_in, winding_blocks, winding_drawings,
+}
+import ./support/drawings { patch, stroke_at }
 import ./support/outlines {
   area_inside, closed, corners_of, furthest_apart, narrowest, spots_along,
 }
@@ -13,16 +15,6 @@ import ./support/sheet { Spot, encloses }
 import ./tiling { Repeat }
 
 fn sawn(carved: Carving) -> List<Spot> { closed(SawLine.of(carved).cuts().map(cut => cut.from)) }
-
-fn winding_block(repeat: Repeat, kind: Int, seed: Int) -> Carving {
-  match kind {
-    0 => sample_in(repeat, 10 + 2 * seed)
-    1 => Carving.of(hooks(repeat, seed))
-    2 => Carving.of(scribbles(repeat, seed, count: 30))
-    3 => Carving.of(raised_trunk(repeat, lower_by: 110 * seed))
-    else => ragged(repeat, seed)
-  }
-}
 
 test "a square block keeps its four corners" {
   carved = Carving.of(Design { repeat: each(Repeat.all) })
@@ -32,7 +24,7 @@ test "a square block keeps its four corners" {
 
 test "the saw line stays within a step, in the rectangle, clear of itself and with fewer corners" {
   set_time_limit(120s)
-  carved = winding_block(each(Repeat.all), each(0..5), each(0..3))
+  carved = each(winding_blocks(each(0..3))).carved_in(each(Repeat.all))
   (line, stairs) = (sawn(carved), closed(carved.outline))
   expect furthest_apart(line, stairs, 0.25) <= 1.0 + 1e-9
   expect corners_of(line).size <= corners_of(stairs).size
@@ -71,7 +63,7 @@ fn copies_over(spot: Spot, line: [Spot], repeat: Repeat) -> Int {
 test "sawn blocks fit together, with no gap or overlap on either side of any cut" {
   set_time_limit(120s)
   repeat = each(Repeat.all)
-  line = sawn(winding_block(repeat, each(0..5), each(0..3)))
+  line = sawn(each(winding_blocks(each(0..3))).carved_in(repeat))
   expect area_inside(line) == 80.0 * 80.0
   for spot in spots_along(line, 2.0) {
     for way in [-1.0, 1.0] {
@@ -82,7 +74,8 @@ test "sawn blocks fit together, with no gap or overlap on either side of any cut
 }
 
 test "each side of a mirrored block is one upright cut" {
-  cuts = SawLine.of(winding_block(:mirrored, each(0..5), each(0..3))).cuts()
+  set_time_limit(120s)
+  cuts = SawLine.of(each(winding_blocks(each(0..3))).carved_in(:mirrored)).cuts()
   for x in [-40, 40] {
     sides = cuts.filter(cut => cut.from.x == x and cut.to.x == x)
     expect sides.map(cut => (cut.to.y - cut.from.y).abs()) == [80]
@@ -111,7 +104,7 @@ fn unmarked_cuts(carved: Carving) -> List<Spot> {
 
 test "the saw goes through dye only beside the boundary's own inked edges" {
   set_time_limit(120s)
-  expect unmarked_cuts(winding_block(each(Repeat.all), each(0..4), each(0..4))) == []
+  expect unmarked_cuts(each(winding_drawings(each(0..4))).carved_in(each(Repeat.all))) == []
 }
 
 test "a cut doesn't shave an elephant that the boundary only just gets past" {
@@ -135,12 +128,9 @@ fn is_meeting_point(corner: Point, shape: Block) -> Bool {
 // A rotated side is left out, since a cut past its turning point would have to be its own twin.
 test "with no ink in the way, every corner is a meeting point or keeps the line within a step" {
   set_time_limit(120s)
-  repeat = each(Repeat.straight, :half_drop, :mirrored)
-  carved = Carving {
-    ..winding_block(repeat, each(0..2), each(0..4)),
-    ink: Ink.of(Design { repeat }),
-  }
-
+  (repeat, seed) = (each(Repeat.straight, :half_drop, :mirrored), each(0..4))
+  drawing = each(Awkward.sample(10 + 2 * seed), :hooks(seed))
+  carved = Carving { ..drawing.carved_in(repeat), ink: Ink.of(Design { repeat }) }
   (cuts, twice_round) = (SawLine.of(carved).cuts(), carved.outline + carved.outline)
   for i, cut in cuts {
     if is_meeting_point(cut.to, carved.block) { continue }

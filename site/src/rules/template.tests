@@ -1,7 +1,8 @@
 import ./block
 import ./design { Design }
 import ./numbers { rounded }
-import ./support/drawings { patch, raised_trunk, scribbles, stroke_at, stroke_of }
+import ./support/carvings { Awkward }
+import ./support/drawings { patch, scribbles, stroke_at, stroke_of }
 import ./support/outlines { furthest_apart, spots_along, staircase_of }
 import ./support/sheet { Sheet, Spot, encloses, red_line_of }
 import ./tiling { Point, Repeat, Tiling }
@@ -30,10 +31,7 @@ test "the page of a reversed template is reversed with it" {
   expect svg_for(carved, :indigo, :back).contains("viewBox='{left} ")
 }
 
-// Both have lopsided blocks, and the scribbles are so crowded that ink runs over the edges.
-fn awkward_carving(repeat: Repeat, is_crowded: Bool) -> Carving {
-  Carving.of(if is_crowded { scribbles(repeat, 3, count: 40) } else { raised_trunk(repeat) })
-}
+const lopsided: List<Awkward> = [:crowded, :raised_trunk(0)]
 
 // Where the middle of a point of the cloth is on a template.
 fn on_paper(point: Point, face: Face) -> Spot {
@@ -43,7 +41,7 @@ fn on_paper(point: Point, face: Face) -> Spot {
 
 test "copies of what's sawn out along the red line cover every cell exactly once" {
   set_time_limit(120s)
-  (carved, face) = (awkward_carving(each(Repeat.all), each(true, false)), each(Face.all))
+  (carved, face) = (each(lopsided).carved_in(each(Repeat.all)), each(Face.all))
   page = Sheet.read(svg_for(carved, :indigo, face))
   expect page.size_in_mm == [page.view_box.width() / 4.0, page.view_box.height() / 4.0]
 
@@ -76,7 +74,7 @@ test "copies of what's sawn out along the red line cover every cell exactly once
 
 test "a template is black just where its dye shows on the cloth, and blank beyond the saw line" {
   set_time_limit(120s)
-  (carved, face) = (awkward_carving(each(Repeat.all), each(true, false)), each(Face.all))
+  (carved, face) = (each(lopsided).carved_in(each(Repeat.all)), each(Face.all))
   around = carved.bounds().grown(20)
   pages = carved.dyes.map(dye => (dye, Sheet.read(svg_for(carved, dye, face))))
   saw = red_line_of(pages[0].1)
@@ -124,7 +122,7 @@ test "black runs right up to the saw line, even where that's outside the boundar
 }
 
 test "every dye has the same saw line, within a step of the boundary, and a back's is reversed" {
-  carved = awkward_carving(each(Repeat.all), true)
+  carved = Awkward.crowded.carved_in(each(Repeat.all))
   front = red_line_of(Sheet.read(svg_for(carved, :indigo, :front)))
   expect furthest_apart(front, staircase_of(carved, -1), 2.0) <= F64(carved.design.cell_size) + 1e-9
   expect carved.dyes.size > 1

@@ -3,8 +3,8 @@ import random
 import ../rules/design { Design }
 import ../rules/numbers { rounded }
 import ../rules/stroke { Dye }
-import ../rules/support/carvings { sample_in }
-import ../rules/support/drawings { hooks, raised_trunk, scribbles, stroke_at, stroke_of }
+import ../rules/support/carvings { drawings_to_print, sample_in }
+import ../rules/support/drawings { stroke_at, stroke_of }
 import ../rules/support/outlines { corners_of, first_meets, furthest_apart, staircase_of }
 import ../rules/support/sheet {
   Extent, Sheet, Spot, distance_to, encloses, extent_of, heading_of, red_line_of,
@@ -97,13 +97,7 @@ test "the sample's templates and packs have the right sizes" {
 test "joined at their ticks, a block's sheets are the template that's downloaded" {
   set_time_limit(120s)
   repeat = each(Repeat.all)
-  carved = match each(0..4) {
-    0 => sample_in(repeat, 16)
-    1 => sample_in(repeat, 28)
-    2 => Carving.of(Design { ..scribbles(repeat, 3, count: 40), cell_size: 13 })
-    else => Carving.of(raised_trunk(repeat))
-  }
-
+  carved = each(drawings_to_print).carved_in(repeat)
   pages = sheets_of(carved)
   var black = 0
   for dye in carved.dyes {
@@ -213,13 +207,7 @@ fn are_alike(a: [Spot], b: [Spot]) -> Bool {
 test "guide marks run from the edge to the saw line, in the same places on every dye and face" {
   set_time_limit(120s)
   repeat = each(Repeat.all)
-  carved = match each(0..4) {
-    0 => sample_in(repeat, 28)
-    1 => Carving.of(hooks(repeat, 5))
-    2 => Carving.of(scribbles(repeat, 3, count: 40))
-    else => Carving.of(raised_trunk(repeat))
-  }
-
+  carved = each(drawings_to_print + [:hooks(5)]).carved_in(repeat)
   (pages, half_repeat) = (sheets_of(carved), F64(carved.design.tiling().half))
   var places = List<List<Spot>>()
   for dye in carved.dyes {
