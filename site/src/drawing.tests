@@ -135,7 +135,7 @@ test "the drawing is saved where it outlasts a crash" {
   expect tab.stored(:unsent, "design") is some(text) and text.contains("madder")
 }
 
-test "a drawing that an earlier version saved is carried on with" {
+test "a drawing that's saved only in local storage is opened, and carried on with" {
   tab = open_blank_tab()
   dot = `{"kind": "dots", "dye": "indigo", "width": 20, "points": [{"x": 0, "y": 0}]}`
   tab.store(:local, "design", `{"strokes": [` + dot + "]}")

@@ -107,7 +107,7 @@ test "a stray line that's been erased doesn't spoil the mirrored or rotated elep
   }
 }
 
-test "nor does one that's been scrubbed out with bare cotton" {
+test "a stray line that's been scrubbed out with bare cotton doesn't spoil the mirrored elephants" {
   set_time_limit(120s)
   tab = open_wide_window()
   tab.type("Size", "14")

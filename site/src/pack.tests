@@ -1,12 +1,9 @@
-import codec
-import sha256
 import test_tabs { BrowserTab, css, open_tab, wait }
 import ./helpers { drag, open_fresh_cloth }
-import ./rules/carving { Carving }
-import ./rules/elephant
-import ./rules/saw_line { SawLine }
+import ./rules/support/carvings { sample_in }
 import ./rules/support/outlines { corners_of }
 import ./rules/support/sheet { Sheet, red_line_of }
+import ./rules/template { svg_for }
 
 with test_tabs
 
@@ -147,7 +144,7 @@ test "with nothing to carve, there's no pack and no button" {
   expect tab.is_visible("There's nothing to carve yet") and tab.count(css(".sheet")) == 0
 }
 
-test "Draw and Print still print themselves" {
+test "on Draw and Print, the browser prints the page and not the pack" {
   tab = open_pack("Half drop", 16)
   tab.set_printing(false)
   (stage, picture) = each(("Draw", "#cloth"), ("Print", "#cotton"))
@@ -168,18 +165,13 @@ test "printing the pack changes nothing, not even a downloaded template" {
   expect titles(tab).size == 5
   tab.set_printing(false)
   expect tab.screen() == screen and tab.bounding_boxes(css("canvas")) == boxes
-
-  // But for its saw line, this is the file that the page gave before it had a pack.
   tab.click("Indigo template")
-  carved = Carving.of(elephant.sample())
-  stepped = tab.downloads()[0].text().replace(SawLine.of(carved).as_svg(8), carved.outline_as_svg())
-  expect codec.hex(sha256.sha256(stepped))
-    == "7ac937d192ee9ef1d8b9b207d78c93a8c2adc0e7c4ff133aa788734a1dc46431"
+  expect tab.downloads()[0].text() == svg_for(sample_in(:half_drop, 16), :indigo, :front)
   tab.click("Draw")
   expect tab.is_disabled("Undo")
 }
 
-test "a downloaded template has few corners, and Blocks asks for the wood and paper that it did" {
+test "a downloaded template has few corners, and Blocks says how much wood and paper it takes" {
   (is_sample, dye, most, size, wood, sheets) = each(
     (true, "Indigo", 40, [184.0, 184.0], "5 blocks of 17.4 × 17.4 cm", "6 sheets"),
     (false, "Madder red", 30, [198.0, 170.0], "1 block of 18.8 × 16.0 cm", "2 sheets"),
@@ -199,7 +191,7 @@ test "a downloaded template has few corners, and Blocks asks for the wood and pa
   expect file.size_in_mm == size and corners_of(red_line_of(file)).size <= most
 }
 
-test "Blocks and the plan round the wood up to the millimeter, and the template stays as it was" {
+test "Blocks and the plan round the wood up to the millimeter, but a template's size isn't rounded" {
   set_time_limit(120s)
   (size, wood, page, sheets) = each(
     ("14", "5 blocks of 31.2 × 28.7 cm", [321.5, 297.0], "21 sheets"),

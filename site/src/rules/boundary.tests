@@ -97,12 +97,12 @@ test "the finished block splits just as much ink as the best routes in its bands
   expect_least_ink(Ink.of(scribbles(each(Repeat.all), seed, count: 10 * seed)))
 }
 
-test "it does among hooks too, where the best routes double back" {
+test "the block splits the least ink among hooks, where the best routes double back" {
   set_time_limit(120s)
   expect_least_ink(Ink.of(hooks(each(Repeat.all), each(0..15))))
 }
 
-test "it does at any height of a trunk that the side has to wind round" {
+test "the block splits the least ink at any height of a trunk that the side has to wind round" {
   set_time_limit(120s)
   drawing = raised_trunk(each(Repeat.straight, Repeat.half_drop), lower_by: 80 * each(0..8))
   expect_least_ink(Ink.of(drawing))

@@ -1,5 +1,7 @@
+import codec
+import sha256
 import ./stroke { Stroke }
-import ./support/carvings { winding_drawings }
+import ./support/carvings { sample_in, winding_drawings }
 import ./support/drawings { patch, raised_trunk, scribbles, stroke_of }
 import ./tiling { Repeat }
 
@@ -93,6 +95,12 @@ test "a block has one unbroken outline, which stays in the shaded bands" {
   expect carved.outline.all(corner => carved.bands.any(band => {
     band.left <= corner.x <= band.right + 1 and band.top <= corner.y <= band.bottom + 1
   }))
+}
+
+// If you mean to move the boundary, look at the new one, and then put its hash here.
+test "the sample's boundary is this path, corner for corner" {
+  expect codec.hex(sha256.sha256(sample_in(:half_drop, 16).outline_as_svg()))
+    == "09f436fec089344e0c8938547ddd02732420979088e9dc6d97d2dae47ba67394"
 }
 
 test "a block carries the copy of a stroke that falls on it" {

@@ -16,7 +16,7 @@ test "an eye that's drawn on the next elephant stays on its head when the repeat
   expect dye_at(design, 690, 270) == :madder and dye_at(design, 640, 320) == :indigo
 }
 
-test "an eye stays on the next elephant's head even if a flower has been drawn between the elephants" {
+test "an eye stays on the next elephant's head even after a flower is drawn between the two" {
   var design = Design { repeat: :half_drop }
   draw(edit design, patch(-200, -200, 200, 200))
   draw(edit design, stroke_of(:dots, [(560, 0)], dye: :leaf))

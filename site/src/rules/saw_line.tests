@@ -111,7 +111,7 @@ test "a cut doesn't shave an elephant that the boundary only just gets past" {
   expect unmarked_cuts(sample_in(each(Repeat.half_drop, :rotated), 14)) == []
 }
 
-test "steps that already go through dye are straightened like any others" {
+test "steps that go through dye are straightened like any others" {
   bare = ragged(each(Repeat.all), 1)
   solid = Carving.of(Design { ..bare.design, strokes: [patch(-330, -330, 330, 330)] })
   corners = bare.outline + [bare.outline[0]]

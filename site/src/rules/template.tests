@@ -1,10 +1,12 @@
+import codec
+import sha256
 import ./block
 import ./design { Design }
 import ./numbers { rounded }
-import ./support/carvings { Awkward }
+import ./support/carvings { Awkward, sample_in }
 import ./support/drawings { patch, scribbles, stroke_at, stroke_of }
-import ./support/outlines { furthest_apart, spots_along, staircase_of }
-import ./support/sheet { Sheet, Spot, encloses, red_line_of }
+import ./support/outlines { corners_of, furthest_apart, spots_along, staircase_of }
+import ./support/sheet { Sheet, Spot, encloses, extent_of, red_line_of }
 import ./tiling { Point, Repeat, Tiling }
 
 test "a template is at real size, with its own dye black and later ones white" {
@@ -21,6 +23,12 @@ test "a template is at real size, with its own dye black and later ones white" {
   expect file.contains("<polyline points='0,0 9,5' fill='none' stroke='white' stroke-width='4'/>")
   expect file.contains("<g fill='white'><circle cx='50' cy='1' r='2.5'/>")
   expect svg_for(carved, :madder, :front).contains("<g fill='black'><circle cx='50'")
+}
+
+// If you mean to change the file, look at the new one, and then put its hash here.
+test "the sample's indigo template is this file, byte for byte" {
+  expect codec.hex(sha256.sha256(svg_for(sample_in(:half_drop, 16), :indigo, :front)))
+    == "ddfa42be4772072aff09d6f88115981a302840c8855bc0525829dbca7989d908"
 }
 
 test "the page of a reversed template is reversed with it" {
@@ -130,6 +138,32 @@ test "every dye has the same saw line, within a step of the boundary, and a back
     expect red_line_of(Sheet.read(svg_for(carved, dye, :front))) == front
     expect red_line_of(Sheet.read(svg_for(carved, dye, :back)))
       == front.map(spot => Spot { ..spot, x: -spot.x })
+  }
+}
+
+test "the sample's saw lines have far fewer corners than its boundaries, and stay within a step" {
+  (repeat, size, boundary_corners, most) = each(
+    (Repeat.straight, 16, 122, 45),
+    (:half_drop, 16, 104, 40),
+    (:half_drop, 28, 84, 30),
+    (:mirrored, 18, 36, 18),
+    (:rotated, 16, 152, 45),
+  )
+
+  carved = sample_in(repeat, size)
+  saw = red_line_of(Sheet.read(svg_for(carved, :indigo, :front)))
+  stairs = staircase_of(carved, -1)
+  expect corners_of(stairs).size == boundary_corners and corners_of(saw).size <= most
+  expect furthest_apart(saw, stairs, 1.0) / 4.0 <= 10.0 * F64(size) / 80.0 + 1e-9
+}
+
+test "a mirrored template's sides are single upright cuts, a repeat apart" {
+  saw = red_line_of(Sheet.read(svg_for(sample_in(:mirrored, 18), :indigo, each(Face.all))))
+  around = extent_of(saw)
+  expect around.width() == 4.0 * 180.0
+  for x in [around.left, around.right] {
+    [one, other] = saw[1..].filter(corner => corner.x == x) else panic("a side has two ends")
+    expect (one.y - other.y).abs() == 4.0 * 180.0
   }
 }
 

@@ -5,7 +5,7 @@ import ../rules/numbers { rounded }
 import ../rules/stroke { Dye }
 import ../rules/support/carvings { drawings_to_print, sample_in }
 import ../rules/support/drawings { stroke_at, stroke_of }
-import ../rules/support/outlines { corners_of, first_meets, furthest_apart, staircase_of }
+import ../rules/support/outlines { first_meets }
 import ../rules/support/sheet {
   Extent, Sheet, Spot, distance_to, encloses, extent_of, heading_of, red_line_of,
 }
@@ -79,19 +79,22 @@ fn faces_in(repeat: Repeat) -> List<Face> {
   if repeat == :mirrored { [:front, :back] } else { [:front] }
 }
 
-// The size of the sample's templates in millimeters, and how many sheets its pack has.
-fn sizes_of(repeat: Repeat, size_in_cm: Int) -> (F64, F64, Int) {
-  carved = sample_in(repeat, size_in_cm)
-  page = page_of(carved, :front)
-  (F64(page.width()) / 4.0, F64(page.height()) / 4.0, sheet_count(carved))
-}
-
+// A template's size is in millimeters, and a pack's sheets include its plan.
 test "the sample's templates and packs have the right sizes" {
-  expect sizes_of(:half_drop, 16) == (184.0, 184.0, 6)
-  expect sizes_of(:half_drop, 28) == (321.5, 297.0, 21)
-  expect sizes_of(:mirrored, 18) == (190.0, 203.5, 11)
-  expect sizes_of(:mirrored, 20) == (210.0, 222.5, 21)
-  expect sizes_of(:rotated, 16) == (196.0, 178.0, 6)
+  (repeat, size, width, height, sheets) = each(
+    (Repeat.straight, 16, 192.0, 184.0, 6),
+    (:half_drop, 16, 184.0, 184.0, 6),
+    (:half_drop, 28, 321.5, 297.0, 21),
+    (:mirrored, 18, 190.0, 203.5, 11),
+    (:mirrored, 20, 210.0, 222.5, 21),
+    (:rotated, 16, 196.0, 178.0, 6),
+  )
+
+  carved = sample_in(repeat, size)
+  page = page_of(carved, :front)
+  expect [F64(page.width()) / 4.0, F64(page.height()) / 4.0] == [width, height]
+  expect Sheet.read(svg_for(carved, :indigo, :front)).size_in_mm == [width, height]
+  expect sheet_count(carved) == sheets and sheets_of(carved).size + 1 == sheets
 }
 
 test "joined at their ticks, a block's sheets are the template that's downloaded" {
@@ -321,22 +324,11 @@ test "stamped by their guide marks on the chalk grid, the blocks print the cloth
   expect inked > 5
 }
 
-test "the sample's saw lines have far fewer corners than its boundaries, on the same paper" {
-  (repeat, size, steps, most, width, height, sheets) = each(
-    (Repeat.half_drop, 16, 104, 40, 184.0, 184.0, 6),
-    (:straight, 16, 122, 45, 192.0, 184.0, 6),
-    (:rotated, 16, 152, 45, 196.0, 178.0, 6),
-    (:half_drop, 28, 84, 30, 321.5, 297.0, 21),
-    (:mirrored, 18, 36, 18, 190.0, 203.5, 11),
-  )
-
+test "every sheet and download has the same saw line, and a back's is reversed" {
+  (repeat, size) =
+    each((Repeat.straight, 16), (:half_drop, 16), (:half_drop, 28), (:mirrored, 18), (:rotated, 16))
   carved = sample_in(repeat, size)
-  pages = sheets_of(carved)
-  (file, _) = file_and_sheets(carved, pages, :indigo, :front)
-  (saw, stairs) = (red_line_of(file), staircase_of(carved, -1))
-  expect corners_of(stairs).size == steps and corners_of(saw).size <= most
-  expect furthest_apart(saw, stairs, 1.0) / 4.0 <= 10.0 * F64(size) / 80.0 + 1e-9
-  expect file.size_in_mm == [width, height] and pages.size + 1 == sheets
+  (pages, saw) = (sheets_of(carved), red_line_of(Sheet.read(svg_for(carved, :indigo, :front))))
   for dye in carved.dyes {
     for face in faces_in(repeat) {
       (own, laid) = file_and_sheets(carved, pages, dye, face)
@@ -346,20 +338,10 @@ test "the sample's saw lines have far fewer corners than its boundaries, on the 
   }
 }
 
-test "the sample's guide marks are on the lines that they were on when the saw line had steps" {
+test "the sample's guide marks are on the lines through its block's middle, and end at the saw line" {
   carved = sample_in(:half_drop, 16)
   (file, laid) = file_and_sheets(carved, sheets_of(carved), :indigo, :front)
   [top, bottom, left, right] = notches_of(laid) else panic("there are four guide marks")
   expect [top.x, bottom.x, left.y, right.y] == [0.0, 0.0, -88.0, -88.0]
   expect [top, bottom, left, right].all(notch => distance_to(red_line_of(file), notch) < 1e-9)
-}
-
-test "a mirrored template's sides are single upright cuts, a repeat apart" {
-  saw = red_line_of(Sheet.read(svg_for(sample_in(:mirrored, 18), :indigo, each(Face.all))))
-  around = extent_of(saw)
-  expect around.width() == 4.0 * 180.0
-  for x in [around.left, around.right] {
-    [one, other] = saw[1..].filter(corner => corner.x == x) else panic("a side has two ends")
-    expect (one.y - other.y).abs() == 4.0 * 180.0
-  }
 }
