@@ -1,256 +1,205 @@
 # Elephants Across the Cotton
 
-Draw once, see a whole block-printed cloth repeat it, and get a printing block for each color. It's
-a web page written in Stet. Stet's pages are experimental, and this one has only been tried in
-Chromium.
+This page is for people who print fabric by hand. You draw once, and see a whole cloth repeat it. The
+page then finds a block's shape whose joins avoid your drawing, and gives you a template to carve for
+each dye. It's written in Stet, whose pages are experimental. It has only been tried in Chromium, and
+never on paper or wood.
 
-    stet run --watch    # serves it at http://127.0.0.1:8080
-    stet test           # needs Node 22.15 or later, and Chromium
-    stet test --scripts # also measures the carver's pack as a PDF, and times the eraser
-    stet prove
-    stet release        # writes the site to site/dist
+## Your first block
 
-## Using it
+You need Stet and Node 22.15 or later. Run this in the project's folder, and open
+http://127.0.0.1:8080.
 
-1. **Draw** anywhere with the brush, filled shapes or dots, in five dyes. Bare cotton carves dye
-   away. Choose a straight, half-drop, mirrored or rotated repeat, from 10 to 28 cm. The block's
-   boundary backs away from the brush as you draw, and is marked in pink where it has to cut ink.
-2. **Blocks** shows a carved block for each dye, with an SVG template at its real size, and prints
-   the carver's pack.
-3. **Print** stamps 120 × 60 cm of cotton, a dye at a time and with uneven pressure, and saves it as
-   a picture.
+    stet run --watch
 
-Scroll or use two fingers to move the cloth, and pinch or Ctrl+scroll to zoom. B, S, D, E and M pick
-the tools, Ctrl+Z undoes, and Escape drops a stroke. A keyboard works every control, and moves and
-zooms the cloth, but doesn't draw or erase.
+1. The page opens on **Draw**, with a sample elephant. Press **Fresh cloth**, and pick **Straight**.
+2. Pick **Indigo**, slide **Width** to 16 mm, and click once on the cloth. The dot appears in every
+   repeat.
+3. Pick **Madder red**, slide **Width** to 6 mm, and click the middle of any dot. Every dot gets a red
+   eye, and the page says "Every join misses your drawing."
+4. Go to **Blocks**. It says "2 blocks of 16.0 × 16.0 cm" and "3 sheets", and shows an indigo ring and
+   a red dot.
+5. Press **Carver's pack**, and print it at 100%. Sheet 1 is the plan, which tells you how to carve
+   and stamp. Sheets 2 and 3 are the indigo and red templates, to trace onto wood.
 
-The browser keeps one drawing, and starting another replaces it. Undo holds 100 steps, until the page
-is left or another tab draws.
+To see the cloth before you carve it, go to **Print**.
+
+## What is proved, and what is only tested
+
+A proof covers every drawing, and a test covers only those that it tries. The proofs are about what
+the page works out. All painting, downloads and sheets are only tested, as is any rule that isn't
+called proved here. No proof covers speed, or coordinates large enough to overflow. The files named
+here are in site/src/rules.
+
+- **Copies of the block cover every cell of the cloth exactly once.** This is proved for the block of
+  whole cells, in all four repeats (`block.stet`). It's also proved that the block is in one piece,
+  and that its outline is exactly its edge (`carving.stet`). Every call checks that the routes enclose
+  one copy of each cell and that the outline is one loop, and would panic otherwise. That those checks
+  always pass, and that sawn blocks fit together too, is only tested.
+- **The boundary crosses the least ink within its band.** It's proved that every edge of the block is
+  on a route or a copy of one, that each route is unbroken and in its band, and that no path that could
+  replace it crosses less ink (`boundary.stet`, `seam.stet`). It's proved that a tie in a band goes to
+  the least crowded route (`route.stet`), and that the edges picked for pink are just those with ink on
+  both sides (`carving.stet`). Finding the ink and the dyes, measuring the crowding, placing the bands
+  and that the search ends are only tested.
+- **The saw line and the boundary are never more than a step apart.** This is proved both ways round,
+  as is that the line is closed and has its corners on the boundary (`saw_line.stet`). Its other rules
+  are only tested. That no corner could be dropped is tested only without ink, and not in Rotated.
+- **Stamped on the chalk lines, the blocks print the cloth that was drawn.** This is proved for the
+  block of whole cells, in all four repeats (`guides.stet`). It's proved that a guide line's notches
+  are its first and last meetings with the saw line (`notches.stet`). Every call checks that they're
+  far enough apart, and would panic otherwise. That they always are is only tested, as are the plan's
+  words and the blue marks.
+- **Joined sheets show each point of a template just once.** This is proved of their windows, as is
+  that they're the fewest, and that the ticks' places are the neighbors' edges (`paper.stet`). That
+  each window gets its sheet, at real size, is only tested.
+- **The wood is never smaller than the block.** It's proved to hold the boundary, with less than a
+  millimeter to spare (`template.stet`).
+- **Erasing any copy of a stroke erases all of them.** Given which strokes are in reach of a spot, the
+  eraser is proved to choose there as below, and alike on every copy (`layers.stet`). It's proved
+  that just the chosen strokes and their duplicates go, that the rest stay put, and that the mirror
+  lines don't move in Mirrored or Rotated or when nothing goes (`design.stet`). The brush's dab at
+  each of a stroke's points is proved to count as in reach (`footprint.stet`). The rest of a stroke,
+  the limit of the reach, and hovers and swipes are only tested.
+- **The copies that reach a part of the cloth are all found.** It's proved that each copy whose
+  rectangle does is listed once, and that no other is (`area.stet`).
+- **A drawing isn't lost by accident.** It's proved that the page replaces one only after a yes, or
+  after finding that it isn't your own (site/src/app.stet). Its decisions about a second finger or a
+  pen are proved too (`second_pointer.stet`). Telling whose a drawing is, saving it, and measuring and
+  acting on touches are only tested, and never with a real pen.
+
+Which copy a stroke goes with, and where the mirror lines go, are only tested, against plain models.
+
+## Rules and limits
+
+### Drawing and saving
+
+- You draw with a brush, filled shapes or dots, in five dyes. A single click with any of them is a
+  dot. Colors don't overprint, so a later stroke is carved out of the other dyes' blocks. Bare cotton
+  is a stroke like any other, and carves away whatever it comes to lie on.
+- The repeat is straight, half-drop, mirrored or rotated, and from 10 to 28 cm. Mirrored reflects
+  every other column, and Rotated gives it a half turn. A drawing stays as it was drawn when the repeat
+  changes.
+- Scroll, or drag with two fingers or the middle button, to move the cloth. Pinch or Ctrl+scroll to
+  zoom. On Draw, B, S, D, E and M pick the tools, Ctrl+Z undoes, Ctrl+Shift+Z or Ctrl+Y redoes, and
+  Escape drops a stroke. A keyboard works every control, and moves and zooms the cloth, but doesn't
+  draw or erase.
+- A pen takes over from any touch, such as a palm. A new touch is ignored while a pen is down, or once
+  a finger has drawn for over 0.3 seconds and 20 pixels. An interrupted touch leaves nothing.
+- The browser keeps one drawing, in storage that outlasts a crash. Fresh cloth and Sample elephant
+  replace it, and ask first if it's your own. If storage is full, the page says so, and what it
+  couldn't save is lost when you leave. Undo holds 100 steps, until you leave or another tab draws.
+- When the screen's pixel density changes, the cloth keeps its place and scale, and is sharp from its
+  next change. That has only been tried by Chromium's emulation.
 
 ### Which copy a stroke goes with
 
 A stroke belongs to one copy of the drawing, and moves with it when the repeat or the size changes.
 
-- Where an end of the stroke lies on dye that shows, and that dye is one copy's alone, the stroke goes
+- If an end of the stroke lies on dye that shows, and that dye is one copy's alone, the stroke goes
   with that copy. Covered dye doesn't count, and nor does a ground where it overlaps its own copies.
-- If the two ends disagree, or neither settles it, the page has to guess, and favors the copy that was
-  drawn on last. So a line from one elephant to the next stays on just one of them. And once a drawing
-  outgrows its tile, an eye in the next elephant's empty outline may go with the wrong one. So may a
-  stroke that only crosses its dye, with both ends on bare cloth.
+- If the ends disagree, or neither settles it, the page guesses, and favors the copy that was drawn on
+  last. So a line between two elephants stays on just one. Once a drawing outgrows its tile, an eye in
+  the next elephant's empty outline may go with the wrong one, and so may a stroke that only crosses
+  its dye.
 
 ### Where a drawing is mirrored or turned
 
 - Drawing or erasing in Straight or Half drop centers the mirror lines and turning points on the
-  rectangle round the dye that shows, to the nearest cell. Bare cotton has no say, and nor has dye that's
-  erased or covered. With no dye showing, they go back to where they were when the page was new.
-- That may part a wing from the mirror line that it was drawn against. To keep a butterfly whole, draw
-  and erase only in Mirrored, or use Undo.
-- Drawing or erasing in Mirrored or Rotated doesn't move them, and nor does looking at another repeat,
-  or opening a saved drawing.
-- A stroke of Bare cotton is still part of the drawing, and carves whatever it comes to lie on.
+  rectangle round the dye that shows. Bare cotton, and dye that's erased or covered, have no say. With
+  no dye showing, the lines go back to where they began.
+- They don't move when you draw or erase in Mirrored or Rotated, look at another repeat, or open a
+  saved drawing. So to keep a butterfly's wing against its mirror line, draw and erase only in
+  Mirrored, or use Undo.
+- They're rounded to the nearest cell. If a stroke on another copy changed which one stayed put while
+  the size changed, they may round the other way, even after it's erased. They aren't sure to miss the
+  animal.
 
-### What the eraser takes
+### The eraser
 
-Bare cotton counts like any dye, and a single click with any drawing tool counts as a dot.
+- It takes the stroke that shows under the pointer. But if that's a filled shape, and the topmost
+  stroke within five pixels is a line or dots, it takes that instead. With no stroke under the pointer,
+  it takes the topmost within five pixels, or nothing.
+- Every copy goes, and so do exact duplicates, such as the two dots of a double click. What fades under
+  a hover is what a click would take. A swipe follows the same rule at each spot, and is one step to
+  undo.
+- It measures in quarter millimeters, so its reach may be out by half a pixel at 100%, or two at 400%.
+- A swipe at 25% takes under five seconds after scribbles of up to 32 meters. One line that's retraced
+  exactly, 40 times across the window at 10 cm, takes about 7 seconds, or 18 if it's a shape.
 
-- If the stroke that shows right under the pointer is a line or dots, it takes that stroke.
-- If it's a filled shape, it takes that shape. But where the topmost stroke within five pixels is a
-  line or dots, it takes that instead, so that a thin detail stays easy to hit.
-- If no stroke is under the pointer, it takes the topmost within five pixels, or nothing.
+### The block's boundary
 
-Every copy of the stroke goes. So do its exact duplicates, since a double click leaves two dots that
-look like one. A swipe follows the same rule at each spot on its way, and is one step to undo. What
-fades under a hovering eraser is just what a click there would take.
+The boundary is a staircase that backs away from the brush as you draw. Draw shows it smoothed, and
+in pink where it has to cut ink.
 
-### The saw line
+- A tile is 80 cells square, so a cell, or a step, is 2 mm at 16 cm. A cell holds ink if dye shows at
+  any of its points, which are a quarter of a millimeter apart. A join crosses ink when it passes
+  between two such cells, so a gap of less than a cell or two counts as ink.
+- Joins count a dyed ground like any other ink. So they may cut through an animal on one, and a larger
+  size only makes the cut longer.
+- The sides are routed first, and then the top, which may meet them anywhere in its band. Each is the
+  best by itself, so another block might cut less.
+- A band is half a tile wide. Where it's free to slide, only five places are tried for it. A side's
+  band has no ends, so a side may double back into the tiles above and below, though only the stretch
+  beside the block is shaded.
+- A straight or half-drop side meets its own next copy, and a rotated side passes through the points
+  that it turns about. A mirrored block's sides lie on the mirror lines, or it would overlap its
+  reflection. Its back is carved too, to print the mirrored columns.
 
-A block's boundary is a staircase, whose steps are an 80th of the repeat. A template's red line
-follows it in longer straight cuts, at any angle. Every dye has the same line, in its download, on its
-sheets and in the plan's picture, and a back's is its front's reversed. Draw, Print and the pictures
-on Blocks go by the boundary, and so do the sizes of the wood, the templates and the pack.
+### Blocks, templates and the saw line
 
-- No part of either line is more than a step from the other. The saw line stays within the rectangle
-  round the boundary, never has more corners, and never crosses or touches itself.
-- Black runs right up to the saw line, and none lies beyond it.
-- One cut stands in for a run of steps wherever it can. But the block's older rules come before that,
-  and each may keep a corner:
-  - **Sawn blocks still fit together.** An edge gets the same cuts as the edge that it lies against on
-    the cloth, and the points where three or four presses meet don't move. So a mirrored block's sides
-    stay straight and upright.
-  - **Joins still avoid the animal.** A cut goes through ink only in a cell that touches a place where
-    the boundary does, which Draw marks in pink. So a very tight gap may keep some of its steps.
-  - **A guide line's notches stay half a repeat apart.**
+Blocks shows a block for each dye that shows, with an SVG template at real size. The wood is the
+rectangle round the boundary, rounded up to whole millimeters. Print stamps 120 × 60 cm of cotton, a
+dye at a time and with uneven pressure, presses each copy once for each dye, and saves a picture.
+
+- A template's red saw line follows the boundary in longer straight cuts, at any angle. Every dye has
+  the same line, in its download, its sheets and the plan, and a back's is its front's reversed. The
+  pictures on screen, and all sizes, go by the boundary.
+- A template is black just where its dye shows, right up to the saw line and never beyond it.
+- The saw line stays within the boundary's rectangle, and never has more corners. It never crosses
+  itself, or passes within a quarter of a step of itself.
+- It turns only at the boundary's corners, and where presses meet. It takes the fewest cuts that it
+  finds, and of those the most even in length. But it keeps a corner if one of these rules needs it:
+  - An edge gets the same cuts as the edge that it lies against, and the points where three or four
+    presses meet don't move. So sawn blocks fit together, and a mirrored block's sides stay upright.
+  - A cut goes through ink only in a cell that touches a pink edge. So a tight gap may keep its steps.
+  - A guide line's two notches stay at least half a repeat apart.
 
 ### The carver's pack
 
-On Blocks, its button and the browser's own Print command both print the pack alone, for the design
-as it is now. With nothing to carve there's no pack.
+On Blocks, its button and the browser's Print command both print the pack alone, for the design as it
+is now. With nothing to carve there's no pack. A huge scribble makes it slow to print: after a zigzag
+across the window at 25%, six sheets took 35 seconds, as a PDF of 54 MB.
 
-- **The plan** is sheet 1. It says what to cut, how to rule the cloth with chalk, and how to stamp
-  this repeat, with a picture of six presses.
-- **Each template** follows at its real size, in the order of Blocks, and a mirrored block's front is
-  followed by its back. Every sheet is upright, and fits A4 and US Letter with 6 mm clear all round.
-- **A sheet's window** is 190 × 230 mm, and shares a 10 mm strip with each neighbor. Ticks outside the
-  frame show where the neighbor's edge goes. Windows are turned sideways only if that saves sheets.
-- **Four blue guide marks** run in from a template's edge until they first meet the saw line, where
-  the notches go. They're the ends of an upright and a level line, and a line's notches are at least
-  half a repeat apart. All the dyes and both faces share them. The downloaded templates have none.
-- **Chalk lines** are a repeat apart, or half that for a half drop's level ones. Every press has all
-  four notches on them.
-
-## The rules that it keeps
-
-The proofs are about what the page works out. That the screen, the downloads and the pack show it
-faithfully, at the right size, is only tested. No proof says that an answer comes quickly, or covers
-coordinates large enough to overflow. The files named here are in site/src/rules.
-
-**Copies of the block cover every cell of the cloth exactly once.**
-- Proved for the block of whole cells that's inside the boundary, in all four repeats (`block.stet`).
-- Proved: a design's block is in one piece, and its outline runs along all of its edge and nowhere
-  else (`carving.stet`).
-- Checked on every call: that the routes enclose just one copy of each cell. If they didn't, carving
-  would panic, and not give a wrong block. That they always do is only tested.
-- Only tested: that the outline is a single loop, and that a print presses each copy once for each
-  dye. The outline on screen is smoothed, and a template's is straightened.
-- Only tested: that blocks sawn along a template's red line cover the cloth once too, even right
-  beside a slanting cut. So is that a template is black just where its dye shows, with nothing beyond
-  the line. The tests read each SVG with a small viewer of their own.
-
-**The boundary follows the route that crosses the least ink within its allowed band.**
-- Proved: every edge of the block lies on the route of a side or of the top, or on a copy of one.
-  Each route is unbroken and stays in its band, and no other path on the cloth that could take its
-  place crosses less ink, however far it doubles back (`carving.stet`, `boundary.stet`, `seam.stet`).
-  A straight or half-drop side has to meet its own next copy, a rotated side has to join the points
-  that it turns about, and a top has to join the two sides. A mirrored block's sides have no choice.
-- That's the least for each route by itself. It doesn't say that no other block would cut less, or
-  that a mirrored or rotated repeat flips the drawing about lines that miss the animal.
-- Proved: the edges that are picked to be marked in pink are just those with ink on both sides
-  (`carving.stet`).
-- Proved: of a band's routes that tie, the search takes the least crowded by ink (`route.stet`).
-  Measuring the crowding is only tested.
-- Only tested: that the search ends, a band's width and place, and that the shaded bands are the
-  ones that were searched. The tests also count the ink that finished blocks split, and compare it
-  with what a separate, plain search of those bands finds.
-- Only tested: which cells hold ink, and which dyes get a block. The proofs take those as given. The
-  tests compare them with a plain model that paints generated layers of strokes.
-- Only tested: that the saw line goes through no ink away from the boundary's own cuts.
-
-**The saw line never strays more than one step from the boundary.**
-- Proved: every point of the saw line is within a step of the boundary, and the other way round. The
-  line is closed, and all its corners are on the boundary (`saw_line.stet`).
-- Only tested: that it takes any steps out, never has more corners than the boundary, stays clear of
-  itself, and keeps a mirrored block's sides upright. That no corner could be dropped is tested
-  without ink, and not in a rotated repeat.
-
-**Every dye's block has the same saw line, and a back's is its front's reversed.**
-- Only tested, by reading the line back from each download, each sheet and the plan. It's worked out
-  by one function, which isn't told the dye or the face.
-
-**Erasing any copy of a stroke erases all of them.**
-- Proved: at one spot, the eraser chooses as "What the eraser takes" says, given which strokes are
-  under the spot or in reach. It takes only one of those, and takes nothing only if none is in reach
-  (`layers.stet`).
-- Proved: it chooses the same stroke on every copy, erasing removes just the chosen strokes and their
-  exact duplicates, and one that's gone can't be found anywhere on the cloth (`layers.stet`,
-  `design.stet`).
-- Proved: a stroke counts as in reach whenever the brush's round mark is, at any of the points that
-  the stroke is kept as (`footprint.stet`).
-- Only tested: that the line between those points and a shape's inside count too, that nothing
-  further off does, and that the reach is five pixels at every zoom.
-- Only tested: that a hover, a click and a swipe make that choice at each of their spots, and that
-  every copy vanishes from the picture.
-- Only tested: that a long stroke doesn't hold the eraser up. A script allows five seconds for a swipe
-  at 25%, after scribbles of up to 32 meters with each tool. One line that's retraced exactly, 40 times
-  across the whole window at 10 cm, takes longer: about 7 seconds, or 18 if it's a shape.
-
-The rules above rest on finding the copies of a stroke or a block that reach a part of the cloth. It's
-proved that each copy whose rectangle does is listed once, and that no other is (`area.stet`).
-
-**Stamped with their notches on the chalk lines, the blocks print just the cloth that was drawn.**
-- Proved, in all four repeats: with the block's two lines on the chalk grid, and every other column
-  dropped, turned over or given a half turn, each cell of the cloth is covered by just one press, and
-  by the block's copy of that very cell (`guides.stet`). That's for a block of whole cells. That the
-  saw line gives each neighbor just what it takes from the block is only tested.
-- Proved: a line's notches are its first and last meetings with the saw line (`notches.stet`).
-- Checked on every call: that they're at least half a repeat apart. If no line would do, the pack
-  would panic, and not give a poor one. That one always does is only tested.
-- Only tested: that the blue marks end at those notches on every dye and face, and the plan's words,
-  figures and picture. The tests join the sheets, stamp them by their marks on the plan's grid, and
-  compare each dye with the drawing.
-
-**Joined at their marks, a block's sheets give its whole template at real size.**
-- Proved: with each window laid over the strips of those before it, every point of a template shows
-  on just one. No fewer windows would do, either way round, and they aren't turned on a tie. The
-  places that are worked out for the ticks are just the neighbors' edges (`paper.stet`).
-- Only tested: that each window gets a sheet, in order, and all that's drawn on it. The tests join
-  the sheets by their ticks, and compare them with the downloaded file. A script prints to PDF on both
-  papers, counts the pages, and measures the template sheets' windows, bars and margins.
-
-**A detail that's drawn on one copy's visible dye stays on it, in every repeat and size.**
-- Only tested, on generated drawings, with a plain model of whose dye shows under each end. "Which
-  copy a stroke goes with" gives the limits.
-
-**After drawing or erasing in Straight or Half drop, a stroke that's been erased or wholly covered has
-no say in where the drawing is mirrored or turned.**
-- Proved: erasing leaves the other strokes where they were on the cloth. It doesn't move the lines in
-  Mirrored or Rotated, or when it takes nothing (`design.stet`).
-- Only tested: where the lines go, against a plain model of the dye that shows. They're rounded to the
-  cloth's cells, so if a stroke on another copy changed which one stays put while the size changed,
-  they may round the other way.
-
-**The wood that you're told to cut is never smaller than the block.**
-- Proved: the wood is as wide and as tall as the block's boundary, and less than a millimeter more than
-  the rectangle round it (`template.stet`). So each side is rounded up to a whole millimeter.
-- Only tested: that Blocks and the plan say those sizes, and that a template's saw line fits them.
-
-**A drawing isn't lost by accident.**
-- Proved: Fresh cloth and Sample elephant replace a drawing only after a yes, or after finding that it
-  isn't the person's own (site/src/app.stet). Telling whether it's their own is only tested.
-- Proved: the page decides to ignore a new touch while a pen is down, or once a finger has drawn for
-  over 0.3 seconds and 20 pixels. It decides that a pen takes over from any touch, such as a palm
-  (`second_pointer.stet`). Measuring the stroke and acting on those decisions are only tested, and not with
-  a pen.
-- Only tested: that the design is saved in the storage that outlasts a crash, and that a drawing
-  stays as it was drawn when the repeat changes. If the browser's storage is full, the page says so,
-  and what it couldn't save is lost when the page is left.
-
-All that's painted, and every other gesture and control, is only tested.
-
-## Where the brief was silent
-
-- A tile is 80 cells square, so a cell is 2 mm at the first size. A cell holds ink if dye shows at
-  any of its points, which are a quarter of a millimeter apart. A join crosses ink when it passes
-  between two such cells, so a gap of less than a cell or two counts as ink.
-- A band is half a tile wide. Where it's free to slide, five places are tried for it, and no more.
-  That choice is an estimate, and isn't claimed to be the best.
-- The sides are routed first, and then the top between them. Each is the best in its own band, but
-  other sides might have allowed a better top.
-- A side's band has no ends, so a side may double back into the tiles above and below. Only the
-  stretch beside the block is shaded. The top may meet a side anywhere in its own band.
-- A mirrored block's sides are straight, since one that crossed a mirror line would overlap its
-  reflection. Its back is carved too, to print the mirrored columns. A rotated repeat gives every
-  other column a half turn, and its sides have to pass through the points that it turns about.
-- The eraser's spots and its reach are measured in those quarter millimeters, so its five pixels may
-  be out by one of them. That's half a pixel at 100%, and two at 400%.
-- A guide line is as near the block's middle as it can be. A mirrored or rotated block's upright one
-  is midway between the lines or points that it's flipped about, and a rotated block's level one goes
-  through two turning points. Notches don't avoid ink, so cut shallow ones where black meets the edge.
-- The saw line turns only at the boundary's corners, and where presses meet. It takes the fewest such
-  cuts that it finds, and of those the most even in length. Parts of it that would pass within a
-  quarter of a step count as touching, since their red lines might on paper.
-- A turned window has the block's top on the left. Every window gets a sheet, even if it shows only
-  an empty corner.
-- When the screen's pixel density changes, the cloth keeps its place and scale, and is painted at the
-  new density as soon as anything on it changes. That's only been tried by Chromium's emulation.
-- A touch that the system interrupts leaves no mark.
-- Colors don't overprint. A later stroke is carved out of the other dyes' blocks.
+- The plan says what to cut, how to rule the cloth with chalk, and how to stamp, with a picture of six
+  presses. The templates follow in the order of Blocks, each front before its back. Every sheet is
+  upright, and fits A4 and US Letter with 6 mm clear all round.
+- A sheet's window is 190 × 230 mm, and shares a 10 mm strip with each neighbor, whose edge goes on the
+  ticks outside the frame. Windows are turned, with the block's top on the left, only if that saves
+  sheets. Every window gets a sheet, even an empty corner.
+- A block has an upright and a level guide line, each as near its middle as it can be. In Mirrored and
+  Rotated, the upright one is midway between the lines or points that the block is flipped about. In
+  Rotated, the level one goes through two turning points.
+- Four blue guide marks run in along those lines until they meet the saw line, where the notches go.
+  All dyes and both faces share them, and the downloads have none. Notches don't avoid ink, so cut
+  shallow ones where black meets the edge.
+- Chalk lines are a repeat apart, or half that for a half drop's level ones. Every press has all four
+  notches on them.
 
 ## The code
 
-In site/src, `rules/` has the pure rules and their claims, `state/` the vars and gestures, `paint/`
-the canvas code, and `views/` the markup. The page tests are beside app.stet. For the
-saw line, `rules/shortcuts.stet` proposes cuts and `rules/saw_line.stet` accepts them. A stroke may be
-meters long, so ask its `Footprint` about a place, and don't go through its points for each copy.
+    stet test           # needs Chromium too
+    stet test --scripts # also measures the pack as a PDF, times the eraser, and tries mouse buttons
+    stet prove
+    stet release        # writes the site to site/dist
 
-It uses Stet's look, icons, tabs, dialog, toasts, tooltips, shortcuts, extra/undo and
+In site/src, `rules/` has the pure rules and their claims, `state/` the vars and gestures, `paint/`
+the canvas code, and `views/` the markup. A module's tests are beside it, and the page's are beside
+app.stet. Their shared helpers and plain models are in `rules/support/` and `helpers.tests`.
+
+A `Design` is the saved drawing, a `Carving` is its block, and a `Template` is what a download or a
+sheet shows. `shortcuts.stet` proposes the saw's cuts, and `saw_line.stet` accepts them. A stroke may
+be meters long, so ask its `Footprint` about a place, and don't go through its points for each copy.
+
+The page uses Stet's look, icons, tabs, dialog, toasts, tooltips, shortcuts, extra/undo and
 extra/gestures. It leaves extra/zoomable, which is for a picture that has edges.

@@ -55,6 +55,28 @@ test "the sample's pack is a plan and a sheet for each dye, with none of the pag
   expect tab.is_visible("6 sheets") and titles(tab).is_empty()
 }
 
+test "the README's first block comes out as it says, wherever the clicks are" {
+  set_time_limit(120s)
+  (dot, eye) = each(((0, 0), (0, 0)), ((157, -93), (-161, -92)))
+  tab = open_fresh_cloth()
+  tab.click("Straight")
+  for (dye, mm, spot) in [("Indigo", 16, dot), ("Madder red", 6, eye)] {
+    tab.click(dye)
+    tab.type("Width", "{4 * mm}")
+    expect tab.is_visible("{mm} mm")
+    drag(tab, [spot])
+  }
+
+  wait(100ms)
+  expect tab.is_visible("Every join misses your drawing.")
+  go_to_blocks(tab)
+  expect tab.is_visible("2 blocks of 16.0 × 16.0 cm") and tab.is_visible("3 sheets")
+  tab.click("Carver's pack")
+  tab.set_printing(true)
+  expect tab.texts(on_sheet(1, "h2")) == ["The plan: Straight repeat, 16 cm"]
+  expect titles(tab) == ["Indigo, front", "Madder red, front"]
+}
+
 test "the plan says what to cut, and how to rule and stamp the cloth" {
   tab = open_pack("Half drop", 16)
   expect tab.texts(on_sheet(1, ":is(h2, p, li)")) == [
