@@ -30,8 +30,11 @@ pub fn Guides.level(self) -> GuideLine { GuideLine { direction: :level, place: @
 
 pub fn Guides.of(carved: Carving) -> Guides {
   claim result.repeat == carved.design.repeat
-  claim spans_half_a_tile(result.upright(), carved.outline)
-  claim spans_half_a_tile(result.level(), carved.outline)
+  claim spans_half_a_tile(
+    GuideLine { direction: :upright, place: result.crossing.x },
+    carved.outline,
+  )
+  claim spans_half_a_tile(GuideLine { direction: :level, place: result.crossing.y }, carved.outline)
 
   repeat = carved.design.repeat
   upright = middle_line(carved.outline, :upright, if repeat.flips_x { side } else { 1 })

@@ -78,9 +78,11 @@ spec fn is_met_only_between(
 
 // Each notch is where its guide line first meets the cuts, coming in from outside.
 pub spec fn are_notches_of(found: Notches, guides: Guides, cuts: [Segment]) -> Bool {
+  upright = GuideLine { direction: :upright, place: guides.crossing.x }
+  level = GuideLine { direction: :level, place: guides.crossing.y }
   found.crossing == guides.crossing
-    and are_first_and_last(found.top, found.bottom, cuts, guides.upright())
-    and are_first_and_last(found.left, found.right, cuts, guides.level())
+    and are_first_and_last(found.top, found.bottom, cuts, upright)
+    and are_first_and_last(found.left, found.right, cuts, level)
     and is_no_later((found.top.over + half * found.top.under, found.top.under), exact(found.bottom))
     and is_no_later(
       (found.left.over + half * found.left.under, found.left.under),
